@@ -1,0 +1,65 @@
+// These tests run the real main on a simulated network, disk and clock.
+import server/scenarios { checkpoint, power_loss, send_sigterm, start, write_bytes }
+
+with scenarios
+
+const seller_key = "the-sellers-own-key"
+
+// Starts the server, and signs the seller in on the connection "seller".
+fn with_server(scenario: fn()) {
+  scenarios.run(main, settings: ["--listen", "127.0.0.1:8090", "SELLER_KEY={seller_key}"], () => {
+    expect send("seller", "HELLO {seller_key}") == "OK seller"
+    scenario()
+  })
+}
+
+// Sends a line on the named connection, which stays open, and returns all that arrives.
+fn send(connection: Str, line: Str) -> Text { exchange(connection, "{line}\n") }
+
+fn exchange(connection: Str, text: Str) -> Text {
+  write_bytes(connection, text, 2s).bytes().utf8_lossy().trim_end()
+}
+
+test "stock survives a power failure" {
+  with_server(() => {
+    expect send("seller", "STOCK teapot Blue, with a chipped lid") == "OK"
+    expect send("seller", "STOCK teapot") == "ERR exists teapot"
+
+    power_loss()
+    start([])
+    expect send("again", "hello {seller_key}\nitems")
+      == "OK seller\nOK 1\nITEM teapot Blue, with a chipped lid"
+  })
+}
+
+test "a stranger is turned away, and the lines that follow aren't run" {
+  with_server(() => {
+    (first_line, goodbye) = each(
+      ("HELLO not-the-sellers-key", "BYE wrong key\n"),
+      ("STOCK junk", "BYE expected HELLO key\n"),
+      ("x".repeat(3_000), "BYE line too long\n"),
+    )
+    reply = write_bytes("stranger", "{first_line}\nSTOCK junk\n", 1s)
+    expect reply.bytes() == goodbye
+    expect reply.is_closed()
+    expect send("seller", "ITEMS") == "OK 0"
+  })
+}
+
+test "the server doesn't start without a good key for the seller" {
+  scenarios.run(main, autostart: false, settings: ["--listen", "127.0.0.1:8090"], () => {
+    since = checkpoint()
+    start([each("SELLER_KEY=", "SELLER_KEY=short", "SELLER_KEY=long enough, but with spaces")])
+    expect since.exit_codes() == [2]
+  })
+}
+
+test "a shutdown doesn't wait for an idle client" {
+  with_server(() => {
+    since = checkpoint()
+    send_sigterm()
+    expect since.exit_codes() == [0]
+    expect checkpoint().at - since.at < 1000
+    expect exchange("seller", "") == "BYE shutting down"
+  })
+}

@@ -1,0 +1,22 @@
+// The requests that only read.
+import ./protocol { Query }
+import ./state { State }
+import ./terms { Name }
+
+// Returns the reply.
+pub fn run(state: State, query: Query) -> Text {
+  match query {
+    :items => listing(state.labels.all().keys().map(item => item_line(state, item)))
+  }
+}
+
+fn listing(lines: [Text]) -> Text {
+  var reply = "OK {lines.size}"
+  for line in lines { reply.add("\n{line}") }
+  reply
+}
+
+fn item_line(state: State, item: Name) -> Text {
+  label = state.labels.get(item) else panic("every item has a label")
+  "ITEM {item} {label.description}".trim_end()
+}

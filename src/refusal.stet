@@ -1,0 +1,22 @@
+// Why a request was refused. A refused request changes nothing.
+import ./terms { Name }
+
+pub type Refusal =
+  | unknown      // There's no such command.
+  | usage(Text)  // The arguments don't have this form.
+  | bad_name
+  | bad_text
+  | item_exists(Name)
+  | too_many_items
+
+// What follows "ERR" in the reply.
+pub fn Refusal.words(self) -> Text {
+  match self {
+    :unknown => "unknown command"
+    :usage(form) => "usage {form}"
+    :bad_name => "bad name"
+    :bad_text => "bad text"
+    :item_exists(item) => "exists {item}"
+    :too_many_items => "limit items"
+  }
+}

@@ -1,0 +1,16 @@
+// The saved data.
+import server/saved_state
+import server/store
+import ./terms { Name, Remark }
+
+pub data Label { description: Remark }
+
+pub type State { pub labels: store.Table<Name, Label> = store.Table() }
+
+pub State is store.Tables
+
+pub const database = saved_state.Database<State>.new()
+
+pub State is saved_state.Stored {
+  fn rules(_before: State, _after: State, edit _tx: saved_state.Tx) {}
+}

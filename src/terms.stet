@@ -1,0 +1,14 @@
+// The words of a haggle. Each one's limits are part of its type, so they're checked once, where
+// it's read from a line or from the disk.
+
+// The name of an item or a buyer.
+pub type Name = Text where is_name(it)
+
+// Free text that another person will read, so it can't hold a line break or a terminal's escapes.
+pub type Remark = Text where it.size <= 1_000 and is_printable(it)
+
+fn is_name(text: Str) -> Bool {
+  1 <= text.size <= 32 and text.bytes.all(c => c is 'a'..='z' | '0'..='9' | '-')
+}
+
+fn is_printable(text: Str) -> Bool { text.char_list().all(c => not c.is_unsafe_to_print()) }
