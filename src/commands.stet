@@ -2,13 +2,19 @@
 import ./protocol { Command }
 import ./refusal { Refusal }
 import ./state { Label, State }
+import ./terms { Party }
 
 const max_items = 1_000
 
 // Returns the reply.
-pub fn run(edit state: State, command: Command) -> Text {
+pub fn run(edit state: State, party: Party, command: Command) -> Text {
   match command {
+    :invite(buyer) => {
+      party.check_is_seller()
+      "OK {state.guests.invite(buyer)}"
+    }
     :stock(item, description) => {
+      party.check_is_seller()
       if state.labels.has(item) { fail Refusal.item_exists(item) }
       if state.labels.size() >= max_items { fail Refusal.too_many_items }
       state.labels.insert(item, Label { description })

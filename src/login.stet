@@ -1,15 +1,20 @@
 // Tells who a key belongs to. Only the hashes of keys are kept and compared.
+import codec
 import net
 import settings
 import sha256
 import server/auth_throttle
+import server/store
+import ./refusal { Refusal }
+import ./terms { Name, Party }
 
+const max_buyers = 200
 const min_key_size = 16
 const max_key_size = 256
 
 pub type KeyHash = [u8; 32]
 
-pub fn hash_key(key: Str) -> KeyHash { sha256.sha256(key) }
+fn hash_key(key: Str) -> KeyHash { sha256.sha256(key) }
 
 pub fn read_seller_key() -> KeyHash {
   secret = settings.secret("SELLER_KEY") else fail settings.invalid("SELLER_KEY", "isn't set")
@@ -21,8 +26,60 @@ pub fn read_seller_key() -> KeyHash {
   hash_key(key)
 }
 
-pub fn sign_in(socket: net.Conn, key: Str, seller_key: KeyHash) -> auth_throttle.Outcome<KeyHash> {
-  hash = hash_key(key)
+// ## Buyers
+
+data Invitation { key: KeyHash }
+data InvitationIndexes { key: store.Index<KeyHash> }
+
+InvitationIndexes is store.Indexes<Name, Invitation> {
+  fn add_keys(edit self, _buyer: Name, invitation: Invitation) { @key.add_unique(invitation.key) }
+}
+
+pub type Guests {
+  invitations: store.Table<Name, Invitation, store.InMemory, InvitationIndexes> = store.Table(),
+}
+
+pub Guests is store.Tables
+
+pub fn Guests.new() -> Guests { Guests {} }
+
+pub fn Guests.has(self, buyer: Name) -> Bool { @invitations.has(buyer) }
+
+// Returns the buyer's key, which replaces any that they had.
+pub fn Guests.invite(edit self, buyer: Name) -> Text {
+  if buyer == Party.seller.title() { fail Refusal.bad_name }
+  if @invitations.size() >= max_buyers and not @has(buyer) { fail Refusal.too_many_buyers }
+
+  key = codec.hex(Random.bytes(16))
+  @invitations.put(buyer, Invitation { key: hash_key(key) })
+  key
+}
+
+// ## Sessions
+
+// Only this module can make one, so its party has shown their key.
+pub type Session { pub readonly party: Party, key: KeyHash }
+
+pub fn Guests.sign_in(
+  self,
+  socket: net.Conn,
+  key: Str,
+  seller_key: KeyHash,
+) -> auth_throttle.Outcome<Session> {
   origin = auth_throttle.from_conn(socket).unless_long_token_text(key)
-  auth_throttle.attempt(origin, () => if hash == seller_key { some(hash) } else { none })
+  auth_throttle.attempt(origin, () => @session_for(hash_key(key), seller_key))
+}
+
+fn Guests.session_for(self, key: KeyHash, seller_key: KeyHash) -> Session? {
+  if key == seller_key { return Session { party: :seller, key } }
+  (buyer, _) = try @invitations.find(it => it.key, key)
+  Session { party: :buyer(buyer), key }
+}
+
+// A connection can outlive its key, so ask this of the same State that a request reads or edits.
+pub fn Guests.admits(self, session: Session) -> Bool {
+  match session.party {
+    :seller => true
+    :buyer(buyer) => @invitations.get(buyer)?.key == session.key
+  }
 }

@@ -20,6 +20,33 @@ fn exchange(connection: Str, text: Str) -> Text {
   write_bytes(connection, text, 2s).bytes().utf8_lossy().trim_end()
 }
 
+// Invites a buyer, signs them in on a connection of the same name, and returns their key.
+fn welcome(buyer: Str) -> Text {
+  key: Text = send("seller", "INVITE {buyer}").strip_prefix("OK ") else panic("no key")
+  expect send(buyer, "HELLO {key}") == "OK {buyer}"
+  key
+}
+
+test "a buyer can look, but can't stock or invite" {
+  with_server(() => {
+    _ = welcome("ann")
+    expect send("ann", "STOCK junk") == "ERR seller only"
+    expect send("ann", "INVITE bob") == "ERR seller only"
+    expect send("ann", "ITEMS") == "OK 0"
+    expect send("seller", "INVITE seller") == "ERR bad name"
+  })
+}
+
+test "a new key locks out the old one, even on an open connection" {
+  with_server(() => {
+    old_key = welcome("ann")
+    new_key = send("seller", "INVITE ann").trim_prefix("OK ")
+    expect send("ann", "ITEMS") == "ERR signed out\nBYE key replaced"
+    expect send("thief", "HELLO {old_key}") == "BYE wrong key"
+    expect send("phone", "HELLO {new_key}") == "OK ann"
+  })
+}
+
 test "stock survives a power failure" {
   with_server(() => {
     expect send("seller", "STOCK teapot Blue, with a chipped lid") == "OK"

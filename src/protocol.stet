@@ -6,7 +6,7 @@ pub type Request = query(Query) | command(Command)
 
 pub type Query = | items
 
-pub type Command = | stock(item: Name, description: Remark)
+pub type Command = invite(buyer: Name) | stock(item: Name, description: Remark)
 
 // Returns the key from a connection's first line.
 pub fn parse_hello(line: [u8]) -> Text? {
@@ -18,6 +18,7 @@ pub fn parse(line: [u8]) -> Request {
   (verb, rest) = split_word(line.utf8() else fail Refusal.bad_text)
   match verb.upper_ascii() {
     "ITEMS" => parse_query(:items, "ITEMS", rest)
+    "INVITE" => :command(parse_invite(rest))
     "STOCK" => :command(parse_stock(rest))
     else => fail Refusal.unknown
   }
@@ -32,6 +33,11 @@ fn split_word(text: Str) -> (Str, Str) {
 fn parse_query(query: Query, form: Str, rest: Str) -> Request {
   if not rest.is_empty() { fail Refusal.usage(form) }
   :query(query)
+}
+
+fn parse_invite(text: Str) -> Command {
+  [buyer] = text.words().list() else fail Refusal.usage("INVITE buyer")
+  :invite(parse_name(buyer))
 }
 
 fn parse_stock(text: Str) -> Command {

@@ -6,8 +6,11 @@ pub type Refusal =
   | usage(Text)  // The arguments don't have this form.
   | bad_name
   | bad_text
+  | seller_only
+  | signed_out  // The buyer has been given a new key.
   | item_exists(Name)
   | too_many_items
+  | too_many_buyers
 
 // What follows "ERR" in the reply.
 pub fn Refusal.words(self) -> Text {
@@ -16,7 +19,10 @@ pub fn Refusal.words(self) -> Text {
     :usage(form) => "usage {form}"
     :bad_name => "bad name"
     :bad_text => "bad text"
+    :seller_only => "seller only"
+    :signed_out => "signed out"
     :item_exists(item) => "exists {item}"
     :too_many_items => "limit items"
+    :too_many_buyers => "limit buyers"
   }
 }

@@ -1,11 +1,15 @@
 // The saved data.
 import server/saved_state
 import server/store
+import ./login { Guests }
 import ./terms { Name, Remark }
 
 pub data Label { description: Remark }
 
-pub type State { pub labels: store.Table<Name, Label> = store.Table() }
+pub type State {
+  pub guests: Guests = Guests.new(),
+  pub labels: store.Table<Name, Label> = store.Table(),
+}
 
 pub State is store.Tables
 

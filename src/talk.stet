@@ -5,7 +5,7 @@ import net
 import server/listener
 import server/rules
 import ./commands
-import ./login { KeyHash }
+import ./login { KeyHash, Session }
 import ./protocol
 import ./queries
 import ./refusal { Refusal }
@@ -22,24 +22,26 @@ pub fn handle_connection(edit connection: listener.Connection, seller_key: KeyHa
   connection.mark_idle()
   key = protocol.parse_hello(connection.read_line(max_line_size))
     else return connection.send("BYE expected HELLO key\n")
-  match login.sign_in(connection.socket, key, seller_key) {
-    :valid(_) => converse(edit connection)
+  match database.state().guests.sign_in(connection.socket, key, seller_key) {
+    :valid(session) => converse(edit connection, session)
     :invalid => connection.send("BYE wrong key\n")
     :try_later => connection.send("BYE try later\n")
   }
 }
 
-fn converse(edit connection: listener.Connection) {
-  connection.send("OK seller\n")
+fn converse(edit connection: listener.Connection, session: Session) {
+  connection.send("OK {session.party.title()}\n")
   loop {
+    if not database.state().guests.admits(session) { return connection.send("BYE key replaced\n") }
+
     connection.mark_idle()
     line = connection.read_line(max_line_size)
-    connection.send("{reply_to(line)}\n")
+    connection.send("{reply_to(session, line)}\n")
   }
 }
 
-fn reply_to(line: [u8]) -> Text {
-  respond(line) catch e {
+fn reply_to(session: Session, line: [u8]) -> Text {
+  respond(session, line) catch e {
     match e {
       Refusal(refusal) => "ERR {refusal.words()}"
       error.Error(failure) => {
@@ -50,11 +52,17 @@ fn reply_to(line: [u8]) -> Text {
   }
 }
 
-fn respond(line: [u8]) -> Text {
+fn respond(session: Session, line: [u8]) -> Text {
   match protocol.parse(line) {
-    :query(query) => queries.run(database.state(), query)
-    :command(command) =>
-      database.change(rules.no_caller(), (state, _) => commands.run(edit state, command))
+    :query(query) => {
+      state = database.state()
+      if not state.guests.admits(session) { fail Refusal.signed_out }
+      queries.run(state, query)
+    }
+    :command(command) => database.change(rules.no_caller(), (state, _) => {
+      if not state.guests.admits(session) { fail Refusal.signed_out }
+      commands.run(edit state, session.party, command)
+    })
   }
 }
 

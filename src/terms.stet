@@ -1,11 +1,25 @@
 // The words of a haggle. Each one's limits are part of its type, so they're checked once, where
 // it's read from a line or from the disk.
+import ./refusal { Refusal }
 
 // The name of an item or a buyer.
 pub type Name = Text where is_name(it)
 
 // Free text that another person will read, so it can't hold a line break or a terminal's escapes.
 pub type Remark = Text where it.size <= 1_000 and is_printable(it)
+
+pub type Party = seller | buyer(Name)
+
+pub fn Party.title(self) -> Text {
+  match self {
+    :seller => "seller"
+    :buyer(name) => name
+  }
+}
+
+pub fn Party.check_is_seller(self) {
+  if self is not :seller { fail Refusal.seller_only }
+}
 
 fn is_name(text: Str) -> Bool {
   1 <= text.size <= 32 and text.bytes.all(c => c is 'a'..='z' | '0'..='9' | '-')
