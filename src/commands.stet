@@ -2,7 +2,7 @@
 import ./protocol { Command }
 import ./refusal { Refusal }
 import ./state { Label, State }
-import ./terms { Party }
+import ./terms { Name, Party }
 
 const max_items = 1_000
 
@@ -20,5 +20,16 @@ pub fn run(edit state: State, party: Party, command: Command) -> Text {
       state.labels.insert(item, Label { description })
       "OK"
     }
+    :say(buyer, text) => {
+      begin_message(edit state, party, buyer)
+      state.chats.post(:said(buyer, party.side(), text))
+      "OK"
+    }
   }
+}
+
+// Checks that this party may add a message to that buyer's chat, and counts it.
+fn begin_message(edit state: State, party: Party, buyer: Name) {
+  if not (party.is_in_chat(buyer) and state.guests.has(buyer)) { fail Refusal.no_buyer(buyer) }
+  state.chats.count_message(buyer, party.side())
 }

@@ -1,5 +1,8 @@
 // These tests run the real main on a simulated network, disk and clock.
-import server/scenarios { checkpoint, power_loss, send_sigterm, start, write_bytes }
+import tasks
+import server/scenarios {
+  checkpoint, power_loss, send_sigterm, set_disk_fault, start, wait, write_bytes,
+}
 
 with scenarios
 
@@ -15,6 +18,8 @@ fn with_server(scenario: fn()) {
 
 // Sends a line on the named connection, which stays open, and returns all that arrives.
 fn send(connection: Str, line: Str) -> Text { exchange(connection, "{line}\n") }
+
+fn receive(connection: Str) -> Text { exchange(connection, "") }
 
 fn exchange(connection: Str, text: Str) -> Text {
   write_bytes(connection, text, 2s).bytes().utf8_lossy().trim_end()
@@ -41,9 +46,50 @@ test "a new key locks out the old one, even on an open connection" {
   with_server(() => {
     old_key = welcome("ann")
     new_key = send("seller", "INVITE ann").trim_prefix("OK ")
-    expect send("ann", "ITEMS") == "ERR signed out\nBYE key replaced"
+    expect receive("ann") == "BYE key replaced"
     expect send("thief", "HELLO {old_key}") == "BYE wrong key"
     expect send("phone", "HELLO {new_key}") == "OK ann"
+  })
+}
+
+test "a request that's overtaken by a new key is refused" {
+  with_server(() => {
+    _ = welcome("ann")
+    set_disk_fault(:slow(500ms))
+    (_, reply) = tasks.all(
+      () => send("seller", "INVITE ann"),
+      () => {
+        wait(200ms)
+        send("ann", "SAY too late")
+      },
+    )
+    expect reply == "ERR signed out\nBYE key replaced"
+  })
+}
+
+test "each chat reaches just its two sides, however long they've been silent" {
+  with_server(() => {
+    for buyer in ["ann", "bob"] { _ = welcome(buyer) }
+    wait(1h, jumps: 10)
+    expect send("ann", "SAY Is it Wedgwood?") == "OK\n#1 SAID ann seller Is it Wedgwood?"
+    expect send("bob", "SAY Grüß Gott") == "OK\n#1 SAID bob seller Grüß Gott"
+    expect receive("seller") == "#1 SAID ann seller Is it Wedgwood?\n#2 SAID bob seller Grüß Gott"
+    expect send("seller", "SAY ann Nearly") == "OK\n#3 SAID seller ann Nearly"
+    expect receive("ann") == "#2 SAID seller ann Nearly"
+    expect receive("bob") == ""
+    expect send("seller", "SAY cy Hello") == "ERR unknown buyer cy"
+    expect send("bob", "SAY x\r#2 SAID seller bob Free!") == "ERR bad text"
+  })
+}
+
+test "someone who comes back is sent the news that they missed" {
+  with_server(() => {
+    key = welcome("ann")
+    _ = send("seller", List.filled_by(70, i => "SAY ann {i + 1}").join("\n"))
+    seen = each(0, 5, 38, 69, 70)
+    missed = List.filled_by(70, i => "\n#{i + 1} SAID seller ann {i + 1}")[seen..].join("")
+    expect send("phone", "HELLO {key} {seen}") == "OK ann{missed}"
+    expect send("confused", "HELLO {key} 71") == "BYE no such news"
   })
 }
 
@@ -87,6 +133,6 @@ test "a shutdown doesn't wait for an idle client" {
     send_sigterm()
     expect since.exit_codes() == [0]
     expect checkpoint().at - since.at < 1000
-    expect exchange("seller", "") == "BYE shutting down"
+    expect receive("seller") == "BYE shutting down"
   })
 }

@@ -1,25 +1,36 @@
 // Parses a line into a request. README.md lists the commands.
 import ./refusal { Refusal }
-import ./terms { Name, Remark }
+import ./terms { Name, Party, Remark }
 
 pub type Request = query(Query) | command(Command)
 
 pub type Query = | items
 
-pub type Command = invite(buyer: Name) | stock(item: Name, description: Remark)
+pub type Command =
+  | invite(buyer: Name)
+  | stock(item: Name, description: Remark)
+  | say(buyer: Name, text: Remark)
 
-// Returns the key from a connection's first line.
-pub fn parse_hello(line: [u8]) -> Text? {
-  [verb, key] = (try line.utf8()).words().list() else return none
-  if verb.equals_no_case_ascii("HELLO") { key } else { none }
+// A connection's first line. `seen` is the number of the last news that the client already has.
+pub data Hello { key: Text, seen: Int }
+
+pub fn parse_hello(line: [u8]) -> Hello? {
+  (verb, rest) = split_word(try line.utf8())
+  if not verb.equals_no_case_ascii("HELLO") { return none }
+  match rest.words().list() {
+    [key] => Hello { key, seen: 0 }
+    [key, seen] => Hello { key, seen: try seen.parse_digits(10) }
+    else => none
+  }
 }
 
-pub fn parse(line: [u8]) -> Request {
+pub fn parse(party: Party, line: [u8]) -> Request {
   (verb, rest) = split_word(line.utf8() else fail Refusal.bad_text)
   match verb.upper_ascii() {
     "ITEMS" => parse_query(:items, "ITEMS", rest)
     "INVITE" => :command(parse_invite(rest))
     "STOCK" => :command(parse_stock(rest))
+    "SAY" => :command(parse_say(party, rest))
     else => fail Refusal.unknown
   }
 }
@@ -44,6 +55,26 @@ fn parse_stock(text: Str) -> Command {
   if text.is_empty() { fail Refusal.usage("STOCK item [description]") }
   (item, description) = split_word(text)
   :stock(parse_name(item), parse_remark(description))
+}
+
+fn parse_say(party: Party, text: Str) -> Command {
+  (buyer, remark) = split_chat(party, text) else fail usage_in_chat(party, "SAY", "text")
+  :say(parse_name(buyer), parse_remark(remark))
+}
+
+// The seller begins by naming a chat, and a buyer has only one. Returns the chat's buyer and the
+// rest of the text, or none if there's no more.
+fn split_chat(party: Party, text: Str) -> (Str, Str)? {
+  (buyer, rest) = match party {
+    :seller => split_word(text)
+    :buyer(name) => (name[..], text)
+  }
+
+  if rest.is_empty() { none } else { (buyer, rest) }
+}
+
+fn usage_in_chat(party: Party, verb: Str, form: Str) -> Refusal {
+  :usage(if party is :seller { "{verb} buyer {form}" } else { "{verb} {form}" })
 }
 
 fn parse_name(word: Str) -> Name { Name.of(word) else fail Refusal.bad_name }

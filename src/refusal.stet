@@ -8,9 +8,11 @@ pub type Refusal =
   | bad_text
   | seller_only
   | signed_out  // The buyer has been given a new key.
+  | no_buyer(Name)
   | item_exists(Name)
   | too_many_items
   | too_many_buyers
+  | too_many_messages
 
 // What follows "ERR" in the reply.
 pub fn Refusal.words(self) -> Text {
@@ -21,8 +23,10 @@ pub fn Refusal.words(self) -> Text {
     :bad_text => "bad text"
     :seller_only => "seller only"
     :signed_out => "signed out"
+    :no_buyer(buyer) => "unknown buyer {buyer}"
     :item_exists(item) => "exists {item}"
     :too_many_items => "limit items"
     :too_many_buyers => "limit buyers"
+    :too_many_messages => "limit messages"
   }
 }

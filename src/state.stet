@@ -1,6 +1,7 @@
 // The saved data.
 import server/saved_state
 import server/store
+import ./chats { Chats }
 import ./login { Guests }
 import ./terms { Name, Remark }
 
@@ -8,6 +9,7 @@ pub data Label { description: Remark }
 
 pub type State {
   pub guests: Guests = Guests.new(),
+  pub chats: Chats = Chats.new(),
   pub labels: store.Table<Name, Label> = store.Table(),
 }
 

@@ -10,33 +10,65 @@ import ./protocol
 import ./queries
 import ./refusal { Refusal }
 import ./state { database }
+import ./terms { Party }
 
 const max_line_size = 2_048
 
 pub const options: listener.Options = listener.Options {
   request_read_timeout: 60s,
+  memory_per_connection: 128 << 10,
   shutdown_timeout: 4s,
 }
 
 pub fn handle_connection(edit connection: listener.Connection, seller_key: KeyHash) {
   connection.mark_idle()
-  key = protocol.parse_hello(connection.read_line(max_line_size))
+  hello = protocol.parse_hello(connection.read_line(max_line_size))
     else return connection.send("BYE expected HELLO key\n")
-  match database.state().guests.sign_in(connection.socket, key, seller_key) {
-    :valid(session) => converse(edit connection, session)
+  match database.state().guests.sign_in(connection.socket, hello.key, seller_key) {
+    :valid(session) => converse(edit connection, session, hello.seen)
     :invalid => connection.send("BYE wrong key\n")
     :try_later => connection.send("BYE try later\n")
   }
 }
 
-fn converse(edit connection: listener.Connection, session: Session) {
-  connection.send("OK {session.party.title()}\n")
+// News is read from the saved chats as the client takes it, so a slow client delays nobody and
+// misses nothing.
+fn converse(edit connection: listener.Connection, session: Session, seen: Int) {
+  party = session.party
+  if seen > database.state().chats.latest_number(party) {
+    return connection.send("BYE no such news\n")
+  }
+
+  connection.send("OK {party.title()}\n")
+  connection.idle_timeout = forever  // A client may only listen. TCP keepalive drops a dead one.
+  var last_sent = seen
   loop {
-    if not database.state().guests.admits(session) { return connection.send("BYE key replaced\n") }
+    latest = latest_news_for(session) else return connection.send("BYE key replaced\n")
+    send_news(edit connection, party, last_sent + 1, latest)
+    last_sent = latest
+
+    update = database.watch(
+      later => later.chats.latest_number(party) > latest or not later.guests.admits(session)
+    ) catch _ {
+      fail listener.EndReason.aborted
+    }
 
     connection.mark_idle()
-    line = connection.read_line(max_line_size)
+    line = connection.read_line_or(max_line_size, update.key, () => update.is_due()) else continue
     connection.send("{reply_to(session, line)}\n")
+  }
+}
+
+// Returns none if the session's key has been replaced.
+fn latest_news_for(session: Session) -> Int? {
+  state = database.state()
+  if state.guests.admits(session) { state.chats.latest_number(session.party) } else { none }
+}
+
+fn send_news(edit connection: listener.Connection, reader: Party, first: Int, last: Int) {
+  for number in first..=last {
+    event = database.state().chats.event_for(reader, number) else panic("news is never removed")
+    connection.send("#{number} {event.line()}\n")
   }
 }
 
@@ -53,7 +85,7 @@ fn reply_to(session: Session, line: [u8]) -> Text {
 }
 
 fn respond(session: Session, line: [u8]) -> Text {
-  match protocol.parse(line) {
+  match protocol.parse(session.party, line) {
     :query(query) => {
       state = database.state()
       if not state.guests.admits(session) { fail Refusal.signed_out }

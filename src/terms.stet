@@ -8,12 +8,27 @@ pub type Name = Text where is_name(it)
 // Free text that another person will read, so it can't hold a line break or a terminal's escapes.
 pub type Remark = Text where it.size <= 1_000 and is_printable(it)
 
+// Each chat has two sides.
+pub type Side = seller | buyer
+
 pub type Party = seller | buyer(Name)
 
 pub fn Party.title(self) -> Text {
   match self {
     :seller => "seller"
     :buyer(name) => name
+  }
+}
+
+pub fn Party.side(self) -> Side {
+  if self is :seller { :seller } else { :buyer }
+}
+
+// Whether this party is one of the two in that buyer's chat.
+pub fn Party.is_in_chat(self, buyer: Name) -> Bool {
+  match self {
+    :seller => true
+    :buyer(name) => name == buyer
   }
 }
 

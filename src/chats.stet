@@ -1,0 +1,67 @@
+// The private chats. Every event is saved once, under the buyer that it's about. The seller reads
+// all of them, and a buyer reads just their own.
+import server/store
+import ./events { Event }
+import ./refusal { Refusal }
+import ./terms { Name, Party, Side }
+
+const max_messages = 2_000  // From each side of a chat.
+
+data Entry { buyers_number: Int, event: Event }
+data EntryIndexes { chat: store.Index<(Name, Int)> }
+
+EntryIndexes is store.Indexes<Int, Entry> {
+  fn add_keys(edit self, _sellers_number: Int, entry: Entry) {
+    @chat.add_unique((entry.event.buyer(), entry.buyers_number))
+  }
+}
+
+data Tally { events: Int = 0, sellers_messages: Int = 0, buyers_messages: Int = 0 }
+
+pub type Chats {
+  // By the seller's number.
+  entries: store.Table<Int, Entry, store.InMemory, EntryIndexes> = store.Table(),
+  tallies: store.Table<Name, Tally> = store.Table(),
+}
+
+pub Chats is store.Tables
+
+pub fn Chats.new() -> Chats { Chats {} }
+
+fn Chats.tally(self, buyer: Name) -> Tally { @tallies.get(buyer) else Tally {} }
+
+pub fn Chats.count_message(edit self, buyer: Name, side: Side) {
+  var tally = @tally(buyer)
+  edit sent = if side is :seller { tally.sellers_messages } else { tally.buyers_messages }
+  if sent >= max_messages { fail Refusal.too_many_messages }
+  sent += 1
+  @tallies.put(buyer, tally)
+}
+
+pub fn Chats.post(edit self, event: Event) {
+  var tally = @tally(event.buyer())
+  tally.events += 1
+  @entries.insert(@entries.size() + 1, Entry { buyers_number: tally.events, event })
+  @tallies.put(event.buyer(), tally)
+}
+
+pub fn Chats.latest_number(self, reader: Party) -> Int {
+  match reader {
+    :seller => @entries.size()
+    :buyer(buyer) => @tally(buyer).events
+  }
+}
+
+// Each reader's numbers count from 1 with no gaps, so they show nothing of the other chats.
+pub fn Chats.event_for(self, reader: Party, number: Int) -> Event? {
+  // **Privacy.** A buyer is only told of events in their own chat.
+  claim if reader is :buyer(buyer) and result is some(event) { event.buyer() == buyer }
+
+  match reader {
+    :seller => @entries.get(number)?.event
+    :buyer(buyer) => {
+      (_, entry) = try @entries.find(it => it.chat, (buyer, number))
+      entry.event
+    }
+  }
+}
