@@ -4,8 +4,6 @@ import ./refusal { Refusal }
 import ./state { Label, State }
 import ./terms { Name, Party }
 
-const max_items = 1_000
-
 // Returns the reply.
 pub fn run(edit state: State, party: Party, command: Command) -> Text {
   match command {
@@ -15,8 +13,7 @@ pub fn run(edit state: State, party: Party, command: Command) -> Text {
     }
     :stock(item, description) => {
       party.check_is_seller()
-      if state.labels.has(item) { fail Refusal.item_exists(item) }
-      if state.labels.size() >= max_items { fail Refusal.too_many_items }
+      state.edit_market(market => market.stock(item))
       state.labels.insert(item, Label { description })
       "OK"
     }

@@ -6,7 +6,7 @@ import ./terms { Name }
 // Returns the reply.
 pub fn run(state: State, query: Query) -> Text {
   match query {
-    :items => listing(state.labels.all().keys().map(item => item_line(state, item)))
+    :items => listing(state.market().unsold.map(item => item_line(state, item)))
   }
 }
 

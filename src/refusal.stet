@@ -1,5 +1,5 @@
 // Why a request was refused. A refused request changes nothing.
-import ./terms { Name }
+import ./terms { Name, OfferId }
 
 pub type Refusal =
   | unknown      // There's no such command.
@@ -9,10 +9,15 @@ pub type Refusal =
   | seller_only
   | signed_out  // The buyer has been given a new key.
   | no_buyer(Name)
+  | no_offer(OfferId)
+  | own_offer(OfferId)
+  | their_offer(OfferId)
+  | not_for_sale(Name)
   | item_exists(Name)
   | too_many_items
   | too_many_buyers
   | too_many_messages
+  | too_many_offers
 
 // What follows "ERR" in the reply.
 pub fn Refusal.words(self) -> Text {
@@ -24,9 +29,14 @@ pub fn Refusal.words(self) -> Text {
     :seller_only => "seller only"
     :signed_out => "signed out"
     :no_buyer(buyer) => "unknown buyer {buyer}"
+    :no_offer(id) => "unknown offer {id}"
+    :own_offer(id) => "yours {id}"
+    :their_offer(id) => "theirs {id}"
+    :not_for_sale(item) => "unavailable {item}"
     :item_exists(item) => "exists {item}"
     :too_many_items => "limit items"
     :too_many_buyers => "limit buyers"
     :too_many_messages => "limit messages"
+    :too_many_offers => "limit offers"
   }
 }

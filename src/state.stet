@@ -3,7 +3,10 @@ import server/saved_state
 import server/store
 import ./chats { Chats }
 import ./login { Guests }
+import ./market { Market }
 import ./terms { Name, Remark }
+
+const market_key = 0
 
 pub data Label { description: Remark }
 
@@ -11,6 +14,8 @@ pub type State {
   pub guests: Guests = Guests.new(),
   pub chats: Chats = Chats.new(),
   pub labels: store.Table<Name, Label> = store.Table(),
+  // This has one row. As a plain field, the Market would be copied for every line of chat.
+  markets: store.Table<Int, Market> = store.Table(),
 }
 
 pub State is store.Tables
@@ -19,4 +24,13 @@ pub const database = saved_state.Database<State>.new()
 
 pub State is saved_state.Stored {
   fn rules(_before: State, _after: State, edit _tx: saved_state.Tx) {}
+}
+
+pub fn State.market(self) -> Market { @markets.get(market_key) else Market.new() }
+
+pub fn State.edit_market<T: Owned, E>(edit self, change: fn(edit Market) -> T fails E) -> T {
+  var market = @market()
+  outcome = change(edit market)
+  @markets.put(market_key, market)
+  outcome
 }

@@ -1,5 +1,6 @@
 // The words of a haggle. Each one's limits are part of its type, so they're checked once, where
 // it's read from a line or from the disk.
+import bytes { Bytes }
 import ./refusal { Refusal }
 
 // The name of an item or a buyer.
@@ -7,6 +8,25 @@ pub type Name = Text where is_name(it)
 
 // Free text that another person will read, so it can't hold a line break or a terminal's escapes.
 pub type Remark = Text where it.size <= 1_000 and is_printable(it)
+
+pub type Money = Decimal(2)
+pub type Price = Money where 0.01 <= it <= 1_000_000_000
+
+// The items of an offer. They're in order, so two bundles of the same items are equal.
+pub type Bundle = List<Name>
+  where 1 <= it.size <= 20 and every i in 1..it.size { it[i - 1] < it[i] }
+
+// Each chat numbers its own offers, so an id shows nothing of the other chats.
+pub data OfferId { buyer: Name, number: Int }
+
+pub OfferId is Bytes
+
+pub OfferId is Shown {
+  fn text(self) -> Text { "{@buyer}/{@number}" }
+}
+
+// One price for all of the items together.
+pub data Offer { id: OfferId, by: Side, price: Price, items: Bundle }
 
 // Each chat has two sides.
 pub type Side = seller | buyer

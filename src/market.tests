@@ -1,0 +1,35 @@
+const ann: Party = :buyer("ann")
+const bob: Party = :buyer("bob")
+
+fn stocked() -> Market {
+  var market = Market.new()
+  for item in ["teapot", "cups", "vase"] { market.stock(item) }
+  market
+}
+
+test "each chat numbers its own offers, and never uses a number again" {
+  var market = stocked()
+  first = market.propose(ann, "ann", 10, ["teapot"])
+  market.withdraw(ann, first.id)
+  expect market.propose(bob, "bob", 10, ["teapot"]).id.number == 1
+  expect market.propose(:seller, "ann", 10, ["teapot"]).id.number == 2
+}
+
+test "only its maker withdraws an offer, and only its receiver declines it" {
+  var market = stocked()
+  id = market.propose(ann, "ann", 10, ["teapot"]).id
+  expect market.withdraw(:seller, id) fails :their_offer(_)
+  expect market.decline(ann, id) fails :own_offer(_)
+  expect market.withdraw(bob, id) fails :no_offer(_)
+  expect market.propose(bob, "ann", 99, ["vase"]) fails :no_buyer(_)
+  market.decline(:seller, id)
+  expect market.offers_for(:seller).is_empty()
+}
+
+test "one side's full quota of offers doesn't stop anyone else" {
+  var market = stocked()
+  for _ in 0..20 { _ = market.propose(ann, "ann", 10, ["teapot"]) }
+  expect market.propose(ann, "ann", 10, ["vase"]) fails :too_many_offers
+  _ = market.propose(:seller, "ann", 10, ["vase"])
+  _ = market.propose(bob, "bob", 10, ["vase"])
+}
