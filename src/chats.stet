@@ -3,16 +3,17 @@
 import server/store
 import ./events { Event }
 import ./refusal { Refusal }
-import ./terms { Name, Party, Side }
+import ./terms { Name, OfferId, Party, Side }
 
 const max_messages = 2_000  // From each side of a chat.
 
 data Entry { buyers_number: Int, event: Event }
-data EntryIndexes { chat: store.Index<(Name, Int)> }
+data EntryIndexes { chat: store.Index<(Name, Int)>, ending: store.Index<(Name, Int)> }
 
 EntryIndexes is store.Indexes<Int, Entry> {
   fn add_keys(edit self, _sellers_number: Int, entry: Entry) {
     @chat.add_unique((entry.event.buyer(), entry.buyers_number))
+    if entry.event.ended_offer() is some(id) { @ending.add_unique((id.buyer, id.number)) }
   }
 }
 
@@ -64,4 +65,13 @@ pub fn Chats.event_for(self, reader: Party, number: Int) -> Event? {
       entry.event
     }
   }
+}
+
+// Returns the event that ended an offer, if there was one and this reader may know of it.
+pub fn Chats.ending_for(self, reader: Party, id: OfferId) -> Event? {
+  claim if reader is :buyer(buyer) and result is some(event) { event.buyer() == buyer }
+
+  if not reader.is_in_chat(id.buyer) { return none }
+  (_, entry) = try @entries.find(it => it.ending, (id.buyer, id.number))
+  entry.event
 }

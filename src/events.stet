@@ -1,12 +1,27 @@
 // What can happen in a chat, and how each event is worded.
-import ./terms { Name, Remark, Side }
+import ./terms { Name, Offer, OfferId, Remark, Side }
 
-pub type Event = | said(buyer: Name, by: Side, text: Remark)
+pub type Event = said(buyer: Name, by: Side, text: Remark) | offered(Offer) | ended(OfferId, Ending)
+
+pub type Ending = withdrawn | declined
 
 // The buyer whose chat this belongs in.
 pub fn Event.buyer(self) -> Name {
+  // An event that holds a price belongs in the chat where that price was named.
+  claim if self is :offered(offer) { result == offer.id.buyer }
+
   match self {
     :said(buyer, _, _) => buyer
+    :offered(offer) => offer.id.buyer
+    :ended(id, _) => id.buyer
+  }
+}
+
+// The offer that stopped standing with this event.
+pub fn Event.ended_offer(self) -> OfferId? {
+  match self {
+    :ended(id, _) => id
+    :said(_, _, _) | :offered(_) => none
   }
 }
 
@@ -14,5 +29,17 @@ pub fn Event.line(self) -> Text {
   match self {
     :said(buyer, :buyer, text) => "SAID {buyer} seller {text}"
     :said(buyer, :seller, text) => "SAID seller {buyer} {text}"
+    :offered(offer) => {
+      maker: Text = if offer.by is :seller { "seller" } else { offer.id.buyer }
+      "OFFER {offer.id} {maker} {offer.price} {offer.items.join(" ")}"
+    }
+    :ended(id, ending) => "ENDED {id} {ending.words()}"
+  }
+}
+
+fn Ending.words(self) -> Text {
+  match self {
+    :withdrawn => "withdrawn"
+    :declined => "declined"
   }
 }

@@ -1,15 +1,18 @@
 // Parses a line into a request. README.md lists the commands.
 import ./refusal { Refusal }
-import ./terms { Name, Party, Remark }
+import ./terms { Bundle, Money, Name, OfferId, Party, Price, Remark }
 
 pub type Request = query(Query) | command(Command)
 
-pub type Query = | items
+pub type Query = items | offers
 
 pub type Command =
   | invite(buyer: Name)
   | stock(item: Name, description: Remark)
   | say(buyer: Name, text: Remark)
+  | offer(buyer: Name, price: Price, items: Bundle)
+  | withdraw(OfferId)
+  | decline(OfferId)
 
 // A connection's first line. `seen` is the number of the last news that the client already has.
 pub data Hello { key: Text, seen: Int }
@@ -28,9 +31,13 @@ pub fn parse(party: Party, line: [u8]) -> Request {
   (verb, rest) = split_word(line.utf8() else fail Refusal.bad_text)
   match verb.upper_ascii() {
     "ITEMS" => parse_query(:items, "ITEMS", rest)
+    "OFFERS" => parse_query(:offers, "OFFERS", rest)
     "INVITE" => :command(parse_invite(rest))
     "STOCK" => :command(parse_stock(rest))
     "SAY" => :command(parse_say(party, rest))
+    "OFFER" => :command(parse_offer(party, rest))
+    "WITHDRAW" => :command(:withdraw(parse_only_id(party, "WITHDRAW", rest)))
+    "DECLINE" => :command(:decline(parse_only_id(party, "DECLINE", rest)))
     else => fail Refusal.unknown
   }
 }
@@ -62,6 +69,19 @@ fn parse_say(party: Party, text: Str) -> Command {
   :say(parse_name(buyer), parse_remark(remark))
 }
 
+fn parse_offer(party: Party, text: Str) -> Command {
+  usage = usage_in_chat(party, "OFFER", "price item...")
+  (buyer, rest) = split_chat(party, text) else fail usage
+  (price, items) = split_word(rest)
+  if items.is_empty() { fail usage }
+  :offer(parse_name(buyer), parse_price(price), parse_bundle(items))
+}
+
+fn parse_only_id(party: Party, verb: Str, text: Str) -> OfferId {
+  [id] = text.words().list() else fail Refusal.usage("{verb} offer")
+  parse_id(party, id)
+}
+
 // The seller begins by naming a chat, and a buyer has only one. Returns the chat's buyer and the
 // rest of the text, or none if there's no more.
 fn split_chat(party: Party, text: Str) -> (Str, Str)? {
@@ -80,3 +100,26 @@ fn usage_in_chat(party: Party, verb: Str, form: Str) -> Refusal {
 fn parse_name(word: Str) -> Name { Name.of(word) else fail Refusal.bad_name }
 
 fn parse_remark(text: Str) -> Remark { Remark.of(text) else fail Refusal.bad_text }
+
+// Reads "ann/3", which Ann herself may shorten to "3".
+fn parse_id(party: Party, word: Str) -> OfferId {
+  (buyer, digits) = match (word.cut('/'), party) {
+    ((name, some(number)), _) => (name, number)
+    ((number, none), :buyer(name)) => (name[..], number)
+    ((_, none), :seller) => fail Refusal.bad_offer_id
+  }
+
+  number = digits.parse_digits(10) else fail Refusal.bad_offer_id
+  OfferId { buyer: parse_name(buyer), number }
+}
+
+fn parse_price(word: Str) -> Price {
+  if not word.bytes.all(c => c is '0'..='9' | '.') { fail Refusal.bad_price }
+  amount = Money.read(word) else fail Refusal.bad_price
+  Price.of(amount) else fail Refusal.bad_price
+}
+
+fn parse_bundle(text: Str) -> Bundle {
+  items = text.words().list().map(word => parse_name(word))
+  Bundle.of(items.sorted()) else fail Refusal.bad_bundle
+}

@@ -1,12 +1,14 @@
 // The requests that only read.
+import ./events { Event }
 import ./protocol { Query }
 import ./state { State }
-import ./terms { Name }
+import ./terms { Name, Party }
 
 // Returns the reply.
-pub fn run(state: State, query: Query) -> Text {
+pub fn run(state: State, party: Party, query: Query) -> Text {
   match query {
     :items => listing(state.market().unsold.map(item => item_line(state, item)))
+    :offers => listing(state.market().offers_for(party).map(offer => Event.offered(offer).line()))
   }
 }
 

@@ -1,4 +1,5 @@
 // Why a request was refused. A refused request changes nothing.
+import ./events { Event }
 import ./terms { Name, OfferId }
 
 pub type Refusal =
@@ -6,10 +7,14 @@ pub type Refusal =
   | usage(Text)  // The arguments don't have this form.
   | bad_name
   | bad_text
+  | bad_price
+  | bad_bundle
+  | bad_offer_id
   | seller_only
   | signed_out  // The buyer has been given a new key.
   | no_buyer(Name)
   | no_offer(OfferId)
+  | late(Event)  // The offer has already ended, with this event.
   | own_offer(OfferId)
   | their_offer(OfferId)
   | not_for_sale(Name)
@@ -26,10 +31,14 @@ pub fn Refusal.words(self) -> Text {
     :usage(form) => "usage {form}"
     :bad_name => "bad name"
     :bad_text => "bad text"
+    :bad_price => "bad price"
+    :bad_bundle => "bad bundle"
+    :bad_offer_id => "bad offer"
     :seller_only => "seller only"
     :signed_out => "signed out"
     :no_buyer(buyer) => "unknown buyer {buyer}"
     :no_offer(id) => "unknown offer {id}"
+    :late(event) => "late {event.line()}"
     :own_offer(id) => "yours {id}"
     :their_offer(id) => "theirs {id}"
     :not_for_sale(item) => "unavailable {item}"

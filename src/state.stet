@@ -26,6 +26,8 @@ pub State is saved_state.Stored {
   fn rules(_before: State, _after: State, edit _tx: saved_state.Tx) {}
 }
 
+pub fn State.new() -> State { State {} }
+
 pub fn State.market(self) -> Market { @markets.get(market_key) else Market.new() }
 
 pub fn State.edit_market<T: Owned, E>(edit self, change: fn(edit Market) -> T fails E) -> T {

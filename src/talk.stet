@@ -89,7 +89,7 @@ fn respond(session: Session, line: [u8]) -> Text {
     :query(query) => {
       state = database.state()
       if not state.guests.admits(session) { fail Refusal.signed_out }
-      queries.run(state, query)
+      queries.run(state, session.party, query)
     }
     :command(command) => database.change(rules.no_caller(), (state, _) => {
       if not state.guests.admits(session) { fail Refusal.signed_out }

@@ -1,0 +1,66 @@
+import ./stall { news, open_stall, send }
+
+test "both sides are told of an offer, and of how it ends" {
+  var state = open_stall()
+  expect send(edit state, "ann", "OFFER 12.5 teapot cups") == "OK ann/1"
+  expect send(edit state, "seller", "OFFER bob 8 vase") == "OK bob/1"
+  expect send(edit state, "seller", "OFFERS")
+    == "OK 2\nOFFER ann/1 ann 12.50 cups teapot\nOFFER bob/1 seller 8.00 vase"
+  expect send(edit state, "bob", "OFFERS") == "OK 1\nOFFER bob/1 seller 8.00 vase"
+  expect send(edit state, "ann", "WITHDRAW 1") == "OK"
+  expect send(edit state, "bob", "DECLINE bob/1") == "OK"
+  expect news(state, "ann") == ["OFFER ann/1 ann 12.50 cups teapot", "ENDED ann/1 withdrawn"]
+  expect news(state, "bob") == ["OFFER bob/1 seller 8.00 vase", "ENDED bob/1 declined"]
+  expect news(state, "seller").size == 4
+}
+
+test "a request that comes too late is told what came first, but only in its own chat" {
+  var state = open_stall()
+  expect send(edit state, "ann", "OFFER 10 teapot") == "OK ann/1"
+  expect send(edit state, "ann", "WITHDRAW 1") == "OK"
+  expect send(edit state, "seller", "DECLINE ann/1") == "ERR late ENDED ann/1 withdrawn"
+  expect send(edit state, "bob", "DECLINE ann/1") == "ERR unknown offer ann/1"
+}
+
+test "a refused request is told why" {
+  var state = open_stall()
+  expect send(edit state, "ann", "OFFER 10 teapot") == "OK ann/1"
+  for (sender, line, reason) in [
+    ("ann", "", "unknown command"),
+    ("ann", "I accept 1", "unknown command"),
+    ("ann", "OFFER 10", "usage OFFER price item..."),
+    ("seller", "OFFER ann", "usage OFFER buyer price item..."),
+    ("seller", "OFFER dee 10 cups", "unknown buyer dee"),
+    ("ann", "OFFER 0 cups", "bad price"),
+    ("ann", "OFFER -1 cups", "bad price"),
+    ("ann", "OFFER 1.005 cups", "bad price"),
+    ("ann", "OFFER 1,50 cups", "bad price"),
+    ("ann", "OFFER 1e3 cups", "bad price"),
+    ("ann", "OFFER 1000000000.01 cups", "bad price"),
+    ("ann", "OFFER 99999999999999999999 cups", "bad price"),
+    ("ann", "OFFER 10 cups cups", "bad bundle"),
+    ("ann", "OFFER 10 Cups", "bad name"),
+    ("ann", "OFFER 10 cups lamp", "unavailable lamp"),
+    ("ann", "WITHDRAW", "usage WITHDRAW offer"),
+    ("ann", "WITHDRAW 2", "unknown offer ann/2"),
+    ("ann", "WITHDRAW one", "bad offer"),
+    ("ann", "DECLINE 1", "yours ann/1"),
+    ("seller", "WITHDRAW ann/1", "theirs ann/1"),
+    ("seller", "DECLINE 1", "bad offer"),
+    ("bob", "WITHDRAW ann/1", "unknown offer ann/1"),
+    ("ann", "SAY", "usage SAY text"),
+    ("ann", "ITEMS all", "usage ITEMS"),
+  ] {
+    expect send(edit state, sender, line) == "ERR {reason}"
+  }
+}
+
+test "a buyer who has used up their messages can still withdraw, and be spoken to" {
+  var state = open_stall()
+  expect send(edit state, "ann", "OFFER 10 teapot") == "OK ann/1"
+  for _ in 1..2_000 { _ = run(edit state, :buyer("ann"), :say("ann", "Well?")) }
+  expect send(edit state, "ann", "SAY Well?") == "ERR limit messages"
+  expect send(edit state, "ann", "OFFER 11 teapot") == "ERR limit messages"
+  expect send(edit state, "ann", "WITHDRAW 1") == "OK"
+  expect send(edit state, "seller", "SAY ann No") == "OK"
+}

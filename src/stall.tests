@@ -1,0 +1,44 @@
+// Plays requests against a State as talk.stet does, but with no disk and no network.
+import ./commands
+import ./protocol
+import ./queries
+import ./state { State }
+import ./terms { Party }
+
+// Has three items and three buyers, and no news yet.
+pub fn open_stall() -> State {
+  var state = State.new()
+  for item in ["teapot", "cups", "vase"] {
+    expect send(edit state, "seller", "STOCK {item}") == "OK"
+  }
+
+  for buyer in ["ann", "bob", "cy"] { _ = send(edit state, "seller", "INVITE {buyer}") }
+  state
+}
+
+fn party_named(name: Str) -> Party {
+  if name == "seller" { :seller } else { :buyer(name) }
+}
+
+// Returns the reply. A refused request's draft is discarded.
+pub fn send(edit state: State, sender: Str, line: Str) -> Text {
+  var draft = copy state
+  reply = respond(edit draft, party_named(sender), line) catch e { return "ERR {e.words()}" }
+  state = draft
+  reply
+}
+
+fn respond(edit state: State, party: Party, line: Str) -> Text {
+  match protocol.parse(party, line) {
+    :query(query) => queries.run(state, party, query)
+    :command(command) => commands.run(edit state, party, command)
+  }
+}
+
+// Returns all that this reader has been told.
+pub fn news(state: State, reader: Str) -> List<Text> {
+  party = party_named(reader)
+  List.filled_by(state.chats.latest_number(party), at => {
+    (state.chats.event_for(party, at + 1) else panic("a gap in the news")).line()
+  })
+}
