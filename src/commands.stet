@@ -2,7 +2,7 @@
 import ./protocol { Command }
 import ./refusal { Refusal }
 import ./state { Label, State }
-import ./terms { Bundle, Name, Offer, OfferId, Party, Price }
+import ./terms { Bundle, Name, OfferId, Party, Price }
 
 // Returns the reply.
 pub fn run(edit state: State, party: Party, command: Command) -> Text {
@@ -23,6 +23,7 @@ pub fn run(edit state: State, party: Party, command: Command) -> Text {
       "OK"
     }
     :offer(buyer, price, items) => "OK {make_offer(edit state, party, buyer, price, items)}"
+    :counter(id, price, items) => "OK {counter(edit state, party, id, price, items)}"
     :withdraw(id) => {
       check_not_late(state, party, id)
       state.edit_market(market => market.withdraw(party, id))
@@ -31,7 +32,7 @@ pub fn run(edit state: State, party: Party, command: Command) -> Text {
     }
     :decline(id) => {
       check_not_late(state, party, id)
-      state.edit_market(market => market.decline(party, id))
+      _ = state.edit_market(market => market.decline(party, id))
       state.chats.post(:ended(id, :declined))
       "OK"
     }
@@ -51,6 +52,17 @@ fn check_not_late(state: State, party: Party, id: OfferId) {
   if state.chats.ending_for(party, id) is some(event) { fail Refusal.late(event) }
 }
 
+// A counteroffer turns down the offer that it answers.
+fn counter(edit state: State, party: Party, id: OfferId, price: Price, items: Bundle?) -> OfferId {
+  check_not_late(state, party, id)
+  answered = state.edit_market(market => market.decline(party, id))
+  new_id = make_offer(edit state, party, id.buyer, price, items else answered.items)
+  state.chats.post(:ended(id, :countered(new_id)))
+  new_id
+}
+
+// A side has one price for a bundle, so a new offer replaces its earlier one. If the other side has
+// a price for that bundle too, the two have crossed, and both stand.
 fn make_offer(
   edit state: State,
   party: Party,
@@ -59,7 +71,25 @@ fn make_offer(
   items: Bundle,
 ) -> OfferId {
   begin_message(edit state, party, buyer)
-  offer = state.edit_market(market => market.propose(party, buyer, price, items))
+  (offer, earlier_offers) = state.edit_market(market => {
+    same_bundle = market.offers_for(:buyer(buyer)).filter(standing => standing.items == items)
+    for standing in same_bundle {
+      if standing.by == party.side() { market.withdraw(party, standing.id) }
+    }
+
+    (market.propose(party, buyer, price, items), same_bundle)
+  })
+
   state.chats.post(:offered(offer))
+  for earlier in earlier_offers {
+    state.chats.post(
+      if earlier.by == offer.by {
+        :ended(earlier.id, :replaced(offer.id))
+      } else {
+        :crossed(earlier.id, offer.id)
+      }
+    )
+  }
+
   offer.id
 }

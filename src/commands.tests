@@ -22,6 +22,47 @@ test "a request that comes too late is told what came first, but only in its own
   expect send(edit state, "bob", "DECLINE ann/1") == "ERR unknown offer ann/1"
 }
 
+test "a counteroffer ends the offer that it answers, and may change the bundle" {
+  var state = open_stall()
+  expect send(edit state, "ann", "OFFER 10 teapot") == "OK ann/1"
+  expect send(edit state, "seller", "COUNTER ann/1 20") == "OK ann/2"
+  expect send(edit state, "ann", "COUNTER 2 20 teapot cups") == "OK ann/3"
+  expect news(state, "ann")[1..] == [
+    "OFFER ann/2 seller 20.00 teapot",
+    "ENDED ann/1 countered by ann/2",
+    "OFFER ann/3 ann 20.00 cups teapot",
+    "ENDED ann/2 countered by ann/3",
+  ]
+}
+
+test "a counteroffer that's refused leaves the offer standing" {
+  var state = open_stall()
+  expect send(edit state, "ann", "OFFER 10 teapot") == "OK ann/1"
+  expect send(edit state, "seller", "COUNTER ann/1 20 lamp") == "ERR unavailable lamp"
+  expect send(edit state, "ann", "OFFERS") == "OK 1\nOFFER ann/1 ann 10.00 teapot"
+}
+
+test "a new price for the same bundle replaces the old one, and another bundle doesn't" {
+  var state = open_stall()
+  for line in ["OFFER 10 teapot cups", "OFFER 7 teapot", "OFFER 12 cups teapot"] {
+    _ = send(edit state, "ann", line)
+  }
+
+  expect send(edit state, "seller", "COUNTER ann/1 15") == "ERR late ENDED ann/1 replaced by ann/3"
+  expect send(edit state, "ann", "OFFERS")
+    == "OK 2\nOFFER ann/2 ann 7.00 teapot\nOFFER ann/3 ann 12.00 cups teapot"
+}
+
+test "offers that cross both stand, even at the same price" {
+  var state = open_stall()
+  expect send(edit state, "ann", "OFFER 10 teapot") == "OK ann/1"
+  expect send(edit state, "seller", "OFFER ann 10 teapot") == "OK ann/2"
+  expect send(edit state, "seller", "OFFER bob 10 teapot") == "OK bob/1"
+  expect news(state, "ann").last() == "CROSSED ann/1 ann/2"
+  expect news(state, "bob") == ["OFFER bob/1 seller 10.00 teapot"]
+  expect send(edit state, "ann", "OFFERS").starts_with("OK 2\n")
+}
+
 test "a refused request is told why" {
   var state = open_stall()
   expect send(edit state, "ann", "OFFER 10 teapot") == "OK ann/1"
@@ -41,6 +82,9 @@ test "a refused request is told why" {
     ("ann", "OFFER 10 cups cups", "bad bundle"),
     ("ann", "OFFER 10 Cups", "bad name"),
     ("ann", "OFFER 10 cups lamp", "unavailable lamp"),
+    ("ann", "COUNTER 1", "usage COUNTER offer price [item...]"),
+    ("ann", "COUNTER 1 5", "yours ann/1"),
+    ("bob", "COUNTER ann/1 5", "unknown offer ann/1"),
     ("ann", "WITHDRAW", "usage WITHDRAW offer"),
     ("ann", "WITHDRAW 2", "unknown offer ann/2"),
     ("ann", "WITHDRAW one", "bad offer"),

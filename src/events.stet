@@ -1,9 +1,13 @@
 // What can happen in a chat, and how each event is worded.
 import ./terms { Name, Offer, OfferId, Remark, Side }
 
-pub type Event = said(buyer: Name, by: Side, text: Remark) | offered(Offer) | ended(OfferId, Ending)
+pub type Event =
+  | said(buyer: Name, by: Side, text: Remark)
+  | offered(Offer)
+  | crossed(earlier: OfferId, later: OfferId)
+  | ended(OfferId, Ending)
 
-pub type Ending = withdrawn | declined
+pub type Ending = withdrawn | declined | countered(by: OfferId) | replaced(by: OfferId)
 
 // The buyer whose chat this belongs in.
 pub fn Event.buyer(self) -> Name {
@@ -13,7 +17,7 @@ pub fn Event.buyer(self) -> Name {
   match self {
     :said(buyer, _, _) => buyer
     :offered(offer) => offer.id.buyer
-    :ended(id, _) => id.buyer
+    :crossed(id, _) | :ended(id, _) => id.buyer
   }
 }
 
@@ -21,7 +25,7 @@ pub fn Event.buyer(self) -> Name {
 pub fn Event.ended_offer(self) -> OfferId? {
   match self {
     :ended(id, _) => id
-    :said(_, _, _) | :offered(_) => none
+    :said(_, _, _) | :offered(_) | :crossed(_, _) => none
   }
 }
 
@@ -33,6 +37,7 @@ pub fn Event.line(self) -> Text {
       maker: Text = if offer.by is :seller { "seller" } else { offer.id.buyer }
       "OFFER {offer.id} {maker} {offer.price} {offer.items.join(" ")}"
     }
+    :crossed(earlier, later) => "CROSSED {earlier} {later}"
     :ended(id, ending) => "ENDED {id} {ending.words()}"
   }
 }
@@ -41,5 +46,7 @@ fn Ending.words(self) -> Text {
   match self {
     :withdrawn => "withdrawn"
     :declined => "declined"
+    :countered(by) => "countered by {by}"
+    :replaced(by) => "replaced by {by}"
   }
 }

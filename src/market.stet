@@ -112,13 +112,15 @@ pub fn Market.withdraw(edit self, party: Party, id: OfferId) {
   @standing.retain((other, _) => other != id)
 }
 
-// Ends an offer that was made to the party.
-pub fn Market.decline(edit self, party: Party, id: OfferId) {
+// Ends an offer that was made to the party, and returns it.
+pub fn Market.decline(edit self, party: Party, id: OfferId) -> Offer {
   claim succeeds == ((old @standing).get(id) is some(offer) and is_receiver(party, offer))
   claim if succeeds { is_without(@standing, old @standing, id) }
 
-  if @find(party, id).by == party.side() { fail Refusal.own_offer(id) }
+  offer = @find(party, id)
+  if offer.by == party.side() { fail Refusal.own_offer(id) }
   @standing.retain((other, _) => other != id)
+  offer
 }
 
 // ## Terms for the claims

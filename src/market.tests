@@ -22,7 +22,7 @@ test "only its maker withdraws an offer, and only its receiver declines it" {
   expect market.decline(ann, id) fails :own_offer(_)
   expect market.withdraw(bob, id) fails :no_offer(_)
   expect market.propose(bob, "ann", 99, ["vase"]) fails :no_buyer(_)
-  market.decline(:seller, id)
+  expect market.decline(:seller, id).price == 10
   expect market.offers_for(:seller).is_empty()
 }
 

@@ -11,6 +11,7 @@ pub type Command =
   | stock(item: Name, description: Remark)
   | say(buyer: Name, text: Remark)
   | offer(buyer: Name, price: Price, items: Bundle)
+  | counter(id: OfferId, price: Price, items: Bundle?)  // With none, it's for the same items.
   | withdraw(OfferId)
   | decline(OfferId)
 
@@ -36,6 +37,7 @@ pub fn parse(party: Party, line: [u8]) -> Request {
     "STOCK" => :command(parse_stock(rest))
     "SAY" => :command(parse_say(party, rest))
     "OFFER" => :command(parse_offer(party, rest))
+    "COUNTER" => :command(parse_counter(party, rest))
     "WITHDRAW" => :command(:withdraw(parse_only_id(party, "WITHDRAW", rest)))
     "DECLINE" => :command(:decline(parse_only_id(party, "DECLINE", rest)))
     else => fail Refusal.unknown
@@ -75,6 +77,14 @@ fn parse_offer(party: Party, text: Str) -> Command {
   (price, items) = split_word(rest)
   if items.is_empty() { fail usage }
   :offer(parse_name(buyer), parse_price(price), parse_bundle(items))
+}
+
+fn parse_counter(party: Party, text: Str) -> Command {
+  (id, rest) = split_word(text)
+  (price, items) = split_word(rest)
+  if price.is_empty() { fail Refusal.usage("COUNTER offer price [item...]") }
+  bundle: Bundle? = if items.is_empty() { none } else { parse_bundle(items) }
+  :counter(parse_id(party, id), parse_price(price), bundle)
 }
 
 fn parse_only_id(party: Party, verb: Str, text: Str) -> OfferId {
