@@ -1,5 +1,6 @@
-// What's for sale and which offers stand. Other modules can change these only through the methods
-// here. A method that fails may have made some of its edits, so discard the Market then.
+// What's for sale, which offers stand and which deals have closed. Other modules can change these
+// only through the methods here. A method that fails may have made some of its edits, so discard
+// the Market then.
 import server/store
 import ./refusal { Refusal }
 import ./terms { Bundle, Name, Offer, OfferId, Party, Price }
@@ -10,8 +11,23 @@ const max_standing_offers = 20  // From each side of a chat.
 pub type Market {
   pub readonly unsold: Set<Name> = Set(),
   standing: Map<OfferId, Offer> = Map(),
+  deals: List<Offer> = [],               // The offers that were accepted, in order.
   last_numbers: Map<Name, Int> = Map(),  // The number of the latest offer in each buyer's chat.
 }
+  // **No item is in two deals.**
+  // allow(slow-guard): the deals hold no more than `max_items` items between them.
+  claim every later in 0..@deals.size {
+    every earlier in 0..later {
+      every item in @deals[earlier].items { not @deals[later].items.has(item) }
+    }
+  }
+  claim every deal in @deals {
+    every item in deal.items { not @unsold.has(item) }
+  }
+  // **A deal is final.**
+  claim every method {
+    @deals.size >= old @deals.size and @deals[..old @deals.size] == old @deals
+  }
   claim every id, offer in @standing { offer.id == id and is_used(@last_numbers, id) }
   // A standing offer can always be honored.
   claim every _, offer in @standing {
@@ -39,8 +55,9 @@ pub fn Market.new() -> Market { Market {} }
 pub fn Market.stock(edit self, item: Name) {
   claim identical(self, Market { ..old self, unsold: @unsold })
 
-  if @unsold.has(item) { fail Refusal.item_exists(item) }
-  if @unsold.size >= max_items { fail Refusal.too_many_items }
+  sold = @deals.flat_map(deal => deal.items)
+  if @unsold.has(item) or sold.has(item) { fail Refusal.item_exists(item) }
+  if @unsold.size + sold.size >= max_items { fail Refusal.too_many_items }
   @unsold.add(item)
 }
 
@@ -53,6 +70,14 @@ pub fn Market.offers_for(self, party: Party) -> List<Offer> {
   }
 
   @standing.values().filter(offer => party.is_in_chat(offer.id.buyer))
+}
+
+pub fn Market.deals_for(self, party: Party) -> List<Offer> {
+  claim if party is :buyer(buyer) {
+    every deal in result { deal.id.buyer == buyer }
+  }
+
+  @deals.filter(deal => party.is_in_chat(deal.id.buyer))
 }
 
 // An offer in another buyer's chat is refused just as if it didn't exist.
@@ -86,6 +111,8 @@ pub fn Market.propose(edit self, party: Party, buyer: Name, price: Price, items:
     }
   }
 
+  claim @deals == old @deals
+
   if not party.is_in_chat(buyer) { fail Refusal.no_buyer(buyer) }
   for item in items {
     if not @unsold.has(item) { fail Refusal.not_for_sale(item) }
@@ -107,6 +134,7 @@ pub fn Market.propose(edit self, party: Party, buyer: Name, price: Price, items:
 pub fn Market.withdraw(edit self, party: Party, id: OfferId) {
   claim succeeds == ((old @standing).get(id) is some(offer) and is_maker(party, offer))
   claim if succeeds { is_without(@standing, old @standing, id) }
+  claim identical(self, Market { ..old self, standing: @standing })
 
   if @find(party, id).by != party.side() { fail Refusal.their_offer(id) }
   @standing.retain((other, _) => other != id)
@@ -116,11 +144,54 @@ pub fn Market.withdraw(edit self, party: Party, id: OfferId) {
 pub fn Market.decline(edit self, party: Party, id: OfferId) -> Offer {
   claim succeeds == ((old @standing).get(id) is some(offer) and is_receiver(party, offer))
   claim if succeeds { is_without(@standing, old @standing, id) }
+  claim identical(self, Market { ..old self, standing: @standing })
 
   offer = @find(party, id)
   if offer.by == party.side() { fail Refusal.own_offer(id) }
   @standing.retain((other, _) => other != id)
   offer
+}
+
+// A deal, and the offers that it made impossible.
+pub data Closing { deal: Offer, lapsed: List<Offer> }
+
+pub fn Market.accept(edit self, party: Party, id: OfferId) -> Closing {
+  // **Acceptance.** It works exactly when the offer stands and was made to this party, and the deal
+  // is that very offer.
+  claim succeeds == ((old @standing).get(id) is some(offer) and is_receiver(party, offer))
+  claim if succeeds {
+    (old @standing).get(id) == result.deal and @deals == old @deals + [result.deal]
+  }
+
+  claim if fails { identical(self, old self) }
+
+  // Just its items are sold.
+  claim if succeeds {
+    every item: Name {
+      @unsold.has(item) == ((old @unsold).has(item) and not result.deal.items.has(item))
+    }
+  }
+
+  // **Lapses.** An offer goes on standing unless it has one of those items, and each one that
+  // doesn't is reported.
+  claim if succeeds {
+    every other, offer in old @standing {
+      is_impossible = any item in offer.items { result.deal.items.has(item) }
+      @standing.has(other) != is_impossible
+        and result.lapsed.has(offer) == (is_impossible and other != id)
+    }
+  }
+
+  claim every other, _ in @standing { (old @standing).has(other) }
+
+  deal = @find(party, id)
+  if deal.by == party.side() { fail Refusal.own_offer(id) }
+
+  lapsed = @standing.values().filter(offer => offer.id != id and offer.overlaps(deal))
+  @standing.retain((_, offer) => not offer.overlaps(deal))
+  @unsold.retain(item => not deal.items.has(item))
+  @deals.push(deal)
+  Closing { deal, lapsed }
 }
 
 // ## Terms for the claims

@@ -33,3 +33,27 @@ test "one side's full quota of offers doesn't stop anyone else" {
   _ = market.propose(:seller, "ann", 10, ["vase"])
   _ = market.propose(bob, "bob", 10, ["vase"])
 }
+
+test "a deal ends the offers that share an item with it, and leaves the rest" {
+  var market = stocked()
+  teapot = market.propose(ann, "ann", 10, ["teapot"])
+  set = market.propose(bob, "bob", 15, ["cups", "teapot"])
+  ask = market.propose(:seller, "ann", 20, ["teapot"])
+  vase = market.propose(bob, "bob", 5, ["vase"])
+  expect market.accept(ann, teapot.id) fails :own_offer(_)
+  expect market.accept(bob, ask.id) fails :no_offer(_)
+
+  expect market.accept(:seller, teapot.id) == Closing { deal: teapot, lapsed: [set, ask] }
+  expect market.offers_for(:seller) == [vase]
+  expect market.deals_for(ann) == [teapot] and market.deals_for(bob).is_empty()
+  expect market.accept(:seller, teapot.id) fails :no_offer(_)
+  expect market.accept(ann, ask.id) fails :no_offer(_)
+}
+
+test "an item that's sold can't be offered or stocked again" {
+  var market = stocked()
+  id = market.propose(ann, "ann", 10, ["teapot"]).id
+  _ = market.accept(:seller, id)
+  expect market.propose(:seller, "bob", 99, ["teapot"]) fails :not_for_sale("teapot")
+  expect market.stock("teapot") fails :item_exists(_)
+}

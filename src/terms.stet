@@ -28,6 +28,12 @@ pub OfferId is Shown {
 // One price for all of the items together.
 pub data Offer { id: OfferId, by: Side, price: Price, items: Bundle }
 
+pub fn Offer.overlaps(self, other: Offer) -> Bool {
+  claim result == any item in @items { other.items.has(item) }
+
+  @items.any(item => other.items.has(item))
+}
+
 // Each chat has two sides.
 pub type Side = seller | buyer
 
