@@ -1,4 +1,5 @@
 // The requests that write. Each edits a draft of the State, which is discarded if it's refused.
+import ./market { Market }
 import ./protocol { Command }
 import ./refusal { Refusal }
 import ./state { Label, State }
@@ -34,6 +35,10 @@ pub fn run(edit state: State, party: Party, command: Command) -> Text {
       check_not_late(state, party, id)
       _ = state.edit_market(market => market.decline(party, id))
       state.chats.post(:ended(id, :declined))
+      "OK"
+    }
+    :accept(ids) => {
+      accept_all(edit state, party, ids)
       "OK"
     }
   }
@@ -92,4 +97,34 @@ fn make_offer(
   }
 
   offer.id
+}
+
+// Accepts all of the offers or none, so that a combination can't be left half closed.
+fn accept_all(edit state: State, party: Party, ids: [OfferId]) {
+  for id in ids { check_not_late(state, party, id) }
+
+  (closings, unsold) = state.edit_market(market => {
+    check_compatible(market, party, ids)
+    (ids.map(id => market.accept(party, id)), copy market.unsold)
+  })
+
+  for closing in closings { state.chats.post(:dealt(closing.deal)) }
+
+  // What's left of a bundle is worked out after the last of the deals.
+  for offer in closings.flat_map(closing => closing.lapsed) {
+    sold = offer.items.filter(item => not unsold.has(item))
+    left = offer.items.filter(item => unsold.has(item))
+    state.chats.post(:ended(offer.id, :lapsed(sold, left)))
+  }
+}
+
+// The Market would refuse the second of two offers that overlap, but without saying why.
+fn check_compatible(market: Market, party: Party, ids: [OfferId]) {
+  var takers = Map<Name, OfferId>()
+  for id in ids {
+    for item in market.find(party, id).items {
+      if takers.get(item) is some(taker) { fail Refusal.overlap(taker, id) }
+      takers[item] = id
+    }
+  }
 }

@@ -63,6 +63,46 @@ test "offers that cross both stand, even at the same price" {
   expect send(edit state, "ann", "OFFERS").starts_with("OK 2\n")
 }
 
+test "an acceptance that crosses a change of mind binds nobody" {
+  (change, ending) = each(
+    ("WITHDRAW ann/1", "withdrawn"),
+    ("OFFER ann 25 teapot", "replaced by ann/2"),
+    ("OFFER ann 20 teapot", "replaced by ann/2"),
+  )
+  var state = open_stall()
+  expect send(edit state, "seller", "OFFER ann 20 teapot") == "OK ann/1"
+  expect send(edit state, "seller", change).starts_with("OK")
+  expect send(edit state, "ann", "ACCEPT 1") == "ERR late ENDED ann/1 {ending}"
+  expect send(edit state, "seller", "DEALS") == "OK 0"
+}
+
+test "whatever arrives after an acceptance is told of the deal" {
+  var state = open_stall()
+  expect send(edit state, "ann", "OFFER 10 teapot") == "OK ann/1"
+  expect send(edit state, "seller", "ACCEPT ann/1") == "OK"
+  (sender, line) =
+    each(("ann", "WITHDRAW 1"), ("seller", "ACCEPT ann/1"), ("seller", "COUNTER ann/1 9 cups"))
+  expect send(edit state, sender, line) == "ERR late DEAL ann/1 10.00 teapot"
+  expect send(edit state, "ann", "DEALS") == "OK 1\nDEAL ann/1 10.00 teapot"
+  expect send(edit state, "bob", "DEALS") == "OK 0"
+}
+
+test "a combination is accepted whole or not at all" {
+  var state = open_stall()
+  expect send(edit state, "ann", "OFFER 10 teapot") == "OK ann/1"
+  expect send(edit state, "bob", "OFFER 6 cups") == "OK bob/1"
+  expect send(edit state, "cy", "OFFER 15 teapot cups vase") == "OK cy/1"
+  expect send(edit state, "seller", "OFFER bob 9 vase") == "OK bob/2"
+  expect send(edit state, "seller", "ACCEPT ann/1 cy/1") == "ERR overlap ann/1 cy/1"
+  expect send(edit state, "seller", "ACCEPT ann/1 ann/1") == "ERR overlap ann/1 ann/1"
+  expect send(edit state, "seller", "ACCEPT ann/1 bob/2") == "ERR yours bob/2"
+  expect send(edit state, "seller", "DEALS") == "OK 0"
+
+  expect send(edit state, "seller", "ACCEPT ann/1 bob/1") == "OK"
+  expect news(state, "cy")[1..] == ["ENDED cy/1 sold cups,teapot left vase"]
+  expect send(edit state, "cy", "ITEMS") == "OK 1\nITEM vase"
+}
+
 test "a refused request is told why" {
   var state = open_stall()
   expect send(edit state, "ann", "OFFER 10 teapot") == "OK ann/1"
@@ -92,6 +132,9 @@ test "a refused request is told why" {
     ("seller", "WITHDRAW ann/1", "theirs ann/1"),
     ("seller", "DECLINE 1", "bad offer"),
     ("bob", "WITHDRAW ann/1", "unknown offer ann/1"),
+    ("ann", "ACCEPT", "usage ACCEPT offer..."),
+    ("ann", "ACCEPT 1", "yours ann/1"),
+    ("bob", "ACCEPT ann/1", "unknown offer ann/1"),
     ("ann", "SAY", "usage SAY text"),
     ("ann", "ITEMS all", "usage ITEMS"),
   ] {

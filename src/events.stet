@@ -6,17 +6,23 @@ pub type Event =
   | offered(Offer)
   | crossed(earlier: OfferId, later: OfferId)
   | ended(OfferId, Ending)
+  | dealt(Offer)
 
-pub type Ending = withdrawn | declined | countered(by: OfferId) | replaced(by: OfferId)
+pub type Ending =
+  | withdrawn
+  | declined
+  | countered(by: OfferId)
+  | replaced(by: OfferId)
+  | lapsed(sold: List<Name>, left: List<Name>)  // The two parts of its bundle, after a deal.
 
 // The buyer whose chat this belongs in.
 pub fn Event.buyer(self) -> Name {
   // An event that holds a price belongs in the chat where that price was named.
-  claim if self is :offered(offer) { result == offer.id.buyer }
+  claim if self is :offered(offer) | :dealt(offer) { result == offer.id.buyer }
 
   match self {
     :said(buyer, _, _) => buyer
-    :offered(offer) => offer.id.buyer
+    :offered(offer) | :dealt(offer) => offer.id.buyer
     :crossed(id, _) | :ended(id, _) => id.buyer
   }
 }
@@ -25,6 +31,7 @@ pub fn Event.buyer(self) -> Name {
 pub fn Event.ended_offer(self) -> OfferId? {
   match self {
     :ended(id, _) => id
+    :dealt(deal) => deal.id
     :said(_, _, _) | :offered(_) | :crossed(_, _) => none
   }
 }
@@ -39,6 +46,7 @@ pub fn Event.line(self) -> Text {
     }
     :crossed(earlier, later) => "CROSSED {earlier} {later}"
     :ended(id, ending) => "ENDED {id} {ending.words()}"
+    :dealt(deal) => "DEAL {deal.id} {deal.price} {deal.items.join(" ")}"
   }
 }
 
@@ -48,5 +56,6 @@ fn Ending.words(self) -> Text {
     :declined => "declined"
     :countered(by) => "countered by {by}"
     :replaced(by) => "replaced by {by}"
+    :lapsed(sold, left) => "sold {sold.join(",")} left {left.join(",")}".trim_suffix(" left ")
   }
 }

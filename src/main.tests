@@ -93,6 +93,23 @@ test "someone who comes back is sent the news that they missed" {
   })
 }
 
+test "a deal withdraws the offers that it makes impossible, and those buyers hear what remains" {
+  with_server(() => {
+    for buyer in ["ann", "bob", "cy"] { _ = welcome(buyer) }
+    _ = send("seller", "STOCK teapot\nSTOCK cups\nSTOCK vase")
+    _ = send("ann", "OFFER 12 teapot")
+    _ = send("bob", "OFFER 15 teapot cups")
+    _ = send("cy", "OFFER 3 vase")
+    _ = receive("seller")
+
+    expect send("seller", "ACCEPT ann/1")
+      == "OK\n#4 DEAL ann/1 12.00 teapot\n#5 ENDED bob/1 sold teapot left cups"
+    expect receive("ann") == "#2 DEAL ann/1 12.00 teapot"
+    expect receive("bob") == "#2 ENDED bob/1 sold teapot left cups\nREMAINS cups vase"
+    expect receive("cy") == ""
+  })
+}
+
 test "stock survives a power failure" {
   with_server(() => {
     expect send("seller", "STOCK teapot Blue, with a chipped lid") == "OK"

@@ -4,7 +4,7 @@ import ./terms { Bundle, Money, Name, OfferId, Party, Price, Remark }
 
 pub type Request = query(Query) | command(Command)
 
-pub type Query = items | offers
+pub type Query = items | offers | deals
 
 pub type Command =
   | invite(buyer: Name)
@@ -14,6 +14,7 @@ pub type Command =
   | counter(id: OfferId, price: Price, items: Bundle?)  // With none, it's for the same items.
   | withdraw(OfferId)
   | decline(OfferId)
+  | accept(List<OfferId>)
 
 // A connection's first line. `seen` is the number of the last news that the client already has.
 pub data Hello { key: Text, seen: Int }
@@ -33,6 +34,7 @@ pub fn parse(party: Party, line: [u8]) -> Request {
   match verb.upper_ascii() {
     "ITEMS" => parse_query(:items, "ITEMS", rest)
     "OFFERS" => parse_query(:offers, "OFFERS", rest)
+    "DEALS" => parse_query(:deals, "DEALS", rest)
     "INVITE" => :command(parse_invite(rest))
     "STOCK" => :command(parse_stock(rest))
     "SAY" => :command(parse_say(party, rest))
@@ -40,6 +42,7 @@ pub fn parse(party: Party, line: [u8]) -> Request {
     "COUNTER" => :command(parse_counter(party, rest))
     "WITHDRAW" => :command(:withdraw(parse_only_id(party, "WITHDRAW", rest)))
     "DECLINE" => :command(:decline(parse_only_id(party, "DECLINE", rest)))
+    "ACCEPT" => :command(parse_accept(party, rest))
     else => fail Refusal.unknown
   }
 }
@@ -85,6 +88,11 @@ fn parse_counter(party: Party, text: Str) -> Command {
   if price.is_empty() { fail Refusal.usage("COUNTER offer price [item...]") }
   bundle: Bundle? = if items.is_empty() { none } else { parse_bundle(items) }
   :counter(parse_id(party, id), parse_price(price), bundle)
+}
+
+fn parse_accept(party: Party, text: Str) -> Command {
+  if text.is_empty() { fail Refusal.usage("ACCEPT offer...") }
+  :accept(text.words().list().map(word => parse_id(party, word)))
 }
 
 fn parse_only_id(party: Party, verb: Str, text: Str) -> OfferId {

@@ -9,7 +9,12 @@ pub fn run(state: State, party: Party, query: Query) -> Text {
   match query {
     :items => listing(state.market().unsold.map(item => item_line(state, item)))
     :offers => listing(state.market().offers_for(party).map(offer => Event.offered(offer).line()))
+    :deals => listing(state.market().deals_for(party).map(deal => Event.dealt(deal).line()))
   }
+}
+
+pub fn remains(state: State) -> Text {
+  "REMAINS {state.market().unsold.keys().join(" ")}".trim_end()
 }
 
 fn listing(lines: [Text]) -> Text {

@@ -17,6 +17,7 @@ pub type Refusal =
   | late(Event)  // The offer has already ended, with this event.
   | own_offer(OfferId)
   | their_offer(OfferId)
+  | overlap(OfferId, OfferId)
   | not_for_sale(Name)
   | item_exists(Name)
   | too_many_items
@@ -41,6 +42,7 @@ pub fn Refusal.words(self) -> Text {
     :late(event) => "late {event.line()}"
     :own_offer(id) => "yours {id}"
     :their_offer(id) => "theirs {id}"
+    :overlap(first, second) => "overlap {first} {second}"
     :not_for_sale(item) => "unavailable {item}"
     :item_exists(item) => "exists {item}"
     :too_many_items => "limit items"

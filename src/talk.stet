@@ -12,7 +12,8 @@ import ./refusal { Refusal }
 import ./state { database }
 import ./terms { Party }
 
-const max_line_size = 2_048
+const max_hello_size = 512
+const max_line_size = 64 << 10  // An ACCEPT may name an offer for every item.
 
 pub const options: listener.Options = listener.Options {
   request_read_timeout: 60s,
@@ -22,7 +23,7 @@ pub const options: listener.Options = listener.Options {
 
 pub fn handle_connection(edit connection: listener.Connection, seller_key: KeyHash) {
   connection.mark_idle()
-  hello = protocol.parse_hello(connection.read_line(max_line_size))
+  hello = protocol.parse_hello(connection.read_line(max_hello_size))
     else return connection.send("BYE expected HELLO key\n")
   match database.state().guests.sign_in(connection.socket, hello.key, seller_key) {
     :valid(session) => converse(edit connection, session, hello.seen)
@@ -66,10 +67,15 @@ fn latest_news_for(session: Session) -> Int? {
 }
 
 fn send_news(edit connection: listener.Connection, reader: Party, first: Int, last: Int) {
+  var has_lapsed = false
   for number in first..=last {
     event = database.state().chats.event_for(reader, number) else panic("news is never removed")
     connection.send("#{number} {event.line()}\n")
+    if event is :ended(_, :lapsed(_, _)) { has_lapsed = true }
   }
+
+  // This isn't saved with the news, so a buyer who was away hears what remains now.
+  if has_lapsed and reader is :buyer(_) { connection.send("{queries.remains(database.state())}\n") }
 }
 
 fn reply_to(session: Session, line: [u8]) -> Text {
