@@ -46,6 +46,10 @@ pub fn Chats.post(edit self, event: Event) {
   @tallies.put(event.buyer(), tally)
 }
 
+pub fn Chats.extends(self, earlier: Chats) -> Bool {
+  @entries.all_old_rows(earlier.entries, _ => false)
+}
+
 pub fn Chats.latest_number(self, reader: Party) -> Int {
   match reader {
     :seller => @entries.size()

@@ -1,7 +1,7 @@
 // These tests run the real main on a simulated network, disk and clock.
 import tasks
 import server/scenarios {
-  checkpoint, power_loss, send_sigterm, set_disk_fault, start, wait, write_bytes,
+  checkpoint, close, power_loss, send_sigterm, set_disk_fault, start, wait, write_bytes,
 }
 
 with scenarios
@@ -133,6 +133,93 @@ test "a stranger is turned away, and the lines that follow aren't run" {
     expect reply.bytes() == goodbye
     expect reply.is_closed()
     expect send("seller", "ITEMS") == "OK 0"
+  })
+}
+
+// The seller has asked 20 of both Ann and Bob for the teapot, and Ann has offered 15.
+fn set_up_haggle() {
+  for buyer in ["ann", "bob"] { _ = welcome(buyer) }
+  _ = send("seller", "STOCK teapot\nOFFER ann 20 teapot\nOFFER bob 20 teapot")
+  _ = send("ann", "OFFER 15 teapot")
+  for connection in ["seller", "bob"] { _ = receive(connection) }
+}
+
+// Sends the requests at the same moment, and returns their replies without the news around them.
+fn race(requests: [(Str, Str)]) -> List<Text> {
+  simulate(only: [], () => tasks.map(requests, ((sender, line)) => {
+    lines = send(sender, line).lines().map(each_line => "{each_line}")
+    lines.first_where(reply => reply == "OK" or reply.starts_with("ERR")) else "no reply"
+  }))
+}
+
+// Returns the reply to a query on a new connection, which skips the news that it's sent first.
+fn ask_afresh(query: Str) -> Text {
+  _ = send("afresh", "HELLO {seller_key}")
+  reply = send("afresh", query)
+  close("afresh")
+  reply
+}
+
+test "when three people accept offers for one teapot at once, one of them has the deal" {
+  with_server(() => {
+    set_up_haggle()
+    replies = race([("ann", "ACCEPT 1"), ("bob", "ACCEPT 1"), ("seller", "ACCEPT ann/2")])
+    winner = replies.find("OK") else panic("nobody won")
+    for at, (id, price) in [("ann/1", 20), ("bob/1", 20), ("ann/2", 15)] {
+      if at == winner {
+        expect ask_afresh("DEALS") == "OK 1\nDEAL {id} {price}.00 teapot"
+      } else {
+        expect replies[at] == "ERR late ENDED {id} sold teapot"
+      }
+    }
+  })
+}
+
+test "when an acceptance and a withdrawal cross, both sides hear the same outcome" {
+  with_server(() => {
+    set_up_haggle()
+    replies = race([("bob", "ACCEPT 1"), ("seller", "WITHDRAW bob/1")])
+    if replies[0] == "OK" {
+      expect replies[1] == "ERR late DEAL bob/1 20.00 teapot"
+      expect ask_afresh("DEALS") == "OK 1\nDEAL bob/1 20.00 teapot"
+    } else {
+      expect replies == ["ERR late ENDED bob/1 withdrawn", "OK"]
+      expect ask_afresh("DEALS") == "OK 0"
+    }
+  })
+}
+
+test "whatever fails, a deal closes whole or not at all, and one that anyone heard of is kept" {
+  with_server(() => {
+    set_up_haggle()
+    heard = simulate(() => [send("bob", "ACCEPT 1"), receive("ann"), receive("seller")])
+    power_loss()
+    start([])
+
+    replay = send("replay", "HELLO {seller_key} 4")
+    if replay == "OK seller" {
+      expect heard.all(text => text is "" | "ERR unsaved" | "ERR unsure" | "BYE shutting down")
+      expect ask_afresh("DEALS") == "OK 0"
+      expect ask_afresh("OFFERS").starts_with("OK 3\n")
+    } else {
+      expect replay.lines()[1..].join("\n")
+        == "#5 DEAL bob/1 20.00 teapot\n#6 ENDED ann/1 sold teapot\n#7 ENDED ann/2 sold teapot"
+      expect heard[0] != "ERR unsaved"
+      expect ask_afresh("DEALS") == "OK 1\nDEAL bob/1 20.00 teapot"
+      expect ask_afresh("OFFERS") == "OK 0"
+    }
+  })
+}
+
+test "an acceptance that can't be saved tells nobody of a deal, and can be sent again" {
+  with_server(() => {
+    set_up_haggle()
+    set_disk_fault(:full)
+    expect send("bob", "ACCEPT 1") == "ERR unsaved"
+    expect receive("ann") == "" and receive("seller") == ""
+
+    set_disk_fault(:ok)
+    expect send("bob", "ACCEPT 1") == "OK\n#2 DEAL bob/1 20.00 teapot"
   })
 }
 
