@@ -1,0 +1,26 @@
+// Offers for the tests of the search.
+import random
+import ./terms { Bundle, Money, Name, Offer, OfferId, Price }
+
+// Items are named by number, and one that's repeated counts once.
+pub fn offer(number: Int, cents: Int, items: [Int]) -> Offer {
+  names: List<Name> = Set.of(items).keys().map(item => Name.of("item-{item}") else panic("a name"))
+  Offer {
+    id: OfferId { buyer: "ann", number },
+    by: :buyer,
+    price: Price.of(Money.units(cents)) else panic("a price"),
+    items: Bundle.of(names.sorted()) else panic("a bundle"),
+  }
+}
+
+// Each item has a going rate, and each offer is within 30% of that for a few items at random.
+pub fn random_offers(seed: u64, count: Size, item_count: Size, max_bundle: Size) -> List<Offer> {
+  var rng = random.new(seed), offers = List<Offer>()
+  rates = List.filled_by(item_count, _ => 200 + rng.below(3_000))
+  for number in 1..=count {
+    items = Set.of(List.filled_by(1 + rng.below(max_bundle), _ => rng.below(item_count))).keys()
+    offers.push(offer(number, items.sum(item => rates[item]) * (70 + rng.below(61)) / 100, items))
+  }
+
+  offers
+}

@@ -1,0 +1,109 @@
+// Splits offers into groups that don't compete with each other, so each can be searched by itself.
+import ./terms { Name, Offer }
+
+// An offer as the search sees it.
+pub data Bid {
+  position: Size,  // Where the offer is in the list that was split.
+  cents: Int,
+  items: List<Size>,  // The tangle's numbers for its items, in order.
+}
+
+// Bids that are linked by the items that they share. Items are numbered breadth first, so those in
+// one bundle tend to be close together.
+pub data Tangle { item_count: Size, bids: List<Bid> }
+
+pub fn split(offers: [Offer]) -> List<Tangle> {
+  var bidders = Map<Name, List<Size>>()
+  for position, offer in offers {
+    for item in offer.items { bidders.get_or_insert(item, []).push(position) }
+  }
+
+  var is_placed = List.filled(offers.size, false), tangles = List<Tangle>()
+  for position, offer in offers {
+    if not is_placed[position] {
+      tangles.push(gather(offers, bidders, offer.items[0], edit is_placed))
+    }
+  }
+
+  tangles
+}
+
+// Returns the tangle that has this item.
+fn gather(
+  offers: [Offer],
+  bidders: Map<Name, List<Size>>,
+  first: Name,
+  edit is_placed: List<Bool>,
+) -> Tangle {
+  var items: List<Name> = [first], numbers = Map<Name, Size>(), bids = List<Bid>(), next = 0
+  numbers[first] = 0
+  while next < items.size {
+    for position in bidders.get(items[next]) else panic("each item came from an offer") {
+      if replace(edit is_placed[position], true) { continue }
+
+      var bid = Bid { position, cents: offers[position].price.units, items: [] }
+      for item in offers[position].items {
+        number = numbers.get_or_insert(item, items.size)
+        if number == items.size { items.push(item) }
+        bid.items.push(number)
+      }
+
+      bid.items.sort()
+      bids.push(bid)
+    }
+
+    next += 1
+  }
+
+  Tangle { item_count: items.size, bids }
+}
+
+// Returns a worth in cents for each item, such that no bid pays more than its items are worth. So
+// no combination can bring in more than the worth of the items that it uses. Any such worths make
+// the search right, and lower ones make it quicker.
+pub fn Tangle.appraise(self) -> List<Int> {
+  var worths =
+    @estimate_worths().map(worth => worth.floor().to_int() else panic("a worth is finite"))
+  for bid in @bids {
+    shortfall = bid.cents - bid.items.sum(item => worths[item])
+    if shortfall > 0 { worths[bid.items[0]] += shortfall }
+  }
+
+  worths
+}
+
+const rounds = 400
+
+// Holds a mock auction (subgradient descent on the Lagrangian dual). In each round, every bid that
+// pays more than its items' prices asks for them. An item's price rises if several ask and falls if
+// none does, by steps that shrink.
+fn Tangle.estimate_worths(self) -> List<F64> {
+  var prices = List.filled(@item_count, 0.0)
+  for bid in @bids {
+    for item in bid.items {
+      prices[item] = max(prices[item], F64(bid.cents) / F64(bid.items.size))
+    }
+  }
+
+  var best_prices = copy prices, lowest_bound = F64.infinity(), pace = 0.3
+  for _ in 0..rounds {
+    var bound = prices.sum(), excess_demand = List.filled(@item_count, -1.0)
+    for bid in @bids {
+      surplus = F64(bid.cents) - bid.items.sum(item => prices[item])
+      if surplus <= 0.0 { continue }
+      bound += surplus
+      for item in bid.items { excess_demand[item] += 1.0 }
+    }
+
+    if bound < lowest_bound {
+      lowest_bound = bound
+      best_prices = prices
+    }
+
+    step = pace * lowest_bound / max(excess_demand.sum(demand => demand * demand), 1.0)
+    for item, demand in excess_demand { prices[item] = max(prices[item] + step * demand, 0.0) }
+    pace *= 0.98
+  }
+
+  best_prices
+}
