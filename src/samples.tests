@@ -24,3 +24,10 @@ pub fn random_offers(seed: u64, count: Size, item_count: Size, max_bundle: Size)
 
   offers
 }
+
+// Tries every combination, and returns the most cents that one with no shared item pays.
+pub fn most_by_brute_force(offers: [Offer]) -> Int {
+  first = offers.first() else return 0
+  compatible = offers[1..].filter(other => other.items.all(item => not first.items.has(item)))
+  max(most_by_brute_force(offers[1..]), first.price.units + most_by_brute_force(compatible))
+}
