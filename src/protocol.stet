@@ -4,7 +4,7 @@ import ./terms { Bundle, Money, Name, OfferId, Party, Price, Remark }
 
 pub type Request = query(Query) | command(Command)
 
-pub type Query = items | offers | deals
+pub type Query = items | offers | deals | best
 
 pub type Command =
   | invite(buyer: Name)
@@ -35,6 +35,7 @@ pub fn parse(party: Party, line: [u8]) -> Request {
     "ITEMS" => parse_query(:items, "ITEMS", rest)
     "OFFERS" => parse_query(:offers, "OFFERS", rest)
     "DEALS" => parse_query(:deals, "DEALS", rest)
+    "BEST" => parse_query(:best, "BEST", rest)
     "INVITE" => :command(parse_invite(rest))
     "STOCK" => :command(parse_stock(rest))
     "SAY" => :command(parse_say(party, rest))

@@ -1,7 +1,10 @@
 // The requests that only read.
+import cores
 import ./events { Event }
 import ./protocol { Query }
+import ./refusal { Refusal }
 import ./state { State }
+import ./suggestions
 import ./terms { Name, Party }
 
 // Returns the reply.
@@ -10,6 +13,15 @@ pub fn run(state: State, party: Party, query: Query) -> Text {
     :items => listing(state.market().unsold.map(item => item_line(state, item)))
     :offers => listing(state.market().offers_for(party).map(offer => Event.offered(offer).line()))
     :deals => listing(state.market().deals_for(party).map(deal => Event.dealt(deal).line()))
+    :best => {
+      party.check_is_seller()
+      standing = state.market().offers_for(party)
+
+      // The chats carry on during the search. If one of its offers ends meanwhile, accepting the
+      // combination is refused whole.
+      suggestion = cores.compute(() => suggestions.suggest(standing)) else fail Refusal.busy
+      "OK {suggestion.words()}"
+    }
   }
 }
 

@@ -12,6 +12,7 @@ pub type Refusal =
   | bad_offer_id
   | seller_only
   | signed_out  // The buyer has been given a new key.
+  | busy        // The search for a combination was canceled, or had no turn.
   | no_buyer(Name)
   | no_offer(OfferId)
   | late(Event)  // The offer has already ended, with this event.
@@ -37,6 +38,7 @@ pub fn Refusal.words(self) -> Text {
     :bad_offer_id => "bad offer"
     :seller_only => "seller only"
     :signed_out => "signed out"
+    :busy => "busy"
     :no_buyer(buyer) => "unknown buyer {buyer}"
     :no_offer(id) => "unknown offer {id}"
     :late(event) => "late {event.line()}"

@@ -1,0 +1,59 @@
+// Suggests which of the buyers' offers the seller should accept together.
+import ./packing
+import ./tangles
+import ./terms { Money, Offer }
+
+// These keep the hardest search to a few seconds, and some tens of megabytes.
+const max_steps = 20_000_000
+const max_width = 32_768
+
+// No combination pays more than `ceiling`, so this one is the best if that equals `total`.
+pub data Suggestion { offers: List<Offer>, total: Money, ceiling: Money }
+
+pub fn suggest(standing: [Offer]) -> Suggestion {
+  // **No overlaps.** This holds because the search's answer is checked.
+  claim every later in 0..result.offers.size {
+    every earlier in 0..later {
+      every item in result.offers[earlier].items { not result.offers[later].items.has(item) }
+    }
+  }
+
+  // The seller could accept each of them, and would get the total that she's shown.
+  claim every offer in result.offers { standing.has(offer) and offer.by is :buyer }
+  claim result.total == result.offers.sum(offer => offer.price)
+
+  bids = standing.filter(offer => offer.by is :buyer)
+  (positions, ceiling) = search(bids)
+  offers = positions.map(position => bids[position])
+  if not are_apart(offers) { panic("the search chose offers that overlap") }
+  Suggestion { offers, total: offers.sum(offer => offer.price), ceiling }
+}
+
+// Returns the positions of the chosen bids, in order, and the most that any choice could pay.
+fn search(bids: [Offer]) -> (List<Size>, Money) {
+  groups = tangles.split(bids)
+  steps_per_draft = 1 + groups.sum(tangle => tangle.item_count + tangle.bids.size)
+  width = (max_steps / steps_per_draft).clamp(1, max_width)
+  packings = groups.map(tangle => packing.pack(tangle, width))
+  (
+    packings.flat_map(found => found.positions).sorted(),
+    Money.units(packings.sum(found => found.ceiling)),
+  )
+}
+
+fn are_apart(offers: [Offer]) -> Bool {
+  every later in 0..offers.size {
+    every earlier in 0..later { not offers[earlier].overlaps(offers[later]) }
+  }
+}
+
+pub fn Suggestion.words(self) -> Text {
+  var words: Text = if @total == @ceiling {
+    "best {@total}"
+  } else {
+    "good {@total} at-most {@ceiling}"
+  }
+
+  for offer in @offers { words.add(" {offer.id}") }
+  words
+}
