@@ -1,0 +1,172 @@
+// Plays random haggles through the protocol, beside a model that shares no code with the server.
+import random
+import ./stall { news, open_stall, send }
+import ./state { State }
+
+const buyers: List<Text> = ["ann", "bob", "cy"]
+const wares: List<Text> = ["cups", "jug", "lamp", "teapot", "vase"]
+
+type Verb = offer | counter | withdraw | decline | accept
+
+// `id` is ignored by an offer, and `buyer` by the rest.
+data Step { sender: Text, verb: Verb, buyer: Text, id: Text, price: Int, items: List<Text> }
+
+// Often names an offer that has ended, is yet to be made or is in another chat.
+fn random_step(edit rng: random.Rng) -> Step {
+  buyer = buyers[rng.below(3)]
+  sender: Text = match rng.below(8) {
+    0..=2 => "seller"
+    3 => buyers[rng.below(3)]
+    else => buyer
+  }
+
+  Step {
+    sender,
+    verb: if rng.below(2) == 0 { :offer } else { Verb.all[rng.below(5)] },
+    buyer: if sender == "seller" { buyer } else { sender },
+    id: "{buyer}/{1 + rng.below(6)}",
+    price: 1 + rng.below(30),
+    items: Set.of(List.filled_by(1 + rng.below(2), _ => wares[rng.below(5)])).keys().sorted(),
+  }
+}
+
+fn Step.line(self) -> Text {
+  terms = "{@price} {@items.join(" ")}"
+  match @verb {
+    :offer => if @sender == "seller" { "OFFER {@buyer} {terms}" } else { "OFFER {terms}" }
+    :counter => "COUNTER {@id} {terms}"
+    :withdraw | :decline | :accept => "{@verb.name} {@id}"
+  }
+}
+
+fn stall_with_wares() -> State {
+  var stall = open_stall()
+  for item in ["jug", "lamp"] { expect send(edit stall, "seller", "STOCK {item}") == "OK" }
+  stall
+}
+
+// ## The model
+
+data Note { id: Text, buyer: Text, from: Text, to: Text, price: Int, items: List<Text> }
+
+data Model { made: List<Note> = [], ended: Set<Text> = Set(), deals: List<Note> = [] }
+
+fn Model.is_available(self, items: [Text]) -> Bool {
+  not @deals.any(deal => deal.items.any(item => items.has(item)))
+}
+
+fn Model.standing(self) -> List<Note> {
+  @made.filter(note => not @ended.has(note.id) and @is_available(note.items))
+}
+
+// Returns whether the step is allowed.
+fn Model.play(edit self, step: Step) -> Bool {
+  if step.verb is :offer { return @add_offer(step, step.buyer) }
+
+  standing = @standing()
+  named = standing.first_where(note => note.id == step.id) else return false
+  if step.sender != if step.verb is :withdraw { named.from } else { named.to } { return false }
+  if step.verb is :counter and not @add_offer(step, named.buyer) { return false }
+  if step.verb is :accept { @deals.push(named) }
+  @ended.add(named.id)
+  true
+}
+
+fn Model.add_offer(edit self, step: Step, buyer: Text) -> Bool {
+  if not @is_available(step.items) { return false }
+  for note in @standing() {
+    if note.buyer == buyer and note.from == step.sender and note.items == step.items {
+      @ended.add(note.id)
+    }
+  }
+
+  id = "{buyer}/{@made.count(note => note.buyer == buyer) + 1}"
+  to: Text = if step.sender == "seller" { buyer } else { "seller" }
+  @made.push(Note { id, buyer, from: step.sender, to, price: step.price, items: step.items })
+  true
+}
+
+fn most_money(bids: [Note]) -> Int {
+  first = bids.first() else return 0
+  compatible = bids[1..].filter(bid => not bid.items.any(item => first.items.has(item)))
+  max(most_money(bids[1..]), first.price + most_money(compatible))
+}
+
+fn listing(lines: [Text]) -> Text { "OK {lines.size}" + lines.map(line => "\n{line}").join("") }
+
+// Returns the offers that someone would take to be standing, going by their news alone.
+fn standing_by_news(lines: [Text]) -> List<Text> {
+  lines.filter(line => {
+    id = line.words().get(1) else panic("no id")
+    line.starts_with("OFFER ")
+      and not lines.any(
+        other => other.starts_with("ENDED {id} ") or other.starts_with("DEAL {id} ")
+      )
+  })
+}
+
+fn expect_agreement(edit stall: State, model: Model) {
+  for reader in buyers + ["seller"] {
+    offers = model.standing()
+      .filter(note => reader == note.from or reader == note.to)
+      .map(note => "OFFER {note.id} {note.from} {note.price}.00 {note.items.join(" ")}")
+    deals = model.deals
+      .filter(note => reader == note.from or reader == note.to)
+      .map(note => "DEAL {note.id} {note.price}.00 {note.items.join(" ")}")
+    expect send(edit stall, reader, "OFFERS") == listing(offers)
+    expect send(edit stall, reader, "DEALS") == listing(deals)
+    expect standing_by_news(news(stall, reader)) == offers
+    expect news(stall, reader).filter(line => line.starts_with("DEAL ")) == deals
+  }
+
+  most = most_money(model.standing().filter(note => note.to == "seller"))
+  expect send(edit stall, "seller", "BEST").starts_with("OK best {most}.00")
+}
+
+test "every reply, listing and piece of news agrees with the model" (seed: u64) {
+  var rng = random.new(seed), stall = stall_with_wares(), model = Model {}
+  for turn in 1..=40 {
+    step = random_step(edit rng)
+    expect send(edit stall, step.sender, step.line()).starts_with("OK") == model.play(step)
+    if turn % 10 == 0 { expect_agreement(edit stall, model) }
+  }
+
+  // The suggestion can be accepted as it's given, and leaves no buyer's offer standing.
+  suggestion = send(edit stall, "seller", "BEST")
+  ids = suggestion.words().list()[3..].join(" ")
+  if not ids.is_empty() { expect send(edit stall, "seller", "ACCEPT {ids}") == "OK" }
+  expect send(edit stall, "seller", "BEST") == "OK best 0.00"
+}
+
+// ## Privacy
+
+// Returns all that Ann sees of a haggle in which the other chats' prices are raised by `markup`.
+fn seen_by_ann(seed: u64, markup: Int) -> List<Text> {
+  var rng = random.new(seed), stall = stall_with_wares(), seen = List<Text>()
+  for _ in 0..40 {
+    var step = random_step(edit rng)
+    is_in_her_chat = if step.verb is :offer {
+      step.buyer == "ann"
+    } else {
+      step.id.starts_with("ann/")
+    }
+
+    if not is_in_her_chat { step.price += markup }
+    reply = send(edit stall, step.sender, step.line())
+    if step.sender == "ann" { seen.push(reply) }
+  }
+
+  for query in ["ITEMS", "OFFERS", "DEALS", "BEST"] { seen.push(send(edit stall, "ann", query)) }
+  seen + news(stall, "ann")
+}
+
+test "what a buyer sees doesn't depend on anyone else's prices" (seed: u64) {
+  expect seen_by_ann(seed, 0) == seen_by_ann(seed, 500)
+}
+
+test "no line makes the server panic" (sender_is_seller: Bool, verb: Verb, rest: Text) {
+  var stall = open_stall()
+  reply = send(edit stall, if sender_is_seller { "seller" } else { "ann" }, "{verb.name} {rest}")
+  expect reply.starts_with("OK") or reply.starts_with("ERR ")
+  expect not reply.contains("\n")
+}
