@@ -2,7 +2,7 @@
 import ./market { Market }
 import ./protocol { Command }
 import ./refusal { Refusal }
-import ./state { Label, State }
+import ./state { State }
 import ./terms { Bundle, Name, OfferId, Party, Price }
 
 // Returns the reply.
@@ -14,8 +14,7 @@ pub fn run(edit state: State, party: Party, command: Command) -> Text {
     }
     :stock(item, description) => {
       party.check_is_seller()
-      state.edit_market(market => market.stock(item))
-      state.labels.insert(item, Label { description })
+      state.market.stock(item, description)
       "OK"
     }
     :say(buyer, text) => {
@@ -27,13 +26,13 @@ pub fn run(edit state: State, party: Party, command: Command) -> Text {
     :counter(id, price, items) => "OK {counter(edit state, party, id, price, items)}"
     :withdraw(id) => {
       check_not_late(state, party, id)
-      state.edit_market(market => market.withdraw(party, id))
+      state.market.withdraw(party, id)
       state.chats.post(:ended(id, :withdrawn))
       "OK"
     }
     :decline(id) => {
       check_not_late(state, party, id)
-      _ = state.edit_market(market => market.decline(party, id))
+      _ = state.market.decline(party, id)
       state.chats.post(:ended(id, :declined))
       "OK"
     }
@@ -60,7 +59,7 @@ fn check_not_late(state: State, party: Party, id: OfferId) {
 // A counteroffer turns down the offer that it answers.
 fn counter(edit state: State, party: Party, id: OfferId, price: Price, items: Bundle?) -> OfferId {
   check_not_late(state, party, id)
-  answered = state.edit_market(market => market.decline(party, id))
+  answered = state.market.decline(party, id)
   new_id = make_offer(edit state, party, id.buyer, price, items else answered.items)
   state.chats.post(:ended(id, :countered(new_id)))
   new_id
@@ -76,17 +75,14 @@ fn make_offer(
   items: Bundle,
 ) -> OfferId {
   begin_message(edit state, party, buyer)
-  (offer, earlier_offers) = state.edit_market(market => {
-    same_bundle = market.offers_for(:buyer(buyer)).filter(standing => standing.items == items)
-    for standing in same_bundle {
-      if standing.by == party.side() { market.withdraw(party, standing.id) }
-    }
+  same_bundle = state.market.offers_for(:buyer(buyer)).filter(earlier => earlier.items == items)
+  for earlier in same_bundle {
+    if earlier.by == party.side() { state.market.withdraw(party, earlier.id) }
+  }
 
-    (market.propose(party, buyer, price, items), same_bundle)
-  })
-
+  offer = state.market.propose(party, buyer, price, items)
   state.chats.post(:offered(offer))
-  for earlier in earlier_offers {
+  for earlier in same_bundle {
     state.chats.post(
       if earlier.by == offer.by {
         :ended(earlier.id, :replaced(offer.id))
@@ -102,18 +98,15 @@ fn make_offer(
 // Accepts all of the offers or none, so that a combination can't be left half closed.
 fn accept_all(edit state: State, party: Party, ids: [OfferId]) {
   for id in ids { check_not_late(state, party, id) }
+  check_compatible(state.market, party, ids)
 
-  (closings, unsold) = state.edit_market(market => {
-    check_compatible(market, party, ids)
-    (ids.map(id => market.accept(party, id)), copy market.unsold)
-  })
-
+  closings = ids.map(id => state.market.accept(party, id))
   for closing in closings { state.chats.post(:dealt(closing.deal)) }
 
   // What's left of a bundle is worked out after the last of the deals.
   for offer in closings.flat_map(closing => closing.lapsed) {
-    sold = offer.items.filter(item => not unsold.has(item))
-    left = offer.items.filter(item => unsold.has(item))
+    sold = offer.items.filter(item => not state.market.is_for_sale(item))
+    left = offer.items.filter(item => state.market.is_for_sale(item))
     state.chats.post(:ended(offer.id, :lapsed(sold, left)))
   }
 }

@@ -1,75 +1,132 @@
 // What's for sale, which offers stand and which deals have closed. Other modules can change these
-// only through the methods here. A method that fails may have made some of its edits, so discard
-// the Market then.
+// only through the methods here.
 import server/store
 import ./refusal { Refusal }
-import ./terms { Bundle, Name, Offer, OfferId, Party, Price }
+import ./terms { Bundle, Name, Offer, OfferId, Party, Price, Remark }
 
 const max_items = 1_000
 const max_standing_offers = 20  // From each side of a chat.
 
-pub type Market {
-  pub readonly unsold: Set<Name> = Set(),
-  standing: Map<OfferId, Offer> = Map(),
-  deals: List<Offer> = [],               // The offers that were accepted, in order.
-  last_numbers: Map<Name, Int> = Map(),  // The number of the latest offer in each buyer's chat.
+pub data Item { description: Remark, deal: OfferId? = none }
+
+data OfferIndexes { buyer: store.Index<Name>, item: store.Index<Name> }
+
+OfferIndexes is store.Indexes<OfferId, Offer> {
+  fn add_keys(edit self, _id: OfferId, offer: Offer) {
+    claim every item: Name {
+      @item.has(item) == ((old @item).has(item) or offer.items.has(item))
+    }
+
+    claim every buyer: Name {
+      @buyer.has(buyer) == ((old @buyer).has(buyer) or buyer == offer.id.buyer)
+    }
+
+    @buyer.add(offer.id.buyer)
+    for item in offer.items { @item.add(item) }
+  }
 }
-  // **No item is in two deals.**
-  // allow(slow-guard): the deals hold no more than `max_items` items between them.
-  claim every later in 0..@deals.size {
-    every earlier in 0..later {
-      every item in @deals[earlier].items { not @deals[later].items.has(item) }
+
+type Offers = store.Table<OfferId, Offer, store.InMemory, OfferIndexes>
+
+pub type Market {
+  items: store.Table<Name, Item> = store.Table(),
+  standing: Offers = store.Table(),
+  deals: store.Table<OfferId, Offer> = store.Table(),  // The offers that were accepted.
+  // Of the latest offer in each buyer's chat.
+  last_numbers: store.Table<Name, Int> = store.Table(),
+}
+
+pub Market is store.Tables
+
+// ## What every change has to keep true
+// state.stet has these proved of each change that's saved.
+
+pub spec fn Market.is_valid(self) -> Bool {
+  // A standing offer can always be honored.
+  offers_are_possible = every id: OfferId {
+    if @standing.row(id) is some(offer) {
+      offer.id == id
+        and is_used(@last_numbers, id)
+        and @deals.row(id) is none
+        and every item in offer.items { is_unsold(@items, item) }
     }
   }
-  claim every deal in @deals {
-    every item in deal.items { not @unsold.has(item) }
+
+  // Each item of a deal is marked as sold in that deal.
+  deals_are_marked = every id: OfferId {
+    if @deals.row(id) is some(deal) {
+      is_used(@last_numbers, id) and every item in deal.items { is_sold_in(@items, item, id) }
+    }
   }
+
+  offers_are_possible and deals_are_marked
+}
+
+spec fn Market.follows(self, earlier: Market) -> Bool {
   // **A deal is final.**
-  claim every method {
-    @deals.size >= old @deals.size and @deals[..old @deals.size] == old @deals
+  deals_are_kept = every id: OfferId {
+    earlier.deals.row(id) is none or @deals.row(id) == earlier.deals.row(id)
   }
-  claim every id, offer in @standing { offer.id == id and is_used(@last_numbers, id) }
-  // A standing offer can always be honored.
-  claim every _, offer in @standing {
-    every item in offer.items { @unsold.has(item) }
-  }
+
   // **An id names one exact offer.** Its terms never change, and once it has ended, nothing stands
   // under that id again.
-  claim every method {
-    every id: OfferId {
-      if is_used(old @last_numbers, id) {
-        is_used(@last_numbers, id)
-          and (not @standing.has(id) or @standing.get(id) == (old @standing).get(id))
-      }
+  ids_are_kept = every id: OfferId {
+    if is_used(earlier.last_numbers, id) {
+      is_used(@last_numbers, id)
+        and (@standing.row(id) is none or @standing.row(id) == earlier.standing.row(id))
     }
   }
 
-pub Market is store.Row
-
-fn is_used(last_numbers: Map<Name, Int>, id: OfferId) -> Bool {
-  id.number <= (last_numbers.get(id.buyer) else 0)
+  deals_are_kept and ids_are_kept
 }
+
+pub spec fn is_sound_change(before: Market, after: Market) -> Bool {
+  if before.is_valid() { after.is_valid() and after.follows(before) }
+}
+
+// **No item is in two deals.**
+pub proof fn nothing_is_sold_twice(market: Market, first: OfferId, second: OfferId, item: Name) {
+  require market.is_valid()
+  claim if market.deals.row(first) is some(one) and market.deals.row(second) is some(other) {
+    first == second or not (one.items.has(item) and other.items.has(item))
+  }
+}
+
+// ## Stocking
 
 pub fn Market.new() -> Market { Market {} }
 
-pub fn Market.stock(edit self, item: Name) {
-  claim identical(self, Market { ..old self, unsold: @unsold })
+pub fn Market.stock(edit self, item: Name, description: Remark) {
+  claim identical(self, Market { ..old self, items: @items })
+  claim is_sound_change(old self, self)
 
-  sold = @deals.flat_map(deal => deal.items)
-  if @unsold.has(item) or sold.has(item) { fail Refusal.item_exists(item) }
-  if @unsold.size + sold.size >= max_items { fail Refusal.too_many_items }
-  @unsold.add(item)
+  if @items.has(item) { fail Refusal.item_exists(item) }
+  if @items.size() >= max_items { fail Refusal.too_many_items }
+  @items.insert(item, Item { description })
 }
 
 // ## Looking
 
-// Returns the standing offers that this party may see, oldest first.
+pub fn Market.unsold(self) -> List<(Name, Item)> {
+  @items.all().to_list().filter(((_, item)) => item.deal is none)
+}
+
+pub fn Market.is_for_sale(self, item: Name) -> Bool {
+  claim result == is_unsold(@items, item)
+
+  @items.get(item) is some(found) and found.deal is none
+}
+
+// Returns the standing offers that this party may see, in the order of their ids.
 pub fn Market.offers_for(self, party: Party) -> List<Offer> {
   claim if party is :buyer(buyer) {
     every offer in result { offer.id.buyer == buyer }
   }
 
-  @standing.values().filter(offer => party.is_in_chat(offer.id.buyer))
+  match party {
+    :seller => @standing.all().values()
+    :buyer(buyer) => @standing.all_with_key(it => it.buyer, buyer).values()
+  }
 }
 
 pub fn Market.deals_for(self, party: Party) -> List<Offer> {
@@ -77,16 +134,17 @@ pub fn Market.deals_for(self, party: Party) -> List<Offer> {
     every deal in result { deal.id.buyer == buyer }
   }
 
-  @deals.filter(deal => party.is_in_chat(deal.id.buyer))
+  @deals.all().values().filter(deal => party.is_in_chat(deal.id.buyer))
 }
 
 // An offer in another buyer's chat is refused just as if it didn't exist.
 pub fn Market.find(self, party: Party, id: OfferId) -> Offer {
-  claim succeeds == (@standing.has(id) and (party is :seller or party == :buyer(id.buyer)))
-  claim if succeeds { @standing.get(id) == result } else { fails Refusal.no_offer(_) }
+  claim succeeds
+    == (@standing.row(id) is some(offer) and (is_maker(party, offer) or is_receiver(party, offer)))
+  claim if succeeds { @standing.row(id) == result } else { fails Refusal.no_offer(_) }
 
-  if not party.is_in_chat(id.buyer) { fail Refusal.no_offer(id) }
-  @standing.get(id) else fail Refusal.no_offer(id)
+  if @standing.get(id) is some(offer) and party.is_in_chat(offer.id.buyer) { return offer }
+  fail Refusal.no_offer(id)
 }
 
 // ## Haggling
@@ -95,60 +153,65 @@ pub fn Market.find(self, party: Party, id: OfferId) -> Offer {
 pub fn Market.propose(edit self, party: Party, buyer: Name, price: Price, items: Bundle) -> Offer {
   // Nobody can make an offer in someone else's name.
   claim if succeeds {
-    result.id.buyer == buyer
+    is_maker(party, result)
+      and result.id.buyer == buyer
       and result.price == price
       and result.items == items
-      and party == if result.by is :seller { Party.seller } else { Party.buyer(buyer) }
   }
 
   claim if succeeds {
-    not is_used(old @last_numbers, result.id) and @standing.get(result.id) == result
+    not is_used(old @last_numbers, result.id)
+      and @standing.row(result.id) == result
+      and @standing.differs_only_at(old @standing, result.id)
   }
 
-  claim if succeeds {
-    every id: OfferId {
-      id == result.id or @standing.get(id) == (old @standing).get(id)
-    }
-  }
-
-  claim @deals == old @deals
+  claim identical(@deals, old @deals)
+  claim is_sound_change(old self, self)
 
   if not party.is_in_chat(buyer) { fail Refusal.no_buyer(buyer) }
   for item in items {
-    if not @unsold.has(item) { fail Refusal.not_for_sale(item) }
+    if not @is_for_sale(item) { fail Refusal.not_for_sale(item) }
   }
 
   by = party.side()
-  if @standing.count((id, offer) => id.buyer == buyer and offer.by == by) >= max_standing_offers {
+  if @offers_for(:buyer(buyer)).count(offer => offer.by == by) >= max_standing_offers {
     fail Refusal.too_many_offers
   }
 
   id = OfferId { buyer, number: (@last_numbers.get(buyer) else 0) + 1 }
   offer = Offer { id, by, price, items }
-  @last_numbers[buyer] = id.number
-  @standing[id] = offer
+  @last_numbers.put(buyer, id.number)
+  @standing.insert(id, offer)
   offer
 }
 
 // Ends one of the party's own offers.
 pub fn Market.withdraw(edit self, party: Party, id: OfferId) {
-  claim succeeds == ((old @standing).get(id) is some(offer) and is_maker(party, offer))
-  claim if succeeds { is_without(@standing, old @standing, id) }
+  claim succeeds == ((old @standing).row(id) is some(offer) and is_maker(party, offer))
+  claim if succeeds {
+    @standing.row(id) is none and @standing.differs_only_at(old @standing, id)
+  }
+
   claim identical(self, Market { ..old self, standing: @standing })
+  claim is_sound_change(old self, self)
 
   if @find(party, id).by != party.side() { fail Refusal.their_offer(id) }
-  @standing.retain((other, _) => other != id)
+  @standing.remove(id)
 }
 
 // Ends an offer that was made to the party, and returns it.
 pub fn Market.decline(edit self, party: Party, id: OfferId) -> Offer {
-  claim succeeds == ((old @standing).get(id) is some(offer) and is_receiver(party, offer))
-  claim if succeeds { is_without(@standing, old @standing, id) }
+  claim succeeds == ((old @standing).row(id) is some(offer) and is_receiver(party, offer))
+  claim if succeeds {
+    @standing.row(id) is none and @standing.differs_only_at(old @standing, id)
+  }
+
   claim identical(self, Market { ..old self, standing: @standing })
+  claim is_sound_change(old self, self)
 
   offer = @find(party, id)
   if offer.by == party.side() { fail Refusal.own_offer(id) }
-  @standing.retain((other, _) => other != id)
+  @standing.remove(id)
   offer
 }
 
@@ -158,43 +221,117 @@ pub data Closing { deal: Offer, lapsed: List<Offer> }
 pub fn Market.accept(edit self, party: Party, id: OfferId) -> Closing {
   // **Acceptance.** It works exactly when the offer stands and was made to this party, and the deal
   // is that very offer.
-  claim succeeds == ((old @standing).get(id) is some(offer) and is_receiver(party, offer))
+  claim succeeds == ((old @standing).row(id) is some(offer) and is_receiver(party, offer))
   claim if succeeds {
-    (old @standing).get(id) == result.deal and @deals == old @deals + [result.deal]
+    (old @standing).row(id) == result.deal
+      and @deals.row(id) == result.deal
+      and @deals.differs_only_at(old @deals, id)
   }
 
   claim if fails { identical(self, old self) }
+  claim is_sound_change(old self, self)
 
   // Just its items are sold.
   claim if succeeds {
     every item: Name {
-      @unsold.has(item) == ((old @unsold).has(item) and not result.deal.items.has(item))
+      is_unsold(@items, item) == (is_unsold(old @items, item) and not result.deal.items.has(item))
     }
   }
 
   // **Lapses.** An offer goes on standing unless it has one of those items, and each one that
   // doesn't is reported.
-  claim if succeeds {
-    every other, offer in old @standing {
-      is_impossible = any item in offer.items { result.deal.items.has(item) }
-      @standing.has(other) != is_impossible
-        and result.lapsed.has(offer) == (is_impossible and other != id)
+  claim if succeeds and (old self).is_valid() {
+    every other: OfferId {
+      if (old @standing).row(other) is some(offer) {
+        is_impossible = any item in offer.items { result.deal.items.has(item) }
+        (@standing.row(other) is none) == is_impossible
+          and result.lapsed.has(offer) == (is_impossible and other != id)
+      } else {
+        @standing.row(other) is none
+      }
     }
   }
-
-  claim every other, _ in @standing { (old @standing).has(other) }
 
   deal = @find(party, id)
   if deal.by == party.side() { fail Refusal.own_offer(id) }
 
-  lapsed = @standing.values().filter(offer => offer.id != id and offer.overlaps(deal))
-  @standing.retain((_, offer) => not offer.overlaps(deal))
-  @unsold.retain(item => not deal.items.has(item))
-  @deals.push(deal)
+  @standing.remove(id)
+  @deals.insert(id, deal)
+  mark_sold(edit @items, deal.items, id)
+
+  rivals = ids_with_any(@standing, deal.items)
+  lapsed = rivals.map(rival => @standing.get(rival) else panic("it was just found"))
+  remove_all(edit @standing, rivals)
   Closing { deal, lapsed }
 }
 
+fn mark_sold(edit items: store.Table<Name, Item>, names: [Name], id: OfferId) {
+  claim every name: Name {
+    if names.has(name) {
+      is_sold_in(items, name, id)
+    } else {
+      items.row(name) == (old items).row(name)
+    }
+  }
+
+  for done, name in names {
+    invariant every other: Name {
+      if names[..done].has(other) {
+        is_sold_in(items, other, id)
+      } else {
+        items.row(other) == (old items).row(other)
+      }
+    }
+
+    item = items.get(name) else panic("an offer's items are in stock")
+    items.put(name, Item { ..item, deal: id })
+  }
+}
+
+fn ids_with_any(offers: Offers, items: [Name]) -> List<OfferId> {
+  claim every id: OfferId { result.has(id) == has_any(offers, id, items) }
+
+  var ids = Set<OfferId>()
+  for done, item in items {
+    invariant every id: OfferId { ids.has(id) == has_any(offers, id, items[..done]) }
+
+    ids.extend(offers.all_with_key(it => it.item, item).keys())
+  }
+
+  ids.keys()
+}
+
+fn remove_all(edit offers: Offers, ids: [OfferId]) {
+  claim every id: OfferId {
+    offers.row(id) == if ids.has(id) { none } else { (old offers).row(id) }
+  }
+
+  for done, id in ids {
+    invariant every other: OfferId {
+      offers.row(other) == if ids[..done].has(other) { none } else { (old offers).row(other) }
+    }
+
+    offers.remove(id)
+  }
+}
+
 // ## Terms for the claims
+
+spec fn is_used(last_numbers: store.Table<Name, Int>, id: OfferId) -> Bool {
+  id.number <= (last_numbers.row(id.buyer) else 0)
+}
+
+spec fn is_unsold(items: store.Table<Name, Item>, name: Name) -> Bool {
+  items.row(name) is some(item) and item.deal is none
+}
+
+spec fn is_sold_in(items: store.Table<Name, Item>, name: Name, id: OfferId) -> Bool {
+  items.row(name) is some(item) and item.deal == id
+}
+
+spec fn has_any(offers: Offers, id: OfferId, items: [Name]) -> Bool {
+  offers.row(id) is some(offer) and any item in items { offer.items.has(item) }
+}
 
 spec fn is_maker(party: Party, offer: Offer) -> Bool {
   if offer.by is :seller { party is :seller } else { party == :buyer(offer.id.buyer) }
@@ -202,9 +339,4 @@ spec fn is_maker(party: Party, offer: Offer) -> Bool {
 
 spec fn is_receiver(party: Party, offer: Offer) -> Bool {
   if offer.by is :buyer { party is :seller } else { party == :buyer(offer.id.buyer) }
-}
-
-spec fn is_without(after: Map<OfferId, Offer>, before: Map<OfferId, Offer>, id: OfferId) -> Bool {
-  not after.has(id)
-    and every other: OfferId { other == id or after.get(other) == before.get(other) }
 }

@@ -3,7 +3,7 @@ const bob: Party = :buyer("bob")
 
 fn stocked() -> Market {
   var market = Market.new()
-  for item in ["teapot", "cups", "vase"] { market.stock(item) }
+  for item in ["teapot", "cups", "vase"] { market.stock(item, "") }
   market
 }
 
@@ -43,7 +43,7 @@ test "a deal ends the offers that share an item with it, and leaves the rest" {
   expect market.accept(ann, teapot.id) fails :own_offer(_)
   expect market.accept(bob, ask.id) fails :no_offer(_)
 
-  expect market.accept(:seller, teapot.id) == Closing { deal: teapot, lapsed: [set, ask] }
+  expect market.accept(:seller, teapot.id) == Closing { deal: teapot, lapsed: [ask, set] }
   expect market.offers_for(:seller) == [vase]
   expect market.deals_for(ann) == [teapot] and market.deals_for(bob).is_empty()
   expect market.accept(:seller, teapot.id) fails :no_offer(_)
@@ -55,5 +55,5 @@ test "an item that's sold can't be offered or stocked again" {
   id = market.propose(ann, "ann", 10, ["teapot"]).id
   _ = market.accept(:seller, id)
   expect market.propose(:seller, "bob", 99, ["teapot"]) fails :not_for_sale("teapot")
-  expect market.stock("teapot") fails :item_exists(_)
+  expect market.stock("teapot", "") fails :item_exists(_)
 }

@@ -94,6 +94,12 @@ fn most_money(bids: [Note]) -> Int {
 
 fn listing(lines: [Text]) -> Text { "OK {lines.size}" + lines.map(line => "\n{line}").join("") }
 
+// Listings are in order of buyer, and then of number.
+fn id_of(line: Text) -> (Text, Int) {
+  (buyer, number) = (line.words().get(1) else panic("no id")).cut('/')
+  (buyer, number?.to_int() else panic("no number"))
+}
+
 // Returns the offers that someone would take to be standing, going by their news alone.
 fn standing_by_news(lines: [Text]) -> List<Text> {
   lines.filter(line => {
@@ -113,8 +119,8 @@ fn expect_agreement(edit stall: State, model: Model) {
     deals = model.deals
       .filter(note => reader == note.from or reader == note.to)
       .map(note => "DEAL {note.id} {note.price}.00 {note.items.join(" ")}")
-    expect send(edit stall, reader, "OFFERS") == listing(offers)
-    expect send(edit stall, reader, "DEALS") == listing(deals)
+    expect send(edit stall, reader, "OFFERS") == listing(offers.sorted_by(id_of))
+    expect send(edit stall, reader, "DEALS") == listing(deals.sorted_by(id_of))
     expect standing_by_news(news(stall, reader)) == offers
     expect news(stall, reader).filter(line => line.starts_with("DEAL ")) == deals
   }

@@ -1,6 +1,7 @@
 // The requests that only read.
 import cores
 import ./events { Event }
+import ./market { Item }
 import ./protocol { Query }
 import ./refusal { Refusal }
 import ./state { State }
@@ -10,12 +11,12 @@ import ./terms { Name, Party }
 // Returns the reply.
 pub fn run(state: State, party: Party, query: Query) -> Text {
   match query {
-    :items => listing(state.market().unsold.map(item => item_line(state, item)))
-    :offers => listing(state.market().offers_for(party).map(offer => Event.offered(offer).line()))
-    :deals => listing(state.market().deals_for(party).map(deal => Event.dealt(deal).line()))
+    :items => listing(state.market.unsold().map(((name, item)) => item_line(name, item)))
+    :offers => listing(state.market.offers_for(party).map(offer => Event.offered(offer).line()))
+    :deals => listing(state.market.deals_for(party).map(deal => Event.dealt(deal).line()))
     :best => {
       party.check_is_seller()
-      standing = state.market().offers_for(party)
+      standing = state.market.offers_for(party)
 
       // The chats carry on during the search. If one of its offers ends meanwhile, accepting the
       // combination is refused whole.
@@ -26,7 +27,7 @@ pub fn run(state: State, party: Party, query: Query) -> Text {
 }
 
 pub fn remains(state: State) -> Text {
-  "REMAINS {state.market().unsold.keys().join(" ")}".trim_end()
+  "REMAINS {state.market.unsold().map(((name, _)) => name).join(" ")}".trim_end()
 }
 
 fn listing(lines: [Text]) -> Text {
@@ -35,7 +36,4 @@ fn listing(lines: [Text]) -> Text {
   reply
 }
 
-fn item_line(state: State, item: Name) -> Text {
-  label = state.labels.get(item) else panic("every item has a label")
-  "ITEM {item} {label.description}".trim_end()
-}
+fn item_line(name: Name, item: Item) -> Text { "ITEM {name} {item.description}".trim_end() }

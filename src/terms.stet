@@ -19,7 +19,7 @@ pub type Bundle = List<Name>
 // Each chat numbers its own offers, so an id shows nothing of the other chats.
 pub data OfferId { buyer: Name, number: Int }
 
-pub OfferId is Bytes
+pub OfferId is Bytes, Ordered
 
 pub OfferId is Shown {
   fn text(self) -> Text { "{@buyer}/{@number}" }
