@@ -12,6 +12,10 @@ pub fn run(edit state: State, party: Party, command: Command) -> Text {
       party.check_is_seller()
       "OK {state.guests.invite(buyer)}"
     }
+    :rekey(buyer) => {
+      party.check_is_seller()
+      "OK {state.guests.rekey(buyer)}"
+    }
     :stock(item, description) => {
       party.check_is_seller()
       state.market.stock(item, description)

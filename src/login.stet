@@ -45,11 +45,21 @@ pub fn Guests.new() -> Guests { Guests {} }
 
 pub fn Guests.has(self, buyer: Name) -> Bool { @invitations.has(buyer) }
 
-// Returns the buyer's key, which replaces any that they had.
+// Returns the new buyer's key. A name is never given out twice, or a second Ann would read the
+// first one's chat.
 pub fn Guests.invite(edit self, buyer: Name) -> Text {
-  if buyer == Party.seller.title() { fail Refusal.bad_name }
-  if @invitations.size() >= max_buyers and not @has(buyer) { fail Refusal.too_many_buyers }
+  if buyer == Party.seller.title() or @has(buyer) { fail Refusal.name_taken(buyer) }
+  if @invitations.size() >= max_buyers { fail Refusal.too_many_buyers }
+  @issue_key(buyer)
+}
 
+// Returns a key that replaces the buyer's old one.
+pub fn Guests.rekey(edit self, buyer: Name) -> Text {
+  if not @has(buyer) { fail Refusal.no_buyer(buyer) }
+  @issue_key(buyer)
+}
+
+fn Guests.issue_key(edit self, buyer: Name) -> Text {
   key = codec.hex(Random.bytes(16))
   @invitations.put(buyer, Invitation { key: hash_key(key) })
   key

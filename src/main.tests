@@ -37,15 +37,24 @@ test "a buyer can look, but can't stock or invite" {
     _ = welcome("ann")
     expect send("ann", "STOCK junk") == "ERR seller only"
     expect send("ann", "INVITE bob") == "ERR seller only"
+    expect send("ann", "REKEY ann") == "ERR seller only"
     expect send("ann", "ITEMS") == "OK 0"
-    expect send("seller", "INVITE seller") == "ERR bad name"
+  })
+}
+
+test "a second buyer can't be given a name that's in use" {
+  with_server(() => {
+    _ = welcome("ann")
+    expect send("seller", "INVITE ann") == "ERR exists ann"
+    expect send("seller", "INVITE seller") == "ERR exists seller"
+    expect send("seller", "REKEY bob") == "ERR unknown buyer bob"
   })
 }
 
 test "a new key locks out the old one, even on an open connection" {
   with_server(() => {
     old_key = welcome("ann")
-    new_key = send("seller", "INVITE ann").trim_prefix("OK ")
+    new_key = send("seller", "REKEY ann").trim_prefix("OK ")
     expect receive("ann") == "BYE key replaced"
     expect send("thief", "HELLO {old_key}") == "BYE wrong key"
     expect send("phone", "HELLO {new_key}") == "OK ann"
@@ -57,7 +66,7 @@ test "a request that's overtaken by a new key is refused" {
     _ = welcome("ann")
     set_disk_fault(:slow(500ms))
     (_, reply) = tasks.all(
-      () => send("seller", "INVITE ann"),
+      () => send("seller", "REKEY ann"),
       () => {
         wait(200ms)
         send("ann", "SAY too late")

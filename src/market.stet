@@ -100,7 +100,7 @@ pub fn Market.stock(edit self, item: Name, description: Remark) {
   claim identical(self, Market { ..old self, items: @items })
   claim is_sound_change(old self, self)
 
-  if @items.has(item) { fail Refusal.item_exists(item) }
+  if @items.has(item) { fail Refusal.name_taken(item) }
   if @items.size() >= max_items { fail Refusal.too_many_items }
   @items.insert(item, Item { description })
 }

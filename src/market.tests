@@ -55,5 +55,5 @@ test "an item that's sold can't be offered or stocked again" {
   id = market.propose(ann, "ann", 10, ["teapot"]).id
   _ = market.accept(:seller, id)
   expect market.propose(:seller, "bob", 99, ["teapot"]) fails :not_for_sale("teapot")
-  expect market.stock("teapot", "") fails :item_exists(_)
+  expect market.stock("teapot", "") fails :name_taken(_)
 }

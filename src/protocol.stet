@@ -8,6 +8,7 @@ pub type Query = items | offers | deals | best
 
 pub type Command =
   | invite(buyer: Name)
+  | rekey(buyer: Name)
   | stock(item: Name, description: Remark)
   | say(buyer: Name, text: Remark)
   | offer(buyer: Name, price: Price, items: Bundle)
@@ -36,7 +37,8 @@ pub fn parse(party: Party, line: [u8]) -> Request {
     "OFFERS" => parse_query(:offers, "OFFERS", rest)
     "DEALS" => parse_query(:deals, "DEALS", rest)
     "BEST" => parse_query(:best, "BEST", rest)
-    "INVITE" => :command(parse_invite(rest))
+    "INVITE" => :command(:invite(parse_only_buyer("INVITE", rest)))
+    "REKEY" => :command(:rekey(parse_only_buyer("REKEY", rest)))
     "STOCK" => :command(parse_stock(rest))
     "SAY" => :command(parse_say(party, rest))
     "OFFER" => :command(parse_offer(party, rest))
@@ -59,9 +61,9 @@ fn parse_query(query: Query, form: Str, rest: Str) -> Request {
   :query(query)
 }
 
-fn parse_invite(text: Str) -> Command {
-  [buyer] = text.words().list() else fail Refusal.usage("INVITE buyer")
-  :invite(parse_name(buyer))
+fn parse_only_buyer(verb: Str, text: Str) -> Name {
+  [buyer] = text.words().list() else fail Refusal.usage("{verb} buyer")
+  parse_name(buyer)
 }
 
 fn parse_stock(text: Str) -> Command {

@@ -20,7 +20,7 @@ pub type Refusal =
   | their_offer(OfferId)
   | overlap(OfferId, OfferId)
   | not_for_sale(Name)
-  | item_exists(Name)
+  | name_taken(Name)
   | too_many_items
   | too_many_buyers
   | too_many_messages
@@ -46,7 +46,7 @@ pub fn Refusal.words(self) -> Text {
     :their_offer(id) => "theirs {id}"
     :overlap(first, second) => "overlap {first} {second}"
     :not_for_sale(item) => "unavailable {item}"
-    :item_exists(item) => "exists {item}"
+    :name_taken(name) => "exists {name}"
     :too_many_items => "limit items"
     :too_many_buyers => "limit buyers"
     :too_many_messages => "limit messages"
