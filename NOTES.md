@@ -19,3 +19,21 @@
 5. A suggested combination never includes overlapping bundles, and one that's called the best is.
 6. Buyers never see each other's prices.
 7. A deal that anyone was told of is never undone, even by a crash.
+
+## Other rules
+- Commands may be in any case, but names are lower case. No buyer may be called `seller`.
+- The seller's key is 16 to 256 ASCII characters with no spaces. Without one, the server won't start.
+- A person may be connected several times at once, and each connection gets all of their news.
+- Offers don't expire. They go on standing when their maker disconnects or is given a new key.
+- The seller may offer the same item to several buyers. The first to accept has it.
+- Each offer stands by itself, so several of one buyer's offers may be suggested and accepted together.
+- A counteroffer to an offer that has ended is refused, and doesn't become a new offer.
+- An offer in another buyer's chat is refused in the same way whether or not it exists.
+- Nobody is told who bought an item, or for how much, apart from the two sides of the deal.
+- Each item is one of a kind. It can't be renamed or taken off sale, and its name is never used again.
+- Buyers aren't told of new stock until they ask, or are sent what remains.
+- A side that has used up its messages can still accept, decline and withdraw.
+- Text with a control character, or a mark that changes its direction, is refused.
+- Listings are in order of item name, or of buyer and then offer number.
+- If several combinations pay the same, `BEST` may give any of them.
+- A connection is closed if it takes a minute to sign in or to finish a line, or sends one over 64 KB.
