@@ -274,15 +274,7 @@ fn mark_sold(edit items: store.Table<Name, Item>, names: [Name], id: OfferId) {
     }
   }
 
-  for done, name in names {
-    invariant every other: Name {
-      if names[..done].has(other) {
-        is_sold_in(items, other, id)
-      } else {
-        items.row(other) == (old items).row(other)
-      }
-    }
-
+  for name in names {
     item = items.get(name) else panic("an offer's items are in stock")
     items.put(name, Item { ..item, deal: id })
   }
@@ -306,13 +298,7 @@ fn remove_all(edit offers: Offers, ids: [OfferId]) {
     offers.row(id) == if ids.has(id) { none } else { (old offers).row(id) }
   }
 
-  for done, id in ids {
-    invariant every other: OfferId {
-      offers.row(other) == if ids[..done].has(other) { none } else { (old offers).row(other) }
-    }
-
-    offers.remove(id)
-  }
+  for id in ids { offers.remove(id) }
 }
 
 // ## Terms for the claims
