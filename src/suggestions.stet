@@ -10,7 +10,7 @@ const max_width = 32_768
 // No combination pays more than `ceiling`, so this one is the best if that equals `total`.
 pub data Suggestion { offers: List<Offer>, total: Money, ceiling: Money }
 
-pub fn suggest(standing: [Offer]) -> Suggestion {
+pub fn suggest(standing: [Offer], steps: Size = max_steps) -> Suggestion {
   // **No overlaps.** This holds because the search's answer is checked.
   claim every later in 0..result.offers.size {
     every earlier in 0..later {
@@ -23,17 +23,17 @@ pub fn suggest(standing: [Offer]) -> Suggestion {
   claim result.total == result.offers.sum(offer => offer.price)
 
   bids = standing.filter(offer => offer.by is :buyer)
-  (positions, ceiling) = search(bids)
+  (positions, ceiling) = search(bids, steps)
   offers = positions.map(position => bids[position])
   if not are_apart(offers) { panic("the search chose offers that overlap") }
   Suggestion { offers, total: offers.sum(offer => offer.price), ceiling }
 }
 
 // Returns the positions of the chosen bids, in order, and the most that any choice could pay.
-fn search(bids: [Offer]) -> (List<Size>, Money) {
+fn search(bids: [Offer], steps: Size) -> (List<Size>, Money) {
   groups = tangles.split(bids)
   steps_per_draft = 1 + groups.sum(tangle => tangle.item_count + tangle.bids.size)
-  width = (max_steps / steps_per_draft).clamp(1, max_width)
+  width = (steps / steps_per_draft).clamp(1, max_width)
   packings = groups.map(tangle => packing.pack(tangle, width))
   (
     packings.flat_map(found => found.positions).sorted(),

@@ -1,4 +1,5 @@
-import ./samples { offer, random_offers }
+import random
+import ./samples { most_by_brute_force, offer, random_offers }
 
 test "the check rejects offers that share an item" {
   expect are_apart([offer(1, 5, [1, 2]), offer(2, 5, [3])])
@@ -13,4 +14,64 @@ test "a busy stall's best combination is found for certain" {
 test "a combination that may not be the best says how much more there could be" {
   suggestion = Suggestion { offers: [offer(4, 950, [1])], total: 9.5, ceiling: 9.75 }
   expect suggestion.words() == "good 9.50 at-most 9.75 ann/4"
+}
+
+fn cents_in(word: Str) -> Int { Money.read(word)?.units else panic("it isn't money") }
+
+// Checks what the seller is told against the most cents that any combination pays. Returns whether
+// the combination was called the best.
+fn expect_honest(suggestion: Suggestion, most: Int) -> Bool {
+  match suggestion.words().words().list() {
+    ["best", total, ..] => {
+      expect cents_in(total) == most
+      true
+    }
+    ["good", total, "at-most", ceiling, ..] => {
+      expect 0 < cents_in(total) <= most <= cents_in(ceiling)
+      false
+    }
+    else => panic("it's neither best nor good")
+  }
+}
+
+test "a search that gives up short of the most money doesn't say that it has the best" {
+  var shortfalls = 0
+  for seed in 1..=20 {
+    offers = random_offers(u64(seed), 14, 9, 4)
+    most = most_by_brute_force(offers)
+    suggestion = suggest(offers, steps: 1)
+    _ = expect_honest(suggestion, most)
+    if suggestion.total.units < most { shortfalls += 1 }
+  }
+
+  expect shortfalls > 0
+}
+
+// The three kinds are one tangle, several tangles, and items that don't fit in one word of bits.
+test "whatever its budget, the seller is told the truth" (seed: u64) {
+  for (item_count, max_bundle) in [(9, 4), (30, 3), (300, 20)] {
+    offers = random_offers(seed, 12, item_count, max_bundle)
+    most = most_by_brute_force(offers)
+    for steps in [1, 100, 1_000] { _ = expect_honest(suggest(offers, steps), most) }
+    expect expect_honest(suggest(offers), most)
+  }
+}
+
+// There are too many offers here to try every combination. But each is for neighbors on one shelf,
+// so the most that the first n items can fetch follows from the most for fewer.
+test "the best for a long shelf of neighboring bundles is found" (seed: u64) {
+  var rng = random.new(seed), offers = List<Offer>(), most: List<Int> = [0]
+  for end in 1..=80 {
+    most.push(most[end - 1])
+    for _ in 0..2 {
+      size = 1 + rng.below(min(end, 5))
+      cents = size * (70 + rng.below(61))
+      offers.push(offer(offers.size + 1, cents, List.filled_by(size, at => end - size + at)))
+      most[end] = max(most[end], most[end - size] + cents)
+    }
+  }
+
+  rng.shuffle(edit offers)
+  expect expect_honest(suggest(offers), most[80])
+  _ = expect_honest(suggest(offers, steps: 1), most[80])
 }
