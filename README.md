@@ -84,8 +84,10 @@ the start, so a client that reconnects misses nothing. Each later line gets one 
 
 An offer's id is its chat and a number, as in `ann/2`, which Ann may shorten to `2`.
 
-With hundreds of offers that overlap each other, `BEST` may stop searching after a second or two. It
-then replies `OK good total at-most ceiling offer...`, and no combination pays more than that ceiling.
+With hundreds of offers that overlap each other, `BEST` may give up its search. It then replies
+`OK good total at-most ceiling offer...`, and no combination pays more than that ceiling. The limit is
+on its work and not on the clock: searches that used it up have taken from 1 to 7 seconds. The chats
+carry on meanwhile, but the connection that asked gets nothing more until its reply.
 
 News arrives between replies, and goes to both sides of its chat. Each reader has their own numbers.
 

@@ -1,8 +1,10 @@
 // Runs the built server at its largest sizes, on real sockets, and kills it after the deals close.
+// Then times its longest kind of search.
 import exec
 import net
 import random
 import settings
+import tasks
 import server/listener { Connection }
 
 const seller_key = "the-sellers-own-key"
@@ -11,13 +13,16 @@ fn check(holds: Bool, what: Str) {
   if not holds { panic("wrong: {what}") }
 }
 
-fn start_server(port: net.Port) -> exec.Child {
+fn start_server(port: net.Port, folder: Str) -> exec.Child {
   program = Env.get("PROGRAM") else panic("PROGRAM isn't set")
   command = exec.any_program(program, ["--listen", "127.0.0.1:{port}"])
   options = exec.Start {
     output: :pipe,
     error: :inherit,
-    env: [exec.Variable { name: "SELLER_KEY", value: seller_key }],
+    env: [
+      exec.Variable { name: "SELLER_KEY", value: seller_key },
+      exec.Variable { name: "DATA", value: folder },
+    ],
   }
 
   :started(server) = exec.start(command, options) else panic("the server didn't start")
@@ -28,12 +33,16 @@ fn start_server(port: net.Port) -> exec.Child {
 fn read_line(edit client: Connection) -> Text { client.read_line(1 << 20).utf8_lossy() }
 
 // Returns the first line of the reply, and skips any news that comes before it.
-fn ask(edit client: Connection, request: Str) -> Text {
-  client.send("{request}\n")
+fn read_reply(edit client: Connection) -> Text {
   loop {
     line = read_line(edit client)
     if not line.starts_with("#") and not line.starts_with("REMAINS") { return line }
   }
+}
+
+fn ask(edit client: Connection, request: Str) -> Text {
+  client.send("{request}\n")
+  read_reply(edit client)
 }
 
 fn ask_ok(edit client: Connection, request: Str) -> Text {
@@ -53,11 +62,15 @@ fn sign_in(socket: net.Conn, key: Str) -> Connection {
   client
 }
 
+fn random_bundle(edit rng: random.Rng, size: Int, item_count: Int) -> Text {
+  var items = Set<Text>()
+  while items.size < size { items.add(rng.below(item_count).zero_pad(32)) }
+  items.keys().join(" ")
+}
+
 // Returns a price and 20 items.
 fn random_terms(edit rng: random.Rng) -> Text {
-  var items = Set<Text>()
-  while items.size < 20 { items.add(rng.below(1_000).zero_pad(32)) }
-  "{900_000_000 + rng.below(100_000_001)} {items.keys().join(" ")}"
+  "{900_000_000 + rng.below(100_000_001)} {random_bundle(edit rng, 20, 1_000)}"
 }
 
 fn fill_stall(edit seller: Connection, port: net.Port) {
@@ -99,18 +112,64 @@ fn accept_best(edit seller: Connection) -> List<Text> {
   deals
 }
 
-fn main() {
-  port = settings.port("PORT") else panic("PORT isn't set")
-  first_server = start_server(port)
+fn run_largest_market(port: net.Port) {
+  first_server = start_server(port, "largest")
   first_socket = net.connect("127.0.0.1", port)
   var seller = sign_in(first_socket, seller_key)
   fill_stall(edit seller, port)
   deals = accept_best(edit seller)
   _ = exec.stop(first_server, :kill, 10s)
 
-  second_server = start_server(port)
+  second_server = start_server(port, "largest")
   second_socket = net.connect("127.0.0.1", port)
   seller = sign_in(second_socket, seller_key)
   check(ask_listing(edit seller, "DEALS") == deals, "the deals after a kill")
   check(exec.stop(second_server, :term, 10s) is :exited(0), "the exit code after SIGTERM")
+}
+
+// Makes 500 offers for one to four of 200 items. Every item fetches about the same, so few
+// combinations can be ruled out early.
+fn crowd_stall(edit seller: Connection, port: net.Port) {
+  for item in 0..200 { _ = ask_ok(edit seller, "STOCK {item.zero_pad(32)}") }
+
+  var rng = random.new(1)
+  for number in 0..25 {
+    socket = net.connect("127.0.0.1", port)
+    var buyer = sign_in(socket, ask_ok(edit seller, "INVITE buyer-{number}"))
+    for _ in 0..20 {
+      size = 1 + rng.below(4)
+      _ = ask_ok(
+        edit buyer,
+        "OFFER {size * 100 + rng.below(10)} {random_bundle(edit rng, size, 200)}",
+      )
+    }
+  }
+}
+
+fn run_longest_search(port: net.Port) {
+  server = start_server(port, "crowded")
+  (sellers_socket, buyers_socket) = (net.connect("127.0.0.1", port), net.connect("127.0.0.1", port))
+  var seller = sign_in(sellers_socket, seller_key)
+  var buyer = sign_in(buyers_socket, ask_ok(edit seller, "INVITE ann"))
+  crowd_stall(edit seller, port)
+
+  started = Clock.monotonic()
+  seller.send("BEST\n")
+  seller.flush()
+  _ = tasks.sleep(100ms)
+  _ = ask_ok(edit buyer, "SAY Still there?")
+  chat_time = Clock.monotonic() - started
+  reply = read_reply(edit seller)
+  search_time = Clock.monotonic() - started
+
+  check(reply.starts_with("OK good "), "a search that should use up its budget: {reply}")
+  check(search_time < 30s, "the time of a search: {search_time}")  // It allows for a slow machine.
+  check(chat_time < search_time / 2, "a chat held up by a search: {chat_time} of {search_time}")
+  _ = exec.stop(server, :kill, 10s)
+}
+
+fn main() {
+  port = settings.port("PORT") else panic("PORT isn't set")
+  run_largest_market(port)
+  run_longest_search(port)
 }
