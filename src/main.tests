@@ -119,6 +119,41 @@ test "a deal withdraws the offers that it makes impossible, and those buyers hea
   })
 }
 
+test "a buyer who comes back to a lapse hears what remains now, wherever it is in their news" {
+  with_server(() => {
+    key = welcome("bob")
+    _ = welcome("ann")
+    _ = send("seller", "STOCK teapot\nSTOCK cups\nSTOCK vase")
+    _ = send("bob", "OFFER 15 teapot cups")
+    close("bob")
+    _ = send("ann", "OFFER 12 teapot")
+    _ = send("seller", "ACCEPT ann/1\nSAY bob Sorry\nOFFER bob 4 cups\nWITHDRAW bob/2\nSTOCK jug")
+
+    news = [
+      "#1 OFFER bob/1 bob 15.00 cups teapot",
+      "#2 ENDED bob/1 sold teapot left cups",
+      "#3 SAID seller bob Sorry",
+      "#4 OFFER bob/2 seller 4.00 cups",
+      "#5 ENDED bob/2 withdrawn",
+    ]
+    for seen in 0..5 {
+      remains = if seen < 2 { "\nREMAINS cups jug vase" } else { "" }
+      expect send("phone {seen}", "HELLO {key} {seen}")
+        == "OK bob\n{news[seen..].join("\n")}{remains}"
+    }
+  })
+}
+
+test "what remains is told once, whoever made the offers that lapsed, and even if it's nothing" {
+  with_server(() => {
+    set_up_haggle()
+    expect send("ann", "ACCEPT 1")
+      == "OK\n#4 DEAL ann/1 20.00 teapot\n#5 ENDED ann/2 sold teapot\nREMAINS"
+    expect receive("bob") == "#2 ENDED bob/1 sold teapot\nREMAINS"
+    expect send("bob", "SAY Pity") == "OK\n#3 SAID bob seller Pity"
+  })
+}
+
 test "stock survives a power failure" {
   with_server(() => {
     expect send("seller", "STOCK teapot Blue, with a chipped lid") == "OK"
