@@ -55,6 +55,10 @@ pub fn Guests.invite(edit self, buyer: Name) -> Text {
 
 // Returns a key that replaces the buyer's old one.
 pub fn Guests.rekey(edit self, buyer: Name) -> Text {
+  claim succeeds == (old self).has(buyer)
+  claim if succeeds { @invitations.row(buyer)?.key == hash_key(result) }
+  claim @invitations.differs_only_at(old @invitations, buyer)
+
   if not @has(buyer) { fail Refusal.no_buyer(buyer) }
   @issue_key(buyer)
 }
@@ -81,6 +85,10 @@ pub fn Guests.sign_in(
 }
 
 fn Guests.session_for(self, key: KeyHash, seller_key: KeyHash) -> Session? {
+  // Only the seller's key signs in as the seller, and only a buyer's current key as that buyer.
+  claim (result?.party == Party.seller) == (key == seller_key)
+  claim if result is some(session) { session.key == key and @admits(session) }
+
   if key == seller_key { return Session { party: :seller, key } }
   (buyer, _) = try @invitations.find(it => it.key, key)
   Session { party: :buyer(buyer), key }
@@ -88,6 +96,12 @@ fn Guests.session_for(self, key: KeyHash, seller_key: KeyHash) -> Session? {
 
 // A connection can outlive its key, so ask this of the same State that a request reads or edits.
 pub fn Guests.admits(self, session: Session) -> Bool {
+  claim if session.party is :buyer(buyer) {
+    result == (@invitations.row(buyer) is some(invitation) and invitation.key == session.key)
+  } else {
+    result
+  }
+
   match session.party {
     :seller => true
     :buyer(buyer) => @invitations.get(buyer)?.key == session.key

@@ -8,8 +8,13 @@ import tasks
 import server/listener
 import server/saved_state
 import ./login
+import ./queries
 import ./state { database }
 import ./talk
+
+// Requests reach the State only through talk.respond, which checks the sender's key.
+claim never uses saved_state.Database.change except [talk.respond]
+claim never uses queries.run except [talk.respond]
 
 data Options is cli.Cli {
   listen: net.Address,  // where the seller and the buyers connect

@@ -76,6 +76,27 @@ test "a request that's overtaken by a new key is refused" {
   })
 }
 
+// The thief doesn't read their news, so the server is stuck sending it when the key is replaced,
+// with their next request already waiting.
+test "a request that was held back until after a new key is refused" {
+  with_server(() => {
+    key = welcome("ann")
+    close("ann")
+    _ = send("seller", "STOCK teapot")
+    for _ in 0..20 {
+      _ = send("seller", "SAY ann {"x".repeat(1_000)}\n".repeat(10).trim())
+    }
+
+    request = each("OFFERS", "DEALS", "ITEMS", "ACCEPT 1")
+    _ = write_bytes("thief", "HELLO {key}\n{request}\n", 0s)
+    wait(1s)
+    _ = send("seller", "REKEY ann\nOFFER ann 20 teapot")
+
+    lines = receive("thief").lines().filter(line => not line.contains(" SAID seller ann x"))
+    expect lines == ["OK ann", "ERR signed out", "BYE key replaced"]
+  })
+}
+
 test "each chat reaches just its two sides, however long they've been silent" {
   with_server(() => {
     for buyer in ["ann", "bob"] { _ = welcome(buyer) }

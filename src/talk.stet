@@ -91,6 +91,15 @@ fn reply_to(session: Session, line: [u8]) -> Text {
 }
 
 fn respond(session: Session, line: [u8]) -> Text {
+  // A request runs in its sender's name, and only on a State in which their key is still good.
+  claim before queries.run(state, party, _) {
+    party == session.party and state.guests.admits(session)
+  }
+
+  claim before commands.run(state, party, _) {
+    party == session.party and state.guests.admits(session)
+  }
+
   match protocol.parse(session.party, line) {
     :query(query) => {
       state = database.state()
