@@ -55,7 +55,9 @@ pub spec fn Market.is_valid(self) -> Bool {
   // Each item of a deal is marked as sold in that deal.
   deals_are_marked = every id: OfferId {
     if @deals.row(id) is some(deal) {
-      is_used(@last_numbers, id) and every item in deal.items { is_sold_in(@items, item, id) }
+      deal.id == id
+        and is_used(@last_numbers, id)
+        and every item in deal.items { is_sold_in(@items, item, id) }
     }
   }
 
@@ -97,6 +99,11 @@ pub proof fn nothing_is_sold_twice(market: Market, first: OfferId, second: Offer
 pub fn Market.new() -> Market { Market {} }
 
 pub fn Market.stock(edit self, item: Name, description: Remark) {
+  claim succeeds == ((old @items).row(item) is none and (old @items).size() < 1_000)
+  claim if succeeds {
+    @items.row(item) == Item { description } and @items.differs_only_at(old @items, item)
+  }
+
   claim identical(self, Market { ..old self, items: @items })
   claim is_sound_change(old self, self)
 
@@ -108,6 +115,8 @@ pub fn Market.stock(edit self, item: Name, description: Remark) {
 // ## Looking
 
 pub fn Market.unsold(self) -> List<(Name, Item)> {
+  claim result == @items.entries().filter(((_, item)) => item.deal is none)
+
   @items.all().to_list().filter(((_, item)) => item.deal is none)
 }
 
@@ -123,6 +132,14 @@ pub fn Market.offers_for(self, party: Party) -> List<Offer> {
     every offer in result { offer.id.buyer == buyer }
   }
 
+  claim every id: OfferId {
+    if @standing.row(id) is some(offer) { result.has(offer) == is_party_to(party, offer) }
+  }
+
+  claim if @is_valid() {
+    every offer in result { @standing.row(offer.id) == offer }
+  }
+
   match party {
     :seller => @standing.all().values()
     :buyer(buyer) => @standing.all_with_key(it => it.buyer, buyer).values()
@@ -134,13 +151,20 @@ pub fn Market.deals_for(self, party: Party) -> List<Offer> {
     every deal in result { deal.id.buyer == buyer }
   }
 
+  claim every id: OfferId {
+    if @deals.row(id) is some(deal) { result.has(deal) == is_party_to(party, deal) }
+  }
+
+  claim if @is_valid() {
+    every deal in result { @deals.row(deal.id) == deal }
+  }
+
   @deals.all().values().filter(deal => party.is_in_chat(deal.id.buyer))
 }
 
 // An offer in another buyer's chat is refused just as if it didn't exist.
 pub fn Market.find(self, party: Party, id: OfferId) -> Offer {
-  claim succeeds
-    == (@standing.row(id) is some(offer) and (is_maker(party, offer) or is_receiver(party, offer)))
+  claim succeeds == (@standing.row(id) is some(offer) and is_party_to(party, offer))
   claim if succeeds { @standing.row(id) == result } else { fails Refusal.no_offer(_) }
 
   if @standing.get(id) is some(offer) and party.is_in_chat(offer.id.buyer) { return offer }
@@ -151,6 +175,12 @@ pub fn Market.find(self, party: Party, id: OfferId) -> Offer {
 
 // Makes an offer in that buyer's chat.
 pub fn Market.propose(edit self, party: Party, buyer: Name, price: Price, items: Bundle) -> Offer {
+  // It works exactly when it's in the party's own chat, for unsold items, and within their quota.
+  claim succeeds
+    == ((party is :seller or party == :buyer(buyer))
+      and (every item in items { is_unsold(old @items, item) })
+      and (old self).offers_for(:buyer(buyer)).count(offer => is_maker(party, offer)) < 20)
+
   // Nobody can make an offer in someone else's name.
   claim if succeeds {
     is_maker(party, result)
@@ -165,7 +195,7 @@ pub fn Market.propose(edit self, party: Party, buyer: Name, price: Price, items:
       and @standing.differs_only_at(old @standing, result.id)
   }
 
-  claim identical(@deals, old @deals)
+  claim identical(@deals, old @deals) and identical(@items, old @items)
   claim is_sound_change(old self, self)
 
   if not party.is_in_chat(buyer) { fail Refusal.no_buyer(buyer) }
@@ -203,7 +233,9 @@ pub fn Market.withdraw(edit self, party: Party, id: OfferId) {
 pub fn Market.decline(edit self, party: Party, id: OfferId) -> Offer {
   claim succeeds == ((old @standing).row(id) is some(offer) and is_receiver(party, offer))
   claim if succeeds {
-    @standing.row(id) is none and @standing.differs_only_at(old @standing, id)
+    (old @standing).row(id) == result
+      and @standing.row(id) is none
+      and @standing.differs_only_at(old @standing, id)
   }
 
   claim identical(self, Market { ..old self, standing: @standing })
@@ -249,6 +281,14 @@ pub fn Market.accept(edit self, party: Party, id: OfferId) -> Closing {
       } else {
         @standing.row(other) is none
       }
+    }
+  }
+
+  // Nothing else is reported, and nothing twice.
+  claim if succeeds and (old self).is_valid() {
+    every at in 0..result.lapsed.size {
+      offer = result.lapsed[at]
+      (old @standing).row(offer.id) == offer and not result.lapsed[..at].has(offer)
     }
   }
 
@@ -325,4 +365,8 @@ spec fn is_maker(party: Party, offer: Offer) -> Bool {
 
 spec fn is_receiver(party: Party, offer: Offer) -> Bool {
   if offer.by is :buyer { party is :seller } else { party == :buyer(offer.id.buyer) }
+}
+
+spec fn is_party_to(party: Party, offer: Offer) -> Bool {
+  is_maker(party, offer) or is_receiver(party, offer)
 }
