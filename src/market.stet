@@ -61,7 +61,12 @@ pub spec fn Market.is_valid(self) -> Bool {
     }
   }
 
-  offers_are_possible and deals_are_marked
+  // Nothing else is marked as sold.
+  marks_are_deals = every name: Name {
+    if @items.row(name)?.deal is some(id) { @deals.row(id) is some(deal) and deal.items.has(name) }
+  }
+
+  offers_are_possible and deals_are_marked and marks_are_deals
 }
 
 spec fn Market.follows(self, earlier: Market) -> Bool {
@@ -79,7 +84,17 @@ spec fn Market.follows(self, earlier: Market) -> Bool {
     }
   }
 
-  deals_are_kept and ids_are_kept
+  // **A new deal is an offer that stood,** on the very same terms.
+  deals_had_stood = every id: OfferId {
+    @deals.row(id) == earlier.deals.row(id) or @deals.row(id) == earlier.standing.row(id)
+  }
+
+  // No item goes missing.
+  items_are_kept = every name: Name {
+    earlier.items.row(name) is none or @items.row(name) is not none
+  }
+
+  deals_are_kept and ids_are_kept and deals_had_stood and items_are_kept
 }
 
 pub spec fn is_sound_change(before: Market, after: Market) -> Bool {
@@ -286,9 +301,9 @@ pub fn Market.accept(edit self, party: Party, id: OfferId) -> Closing {
 
   // Nothing else is reported, and nothing twice.
   claim if succeeds and (old self).is_valid() {
-    every at in 0..result.lapsed.size {
-      offer = result.lapsed[at]
-      (old @standing).row(offer.id) == offer and not result.lapsed[..at].has(offer)
+    every at, offer in result.lapsed {
+      (old @standing).row(offer.id) == offer
+        and every earlier in 0..at { result.lapsed[earlier].id != offer.id }
     }
   }
 
@@ -322,6 +337,9 @@ fn mark_sold(edit items: store.Table<Name, Item>, names: [Name], id: OfferId) {
 
 fn ids_with_any(offers: Offers, items: [Name]) -> List<OfferId> {
   claim every id: OfferId { result.has(id) == has_any(offers, id, items) }
+  claim every later in 0..result.size {
+    every earlier in 0..later { result[earlier] != result[later] }
+  }
 
   var ids = Set<OfferId>()
   for done, item in items {
