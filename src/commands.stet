@@ -1,12 +1,48 @@
 // The requests that write. Each edits a draft of the State, which is discarded if it's refused.
-import ./market { Market }
+import ./market { Closing, Market, is_maker, is_receiver, is_sound_change }
 import ./protocol { Command }
 import ./refusal { Refusal }
 import ./state { State }
-import ./terms { Bundle, Name, OfferId, Party, Price }
+import ./terms { Bundle, Name, Offer, OfferId, Party, Price }
 
 // Returns the reply.
 pub fn run(edit state: State, party: Party, command: Command) -> Text {
+  spec before = old state.market
+  spec is_done = succeeds and before.is_valid()
+  claim if succeeds { is_sound_change(before, state.market) }
+
+  // **Only an acceptance binds.** It closes a deal on each offer that it names, all of which stood
+  // and were made to its sender, and on no other.
+  claim if is_done {
+    every id: OfferId {
+      if command is :accept(ids) and ids.has(id) {
+        before.offer(id) is some(offer)
+          and is_receiver(party, offer)
+          and state.market.deal(id) == offer
+      } else {
+        state.market.deal(id) == before.deal(id)
+      }
+    }
+  }
+
+  // **Nobody is given an offer that they didn't make.**
+  claim if is_done {
+    every id: OfferId {
+      if state.market.offer(id) is some(offer) and before.offer(id) != offer {
+        is_maker(party, offer) and makes(command, before, offer)
+      }
+    }
+  }
+
+  // **An offer ends just when it should.**
+  claim if is_done {
+    every id: OfferId {
+      if before.offer(id) is some(offer) {
+        (state.market.offer(id) is none) == ends(party, command, before, offer)
+      }
+    }
+  }
+
   match command {
     :invite(buyer) => {
       party.check_is_seller()
@@ -78,11 +114,27 @@ fn make_offer(
   price: Price,
   items: Bundle,
 ) -> OfferId {
+  spec before = old state.market
+  claim if succeeds { is_sound_change(before, state.market) }
+  claim if succeeds and before.is_valid() {
+    before.offer(result) is none
+      and state.market.offer(result) is some(made)
+      and is_maker(party, made)
+      and has_terms(made, buyer, price, items)
+  }
+
+  claim if succeeds and before.is_valid() {
+    every id: OfferId {
+      is_replaced = before.offer(id) is some(offer) and replaces(party, buyer, items, offer)
+      state.market.deal(id) == before.deal(id)
+        and (id == result
+          or state.market.offer(id) == if is_replaced { none } else { before.offer(id) })
+    }
+  }
+
   begin_message(edit state, party, buyer)
   same_bundle = state.market.offers_for(:buyer(buyer)).filter(earlier => earlier.items == items)
-  for earlier in same_bundle {
-    if earlier.by == party.side() { state.market.withdraw(party, earlier.id) }
-  }
+  withdraw_all(edit state.market, party, same_bundle.filter(earlier => earlier.by == party.side()))
 
   offer = state.market.propose(party, buyer, price, items)
   state.chats.post(:offered(offer))
@@ -99,12 +151,25 @@ fn make_offer(
   offer.id
 }
 
+fn withdraw_all(edit market: Market, party: Party, offers: [Offer]) {
+  claim if succeeds { is_sound_change(old market, market) }
+  claim if succeeds {
+    every id: OfferId {
+      is_named = any offer in offers { offer.id == id }
+      market.deal(id) == (old market).deal(id)
+        and market.offer(id) == if is_named { none } else { (old market).offer(id) }
+    }
+  }
+
+  for offer in offers { market.withdraw(party, offer.id) }
+}
+
 // Accepts all of the offers or none, so that a combination can't be left half closed.
 fn accept_all(edit state: State, party: Party, ids: [OfferId]) {
   for id in ids { check_not_late(state, party, id) }
   check_compatible(state.market, party, ids)
 
-  closings = ids.map(id => state.market.accept(party, id))
+  closings = close_deals(edit state.market, party, ids)
   for closing in closings { state.chats.post(:dealt(closing.deal)) }
 
   // What's left of a bundle is worked out after the last of the deals.
@@ -113,6 +178,21 @@ fn accept_all(edit state: State, party: Party, ids: [OfferId]) {
     left = offer.items.filter(item => state.market.is_for_sale(item))
     state.chats.post(:ended(offer.id, :lapsed(sold, left)))
   }
+}
+
+fn close_deals(edit market: Market, party: Party, ids: [OfferId]) -> List<Closing> {
+  claim if succeeds { is_sound_change(old market, market) }
+  claim if succeeds and (old market).is_valid() { has_accepted(old market, market, party, ids) }
+
+  var closings = List<Closing>()
+  for done, id in ids {
+    invariant is_sound_change(old market, market)
+    invariant if (old market).is_valid() { has_accepted(old market, market, party, ids[..done]) }
+
+    closings.push(market.accept(party, id))
+  }
+
+  closings
 }
 
 // The Market would refuse the second of two offers that overlap, but without saying why.
@@ -124,4 +204,65 @@ fn check_compatible(market: Market, party: Party, ids: [OfferId]) {
       takers[item] = id
     }
   }
+}
+
+// ## Terms for the claims
+
+spec fn has_terms(offer: Offer, buyer: Name, price: Price, items: Bundle) -> Bool {
+  offer.id.buyer == buyer and offer.price == price and offer.items == items
+}
+
+// Whether the command asks for an offer on these terms.
+spec fn makes(command: Command, market: Market, offer: Offer) -> Bool {
+  match command {
+    :offer(buyer, price, items) => has_terms(offer, buyer, price, items)
+    :counter(id, price, items) => {
+      market.offer(id) is some(answered)
+        and has_terms(offer, id.buyer, price, items else answered.items)
+    }
+    else => false
+  }
+}
+
+spec fn replaces(party: Party, buyer: Name, items: Bundle, earlier: Offer) -> Bool {
+  is_maker(party, earlier) and earlier.id.buyer == buyer and earlier.items == items
+}
+
+// Whether the command should end this standing offer.
+spec fn ends(party: Party, command: Command, market: Market, offer: Offer) -> Bool {
+  match command {
+    :offer(buyer, _, items) => replaces(party, buyer, items, offer)
+    :counter(id, _, items) => {
+      (id == offer.id and is_receiver(party, offer))
+        or (market.offer(id) is some(answered)
+          and replaces(party, id.buyer, items else answered.items, offer))
+    }
+    :withdraw(id) => id == offer.id and is_maker(party, offer)
+    :decline(id) => id == offer.id and is_receiver(party, offer)
+    :accept(ids) => competes_with_any(market, ids, offer)
+    else => false
+  }
+}
+
+spec fn competes_with_any(market: Market, ids: [OfferId], offer: Offer) -> Bool {
+  any id in ids {
+    market.offer(id) is some(deal) and any item in offer.items { deal.items.has(item) }
+  }
+}
+
+spec fn has_accepted(before: Market, after: Market, party: Party, ids: [OfferId]) -> Bool {
+  deals_are_made = every id: OfferId {
+    if ids.has(id) {
+      before.offer(id) is some(offer) and is_receiver(party, offer) and after.deal(id) == offer
+    } else {
+      after.deal(id) == before.deal(id)
+    }
+  }
+
+  rivals_are_ended = every id: OfferId {
+    is_impossible = before.offer(id) is some(offer) and competes_with_any(before, ids, offer)
+    after.offer(id) == if is_impossible { none } else { before.offer(id) }
+  }
+
+  deals_are_made and rivals_are_ended
 }

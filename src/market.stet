@@ -361,6 +361,10 @@ fn remove_all(edit offers: Offers, ids: [OfferId]) {
 
 // ## Terms for the claims
 
+pub spec fn Market.offer(self, id: OfferId) -> Offer? { @standing.row(id) }
+
+pub spec fn Market.deal(self, id: OfferId) -> Offer? { @deals.row(id) }
+
 spec fn is_used(last_numbers: store.Table<Name, Int>, id: OfferId) -> Bool {
   id.number <= (last_numbers.row(id.buyer) else 0)
 }
@@ -377,11 +381,11 @@ spec fn has_any(offers: Offers, id: OfferId, items: [Name]) -> Bool {
   offers.row(id) is some(offer) and any item in items { offer.items.has(item) }
 }
 
-spec fn is_maker(party: Party, offer: Offer) -> Bool {
+pub spec fn is_maker(party: Party, offer: Offer) -> Bool {
   if offer.by is :seller { party is :seller } else { party == :buyer(offer.id.buyer) }
 }
 
-spec fn is_receiver(party: Party, offer: Offer) -> Bool {
+pub spec fn is_receiver(party: Party, offer: Offer) -> Bool {
   if offer.by is :buyer { party is :seller } else { party == :buyer(offer.id.buyer) }
 }
 
