@@ -29,9 +29,15 @@ pub Chats is store.Tables
 
 pub fn Chats.new() -> Chats { Chats {} }
 
+pub spec fn Chats.has(self, event: Event) -> Bool {
+  any number: Int { @entries.row(number) is some(entry) and entry.event == event }
+}
+
 fn Chats.tally(self, buyer: Name) -> Tally { @tallies.get(buyer) else Tally {} }
 
 pub fn Chats.count_message(edit self, buyer: Name, side: Side) {
+  claim identical(self, Chats { ..old self, tallies: @tallies })
+
   var tally = @tally(buyer)
   edit sent = if side is :seller { tally.sellers_messages } else { tally.buyers_messages }
   if sent >= max_messages { fail Refusal.too_many_messages }
@@ -40,6 +46,8 @@ pub fn Chats.count_message(edit self, buyer: Name, side: Side) {
 }
 
 pub fn Chats.post(edit self, event: Event) {
+  claim every other: Event { @has(other) == (other == event or (old self).has(other)) }
+
   var tally = @tally(event.buyer())
   tally.events += 1
   @entries.insert(@entries.size() + 1, Entry { buyers_number: tally.events, event })

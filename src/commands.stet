@@ -1,4 +1,6 @@
 // The requests that write. Each edits a draft of the State, which is discarded if it's refused.
+import ./chats { Chats }
+import ./events { Ending, Event }
 import ./market { Closing, Market, is_maker, is_receiver, is_sound_change }
 import ./protocol { Command }
 import ./refusal { Refusal }
@@ -39,6 +41,36 @@ pub fn run(edit state: State, party: Party, command: Command) -> Text {
     every id: OfferId {
       if before.offer(id) is some(offer) {
         (state.market.offer(id) is none) == ends(party, command, before, offer)
+      }
+    }
+  }
+
+  // **The news is complete.** Each new offer and deal is posted, and so is the end of each offer.
+  claim if is_done {
+    every id: OfferId {
+      if state.market.offer(id) is some(offer) and before.offer(id) != offer {
+        state.chats.has(:offered(offer))
+      }
+    }
+  }
+
+  claim if is_done {
+    every id: OfferId {
+      if before.offer(id) is some(offer) and state.market.offer(id) is none {
+        if command is :accept(ids) {
+          is_announced(state.chats, state.market, ids, offer)
+        } else {
+          any ending: Ending { state.chats.has(:ended(id, ending)) }
+        }
+      }
+    }
+  }
+
+  // **Nobody is told of a deal that wasn't made.**
+  claim if is_done {
+    every deal: Offer {
+      if state.chats.has(:dealt(deal)) {
+        (old state.chats).has(:dealt(deal)) or state.market.deal(deal.id) == deal
       }
     }
   }
@@ -132,23 +164,50 @@ fn make_offer(
     }
   }
 
+  claim if succeeds and before.is_valid() {
+    state.market.offer(result) is some(made)
+      and state.chats.has(:offered(made))
+      and every id: OfferId {
+        if before.offer(id) is some(offer) and replaces(party, buyer, items, offer) {
+          state.chats.has(:ended(id, :replaced(result)))
+        }
+      }
+  }
+
+  claim if succeeds {
+    every deal: Offer {
+      state.chats.has(:dealt(deal)) == (old state.chats).has(:dealt(deal))
+    }
+  }
+
   begin_message(edit state, party, buyer)
   same_bundle = state.market.offers_for(:buyer(buyer)).filter(earlier => earlier.items == items)
   withdraw_all(edit state.market, party, same_bundle.filter(earlier => earlier.by == party.side()))
 
   offer = state.market.propose(party, buyer, price, items)
-  state.chats.post(:offered(offer))
-  for earlier in same_bundle {
-    state.chats.post(
-      if earlier.by == offer.by {
-        :ended(earlier.id, :replaced(offer.id))
-      } else {
-        :crossed(earlier.id, offer.id)
-      }
-    )
+  announce_offer(edit state.chats, offer, same_bundle)
+  offer.id
+}
+
+fn announce_offer(edit chats: Chats, offer: Offer, same_bundle: [Offer]) {
+  claim every event: Event {
+    chats.has(event)
+      == ((old chats).has(event)
+        or event == :offered(offer)
+        or any earlier in same_bundle { event == meeting(earlier, offer) })
   }
 
-  offer.id
+  chats.post(:offered(offer))
+  for earlier in same_bundle { chats.post(meeting(earlier, offer)) }
+}
+
+// What becomes of an earlier offer for the same bundle.
+fn meeting(earlier: Offer, later: Offer) -> Event {
+  if earlier.by == later.by {
+    :ended(earlier.id, :replaced(later.id))
+  } else {
+    :crossed(earlier.id, later.id)
+  }
 }
 
 fn withdraw_all(edit market: Market, party: Party, offers: [Offer]) {
@@ -170,24 +229,50 @@ fn accept_all(edit state: State, party: Party, ids: [OfferId]) {
   check_compatible(state.market, party, ids)
 
   closings = close_deals(edit state.market, party, ids)
-  for closing in closings { state.chats.post(:dealt(closing.deal)) }
+  announce_closings(edit state.chats, state.market, closings)
+}
 
-  // What's left of a bundle is worked out after the last of the deals.
-  for offer in closings.flat_map(closing => closing.lapsed) {
-    sold = offer.items.filter(item => not state.market.is_for_sale(item))
-    left = offer.items.filter(item => state.market.is_for_sale(item))
-    state.chats.post(:ended(offer.id, :lapsed(sold, left)))
+// What's left of a bundle is worked out after the last of the deals.
+fn announce_closings(edit chats: Chats, market: Market, closings: [Closing]) {
+  claim every closing in closings {
+    chats.has(:dealt(closing.deal))
+      and every offer in closing.lapsed { tells_of_lapse(chats, market, offer) }
+  }
+
+  claim every deal: Offer {
+    if chats.has(:dealt(deal)) {
+      (old chats).has(:dealt(deal)) or any closing in closings { closing.deal == deal }
+    }
+  }
+
+  for done, closing in closings {
+    invariant every earlier in closings[..done] { chats.has(:dealt(earlier.deal)) }
+
+    chats.post(:dealt(closing.deal))
+  }
+
+  lapsed = closings.flat_map(closing => closing.lapsed)
+  for done, offer in lapsed {
+    invariant every closing in closings { chats.has(:dealt(closing.deal)) }
+    invariant every earlier in lapsed[..done] { tells_of_lapse(chats, market, earlier) }
+
+    sold = offer.items.filter(item => not market.is_for_sale(item))
+    left = offer.items.filter(item => market.is_for_sale(item))
+    chats.post(:ended(offer.id, :lapsed(sold, left)))
   }
 }
 
 fn close_deals(edit market: Market, party: Party, ids: [OfferId]) -> List<Closing> {
   claim if succeeds { is_sound_change(old market, market) }
-  claim if succeeds and (old market).is_valid() { has_accepted(old market, market, party, ids) }
+  claim if succeeds and (old market).is_valid() {
+    has_accepted(old market, market, party, ids) and reports(result, old market, market, ids)
+  }
 
   var closings = List<Closing>()
   for done, id in ids {
     invariant is_sound_change(old market, market)
     invariant if (old market).is_valid() { has_accepted(old market, market, party, ids[..done]) }
+    invariant if (old market).is_valid() { reports(closings, old market, market, ids[..done]) }
 
     closings.push(market.accept(party, id))
   }
@@ -265,4 +350,33 @@ spec fn has_accepted(before: Market, after: Market, party: Party, ids: [OfferId]
   }
 
   deals_are_made and rivals_are_ended
+}
+
+// Whether the closings are these offers' deals, and report each other offer that ended.
+spec fn reports(closings: [Closing], before: Market, after: Market, ids: [OfferId]) -> Bool {
+  closings.size == ids.size
+    and (every at, id in ids { before.offer(id) == closings[at].deal })
+    and every id: OfferId {
+      if before.offer(id) is some(offer) and after.offer(id) is none and not ids.has(id) {
+        any closing in closings { closing.lapsed.has(offer) }
+      }
+    }
+}
+
+// Whether the news tells that this offer lapsed, which of its items are sold and which are left.
+spec fn tells_of_lapse(chats: Chats, market: Market, offer: Offer) -> Bool {
+  any ending: Ending {
+    chats.has(:ended(offer.id, ending))
+      and ending is :lapsed(sold, left)
+      and sold == offer.items.filter(item => not market.is_for_sale(item))
+      and left == offer.items.filter(item => market.is_for_sale(item))
+  }
+}
+
+spec fn is_announced(chats: Chats, market: Market, accepted: [OfferId], offer: Offer) -> Bool {
+  if accepted.has(offer.id) {
+    chats.has(:dealt(offer))
+  } else {
+    tells_of_lapse(chats, market, offer)
+  }
 }
