@@ -8,8 +8,17 @@ const wares: List<Text> = ["cups", "jug", "lamp", "teapot", "vase"]
 
 type Verb = offer | counter | withdraw | decline | accept
 
-// `id` is ignored by an offer, and `buyer` by the rest.
-data Step { sender: Text, verb: Verb, buyer: Text, id: Text, price: Int, items: List<Text> }
+// `id` is ignored by an offer, and `buyer` by the rest. Only an acceptance has `more_ids`, and only
+// a counteroffer may have no items.
+data Step {
+  sender: Text,
+  verb: Verb,
+  buyer: Text,
+  id: Text,
+  more_ids: List<Text> = [],
+  price: Int,
+  items: List<Text>,
+}
 
 // Often names an offer that has ended, is yet to be made or is in another chat.
 fn random_step(edit rng: random.Rng) -> Step {
@@ -30,12 +39,31 @@ fn random_step(edit rng: random.Rng) -> Step {
   }
 }
 
+// Blind steps are mostly refused, so half of these answer offers that stand.
+fn aimed_step(edit rng: random.Rng, standing: [Note]) -> Step {
+  var step = random_step(edit rng)
+  if step.verb is :counter and rng.below(2) == 0 { step.items = [] }
+  if step.verb is :offer or rng.below(2) == 0 { return step }
+
+  named = rng.choice(standing) else return step
+  step.id = named.id
+  step.sender = if step.verb is :withdraw { named.from } else { named.to }
+  if step.verb is :accept {
+    step.more_ids = standing
+      .filter(note => (note.to == named.to and note.id != named.id) or rng.below(20) == 0)
+      .filter(_ => rng.below(2) == 0)
+      .map(note => note.id)
+  }
+
+  step
+}
+
 fn Step.line(self) -> Text {
   terms = "{@price} {@items.join(" ")}"
   match @verb {
     :offer => if @sender == "seller" { "OFFER {@buyer} {terms}" } else { "OFFER {terms}" }
     :counter => "COUNTER {@id} {terms}"
-    :withdraw | :decline | :accept => "{@verb.name} {@id}"
+    :withdraw | :decline | :accept => "{@verb.name} {@id} {@more_ids.join(" ")}"
   }
 }
 
@@ -49,7 +77,13 @@ fn stall_with_wares() -> State {
 
 data Note { id: Text, buyer: Text, from: Text, to: Text, price: Int, items: List<Text> }
 
-data Model { made: List<Note> = [], ended: Set<Text> = Set(), deals: List<Note> = [] }
+data Model {
+  made: List<Note> = [],
+  ended: Set<Text> = Set(),
+  deals: List<Note> = [],
+  // Each has a buyer, and an ENDED or CROSSED line in their chat.
+  endings: List<(Text, Text)> = [],
+}
 
 fn Model.is_available(self, items: [Text]) -> Bool {
   not @deals.any(deal => deal.items.any(item => items.has(item)))
@@ -63,24 +97,60 @@ fn Model.standing(self) -> List<Note> {
 fn Model.play(edit self, step: Step) -> Bool {
   if step.verb is :offer { return @add_offer(step, step.buyer) }
 
+  if step.verb is :accept { return @accept(step.sender, [step.id] + step.more_ids) }
+
   standing = @standing()
   named = standing.first_where(note => note.id == step.id) else return false
   if step.sender != if step.verb is :withdraw { named.from } else { named.to } { return false }
-  if step.verb is :counter and not @add_offer(step, named.buyer) { return false }
-  if step.verb is :accept { @deals.push(named) }
-  @ended.add(named.id)
+  if step.verb is :counter {
+    items = if step.items.is_empty() { named.items } else { step.items }
+    if not @is_available(items) { return false }
+    @end(named, "countered by {@next_id(named.buyer)}")
+    return @add_offer(Step { ..step, items }, named.buyer)
+  }
+
+  @end(named, if step.verb is :withdraw { "withdrawn" } else { "declined" })
   true
+}
+
+fn Model.end(edit self, note: Note, how: Str) {
+  @ended.add(note.id)
+  @endings.push((note.buyer, "ENDED {note.id} {how}"))
+}
+
+fn Model.accept(edit self, sender: Text, ids: [Text]) -> Bool {
+  standing = @standing()
+  named = ids.flat_map(id => standing.filter(note => note.id == id and note.to == sender))
+  taken = named.flat_map(note => note.items)
+  if named.size != ids.size or Set.of(taken).size != taken.size { return false }
+
+  @deals.extend(named)
+  for note in standing {
+    sold = note.items.filter(item => taken.has(item)).join(",")
+    left = note.items.filter(item => not taken.has(item)).join(",")
+    if ids.has(note.id) or sold.is_empty() { continue }
+    @end(note, if left.is_empty() { "sold {sold}" } else { "sold {sold} left {left}" })
+  }
+
+  true
+}
+
+fn Model.next_id(self, buyer: Text) -> Text {
+  "{buyer}/{@made.count(note => note.buyer == buyer) + 1}"
 }
 
 fn Model.add_offer(edit self, step: Step, buyer: Text) -> Bool {
   if not @is_available(step.items) { return false }
+  id = @next_id(buyer)
   for note in @standing() {
-    if note.buyer == buyer and note.from == step.sender and note.items == step.items {
-      @ended.add(note.id)
+    if note.buyer != buyer or note.items != step.items { continue }
+    if note.from == step.sender {
+      @end(note, "replaced by {id}")
+    } else {
+      @endings.push((buyer, "CROSSED {note.id} {id}"))
     }
   }
 
-  id = "{buyer}/{@made.count(note => note.buyer == buyer) + 1}"
   to: Text = if step.sender == "seller" { buyer } else { "seller" }
   @made.push(Note { id, buyer, from: step.sender, to, price: step.price, items: step.items })
   true
@@ -123,6 +193,13 @@ fn expect_agreement(edit stall: State, model: Model) {
     expect send(edit stall, reader, "DEALS") == listing(deals.sorted_by(id_of))
     expect standing_by_news(news(stall, reader)) == offers
     expect news(stall, reader).filter(line => line.starts_with("DEAL ")) == deals
+
+    endings = model.endings
+      .filter(((buyer, _)) => reader == "seller" or reader == buyer)
+      .map(((_, line)) => line)
+    told =
+      news(stall, reader).filter(line => line.starts_with("ENDED ") or line.starts_with("CROSSED "))
+    expect told.sorted() == endings.sorted()
   }
 
   most = most_money(model.standing().filter(note => note.to == "seller"))
@@ -130,9 +207,10 @@ fn expect_agreement(edit stall: State, model: Model) {
 }
 
 test "every reply, listing and piece of news agrees with the model" (seed: u64) {
+  is_aimed = each(false, true)  // Aimed steps reach more cases, but sell out sooner.
   var rng = random.new(seed), stall = stall_with_wares(), model = Model {}
   for turn in 1..=40 {
-    step = random_step(edit rng)
+    step = if is_aimed { aimed_step(edit rng, model.standing()) } else { random_step(edit rng) }
     expect send(edit stall, step.sender, step.line()).starts_with("OK") == model.play(step)
     if turn % 10 == 0 { expect_agreement(edit stall, model) }
   }
