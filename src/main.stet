@@ -8,6 +8,7 @@ import tasks
 import server/listener
 import server/saved_state
 import ./login
+import ./privacy
 import ./queries
 import ./state { database }
 import ./talk

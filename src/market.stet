@@ -1,5 +1,7 @@
 // What's for sale, which offers stand and which deals have closed. Other modules can change these
 // only through the methods here.
+part market_views
+
 import server/store
 import ./refusal { Refusal }
 import ./terms { Bundle, Name, Offer, OfferId, Party, Price, Remark }
@@ -130,7 +132,7 @@ pub fn Market.stock(edit self, item: Name, description: Remark) {
 // ## Looking
 
 pub fn Market.unsold(self) -> List<(Name, Item)> {
-  claim result == @items.entries().filter(((_, item)) => item.deal is none)
+  claim result == @unsold_entries()
 
   @items.all().to_list().filter(((_, item)) => item.deal is none)
 }
@@ -155,9 +157,12 @@ pub fn Market.offers_for(self, party: Party) -> List<Offer> {
     every offer in result { @standing.row(offer.id) == offer }
   }
 
+  claim if @is_valid() and party is :buyer(_) { is_in_order(result) }
+
   match party {
     :seller => @standing.all().values()
-    :buyer(buyer) => @standing.all_with_key(it => it.buyer, buyer).values()
+    :buyer(buyer) =>
+      @standing.all_with_key(it => it.buyer, buyer).to_list().map(((_, offer)) => offer)
   }
 }
 
@@ -174,7 +179,17 @@ pub fn Market.deals_for(self, party: Party) -> List<Offer> {
     every deal in result { @deals.row(deal.id) == deal }
   }
 
-  @deals.all().values().filter(deal => party.is_in_chat(deal.id.buyer))
+  claim if @is_valid() and party is :buyer(_) { is_in_order(result) }
+
+  deals = @deals.all().values()
+  prove deals.size == @deals.entries().size
+    and every at in 0..deals.size { deals[at] == @deals.entries()[at].1 }
+  prove if @is_valid() {
+    every at in 0..deals.size { deals[at].id == @deals.entries()[at].0 }
+  }
+
+  prove if @is_valid() { is_in_order(deals) }
+  deals.filter(deal => party.is_in_chat(deal.id.buyer))
 }
 
 // An offer in another buyer's chat is refused just as if it didn't exist.
@@ -363,6 +378,10 @@ fn remove_all(edit offers: Offers, ids: [OfferId]) {
 
 pub spec fn Market.offer(self, id: OfferId) -> Offer? { @standing.row(id) }
 
+pub spec fn Market.unsold_entries(self) -> [(Name, Item)] {
+  @items.entries().filter(((_, item)) => item.deal is none)
+}
+
 pub spec fn Market.deal(self, id: OfferId) -> Offer? { @deals.row(id) }
 
 spec fn is_used(last_numbers: store.Table<Name, Int>, id: OfferId) -> Bool {
@@ -391,4 +410,10 @@ pub spec fn is_receiver(party: Party, offer: Offer) -> Bool {
 
 spec fn is_party_to(party: Party, offer: Offer) -> Bool {
   is_maker(party, offer) or is_receiver(party, offer)
+}
+
+spec fn is_in_order(offers: [Offer]) -> Bool {
+  every later in 0..offers.size {
+    every earlier in 0..later { offers[earlier].id < offers[later].id }
+  }
 }
