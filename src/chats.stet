@@ -33,10 +33,17 @@ pub spec fn Chats.has(self, event: Event) -> Bool {
   any number: Int { @entries.row(number) is some(entry) and entry.event == event }
 }
 
+pub spec fn Chats.has_room(self, buyer: Name, side: Side) -> Bool {
+  tally = @tallies.row(buyer) else return true
+  (if side is :seller { tally.sellers_messages } else { tally.buyers_messages }) < 2_000
+}
+
 fn Chats.tally(self, buyer: Name) -> Tally { @tallies.get(buyer) else Tally {} }
 
 pub fn Chats.count_message(edit self, buyer: Name, side: Side) {
   claim identical(self, Chats { ..old self, tallies: @tallies })
+  claim succeeds == (old self).has_room(buyer, side)
+  claim if fails refusal { refusal == :too_many_messages }
 
   var tally = @tally(buyer)
   edit sent = if side is :seller { tally.sellers_messages } else { tally.buyers_messages }
@@ -82,8 +89,35 @@ pub fn Chats.event_for(self, reader: Party, number: Int) -> Event? {
 // Returns the event that ended an offer, if there was one and this reader may know of it.
 pub fn Chats.ending_for(self, reader: Party, id: OfferId) -> Event? {
   claim if reader is :buyer(buyer) and result is some(event) { event.buyer() == buyer }
+  claim every event: Event {
+    (result == event) == (reader.is_in_chat(id.buyer) and @has(event) and event.ended_offer() == id)
+  }
 
   if not reader.is_in_chat(id.buyer) { return none }
   (_, entry) = try @entries.find(it => it.ending, (id.buyer, id.number))
   entry.event
+}
+
+// ## What a buyer may know
+// privacy.stet proves that their replies and news depend on no more.
+
+// This buyer's chat is the same in both. The others may differ, and so may the seller's numbers.
+pub spec fn Chats.looks_like(self, other: Chats, buyer: Name) -> Bool {
+  @tallies.row(buyer) == other.tallies.row(buyer)
+    and @is_within(other, buyer)
+    and other.is_within(self, buyer)
+}
+
+spec fn Chats.is_within(self, other: Chats, buyer: Name) -> Bool {
+  every number: Int {
+    if @entries.row(number) is some(entry) and entry.event.buyer() == buyer {
+      any other_number: Int { other.entries.row(other_number) == entry }
+    }
+  }
+}
+
+pub proof fn news_is_alike(one: Chats, other: Chats, buyer: Name, number: Int) {
+  require one.looks_like(other, buyer)
+  claim one.latest_number(:buyer(buyer)) == other.latest_number(:buyer(buyer))
+  claim one.event_for(:buyer(buyer), number) == other.event_for(:buyer(buyer), number)
 }

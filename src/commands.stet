@@ -1,7 +1,7 @@
 // The requests that write. Each edits a draft of the State, which is discarded if it's refused.
 import ./chats { Chats }
 import ./events { Ending, Event }
-import ./market { Closing, Market, is_maker, is_receiver, is_sound_change }
+import ./market { Closing, Market, is_maker, is_receiver, is_sound_change, objections_agree }
 import ./protocol { Command }
 import ./refusal { Refusal }
 import ./state { State }
@@ -132,6 +132,10 @@ fn check_not_late(state: State, party: Party, id: OfferId) {
 fn counter(edit state: State, party: Party, id: OfferId, price: Price, items: Bundle?) -> OfferId {
   check_not_late(state, party, id)
   answered = state.market.decline(party, id)
+  proof if (old state.market).is_valid() {
+    objections_agree(old state.market, state.market, party, id.buyer, items else answered.items)
+  }
+
   new_id = make_offer(edit state, party, id.buyer, price, items else answered.items)
   state.chats.post(:ended(id, :countered(new_id)))
   new_id
@@ -180,10 +184,21 @@ fn make_offer(
     }
   }
 
+  claim if before.is_valid() and fails refusal {
+    objection(old state, party, buyer, items) == refusal
+  }
+
+  claim if succeeds and before.is_valid() {
+    objection(old state, party, buyer, items) is none
+      and result.buyer == buyer
+      and result.number == before.next_number(buyer)
+  }
+
   begin_message(edit state, party, buyer)
   same_bundle = state.market.offers_for(:buyer(buyer)).filter(earlier => earlier.items == items)
   withdraw_all(edit state.market, party, same_bundle.filter(earlier => earlier.by == party.side()))
 
+  proof if before.is_valid() { objections_agree(before, state.market, party, buyer, items) }
   offer = state.market.propose(party, buyer, price, items)
   announce_offer(edit state.chats, offer, same_bundle)
   offer.id
@@ -211,7 +226,18 @@ fn meeting(earlier: Offer, later: Offer) -> Event {
 }
 
 fn withdraw_all(edit market: Market, party: Party, offers: [Offer]) {
-  claim if succeeds { is_sound_change(old market, market) }
+  claim if succeeds {
+    is_sound_change(old market, market) and market.has_same_records(old market)
+  }
+
+  claim if (every at, offer in offers {
+    (old market).offer(offer.id) == offer
+      and is_maker(party, offer)
+      and every earlier in 0..at { offers[earlier].id != offer.id }
+  }) {
+    succeeds
+  }
+
   claim if succeeds {
     every id: OfferId {
       is_named = any offer in offers { offer.id == id }
@@ -292,6 +318,13 @@ fn check_compatible(market: Market, party: Party, ids: [OfferId]) {
 }
 
 // ## Terms for the claims
+
+// Why an offer of these items would be refused.
+spec fn objection(state: State, party: Party, buyer: Name, items: [Name]) -> Refusal? {
+  if not (party.is_in_chat(buyer) and state.guests.has(buyer)) { return :no_buyer(buyer) }
+  if not state.chats.has_room(buyer, party.side()) { return :too_many_messages }
+  state.market.objection(party, buyer, items)
+}
 
 spec fn has_terms(offer: Offer, buyer: Name, price: Price, items: Bundle) -> Bool {
   offer.id.buyer == buyer and offer.price == price and offer.items == items

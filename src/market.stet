@@ -158,6 +158,9 @@ pub fn Market.offers_for(self, party: Party) -> List<Offer> {
   }
 
   claim if @is_valid() and party is :buyer(_) { is_in_order(result) }
+  claim if @is_valid() and party is :buyer(buyer) { result == @offers_in(buyer) } by {
+    if party is :buyer(buyer) { same_offers_in_order(result, @offers_in(buyer)) }
+  }
 
   match party {
     :seller => @standing.all().values()
@@ -194,8 +197,9 @@ pub fn Market.deals_for(self, party: Party) -> List<Offer> {
 
 // An offer in another buyer's chat is refused just as if it didn't exist.
 pub fn Market.find(self, party: Party, id: OfferId) -> Offer {
-  claim succeeds == (@standing.row(id) is some(offer) and is_party_to(party, offer))
-  claim if succeeds { @standing.row(id) == result } else { fails Refusal.no_offer(_) }
+  claim succeeds == @shows(party, id)
+  claim if succeeds { @standing.row(id) == result }
+  claim if fails refusal { refusal == :no_offer(id) }
 
   if @standing.get(id) is some(offer) and party.is_in_chat(offer.id.buyer) { return offer }
   fail Refusal.no_offer(id)
@@ -210,6 +214,20 @@ pub fn Market.propose(edit self, party: Party, buyer: Name, price: Price, items:
     == ((party is :seller or party == :buyer(buyer))
       and (every item in items { is_unsold(old @items, item) })
       and (old self).offers_for(:buyer(buyer)).count(offer => is_maker(party, offer)) < 20)
+
+  claim if (old self).is_valid() and every offer in (old self).offers_in(buyer) {
+    not is_maker(party, offer) or offer.items != items
+  } {
+    if fails refusal {
+      (old self).objection(party, buyer, items) == refusal
+    } else {
+      (old self).objection(party, buyer, items) is none
+    }
+  }
+
+  claim if succeeds {
+    result.id.number == ((old @last_numbers).row(buyer) else 0) + 1
+  }
 
   // Nobody can make an offer in someone else's name.
   claim if succeeds {
@@ -248,6 +266,10 @@ pub fn Market.propose(edit self, party: Party, buyer: Name, price: Price, items:
 // Ends one of the party's own offers.
 pub fn Market.withdraw(edit self, party: Party, id: OfferId) {
   claim succeeds == ((old @standing).row(id) is some(offer) and is_maker(party, offer))
+  claim if fails refusal {
+    refusal == if (old self).shows(party, id) { :their_offer(id) } else { :no_offer(id) }
+  }
+
   claim if succeeds {
     @standing.row(id) is none and @standing.differs_only_at(old @standing, id)
   }
@@ -262,6 +284,10 @@ pub fn Market.withdraw(edit self, party: Party, id: OfferId) {
 // Ends an offer that was made to the party, and returns it.
 pub fn Market.decline(edit self, party: Party, id: OfferId) -> Offer {
   claim succeeds == ((old @standing).row(id) is some(offer) and is_receiver(party, offer))
+  claim if fails refusal {
+    refusal == if (old self).shows(party, id) { :own_offer(id) } else { :no_offer(id) }
+  }
+
   claim if succeeds {
     (old @standing).row(id) == result
       and @standing.row(id) is none
@@ -284,6 +310,10 @@ pub fn Market.accept(edit self, party: Party, id: OfferId) -> Closing {
   // **Acceptance.** It works exactly when the offer stands and was made to this party, and the deal
   // is that very offer.
   claim succeeds == ((old @standing).row(id) is some(offer) and is_receiver(party, offer))
+  claim if fails refusal {
+    refusal == if (old self).shows(party, id) { :own_offer(id) } else { :no_offer(id) }
+  }
+
   claim if succeeds {
     (old @standing).row(id) == result.deal
       and @deals.row(id) == result.deal
@@ -380,6 +410,46 @@ pub spec fn Market.offer(self, id: OfferId) -> Offer? { @standing.row(id) }
 
 pub spec fn Market.unsold_entries(self) -> [(Name, Item)] {
   @items.entries().filter(((_, item)) => item.deal is none)
+}
+
+pub spec fn Market.shows(self, party: Party, id: OfferId) -> Bool {
+  @standing.row(id) is some(offer) and is_party_to(party, offer)
+}
+
+spec fn Market.offers_in(self, buyer: Name) -> [Offer] {
+  claim if @is_valid() { is_in_order(result) }
+  claim if @is_valid() {
+    every offer in result { offer.id.buyer == buyer and @offer(offer.id) == offer }
+  }
+
+  claim every id: OfferId {
+    if @offer(id) is some(offer) and offer.id.buyer == buyer { result.has(offer) }
+  }
+
+  @standing.entries().map(((_, offer)) => offer).filter(offer => offer.id.buyer == buyer)
+}
+
+// The party's offers in this chat for any other bundle.
+spec fn Market.other_offers(self, party: Party, buyer: Name, items: [Name]) -> [Offer] {
+  @offers_in(buyer).filter(offer => is_maker(party, offer) and offer.items != items)
+}
+
+pub spec fn Market.next_number(self, buyer: Name) -> Int { (@last_numbers.row(buyer) else 0) + 1 }
+
+// Why this offer would be refused, once it has replaced any of the party's for the same bundle.
+pub spec fn Market.objection(self, party: Party, buyer: Name, items: [Name]) -> Refusal? {
+  if party is not :seller and party != :buyer(buyer) { return :no_buyer(buyer) }
+  if items.find_where(item => not is_unsold(@items, item)) is some(at) {
+    return :not_for_sale(items[at])
+  }
+
+  if @other_offers(party, buyer, items).size >= 20 { return :too_many_offers }
+  none
+}
+
+// The two differ at most in their standing offers.
+pub spec fn Market.has_same_records(self, other: Market) -> Bool {
+  identical(self, Market { ..other, standing: @standing })
 }
 
 pub spec fn Market.deal(self, id: OfferId) -> Offer? { @deals.row(id) }

@@ -35,6 +35,35 @@ pub proof fn listings_are_alike(one: Market, other: Market, buyer: Name) {
   }
 }
 
+// Whether an offer is refused depends only on what's unsold, and on its maker's other offers.
+pub proof fn objections_agree(
+  one: Market,
+  other: Market,
+  party: Party,
+  buyer: Name,
+  items: [Name],
+) {
+  require one.is_valid(), other.is_valid()
+  require every name: Name { is_unsold(one.items, name) == is_unsold(other.items, name) }
+  require every id: OfferId {
+    id.buyer != buyer
+      or one.offer(id) == other.offer(id)
+      or not (is_other_offer(one.offer(id), party, items)
+        or is_other_offer(other.offer(id), party, items))
+  }
+
+  claim one.objection(party, buyer, items) == other.objection(party, buyer, items)
+
+  same_offers_in_order(
+    one.other_offers(party, buyer, items),
+    other.other_offers(party, buyer, items),
+  )
+}
+
+spec fn is_other_offer(row: Offer?, party: Party, items: [Name]) -> Bool {
+  row is some(offer) and is_maker(party, offer) and offer.items != items
+}
+
 proof fn same_offers_in_order(some_offers: [Offer], others: [Offer]) {
   require is_in_order(some_offers), is_in_order(others)
   require every offer in some_offers { others.has(offer) }

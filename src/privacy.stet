@@ -1,6 +1,7 @@
 // Proves that what a buyer is told doesn't depend on the other chats. Nothing calls this code.
+import ./commands
 import ./market
-import ./protocol { Query }
+import ./protocol { Command, Query }
 import ./queries
 import ./refusal { Refusal }
 import ./state { State }
@@ -21,4 +22,46 @@ pub fn queries_keep_secrets(one: State, other: State, buyer: Name, query: Query)
   spec is_alike = one.market.looks_like(other.market, buyer)
   proof if is_alike { market.listings_are_alike(one.market, other.market, buyer) }
   proof_only(if is_alike { replies_agree and remains_agree })
+}
+
+fn send(edit state: State, buyer: Name, command: Command) -> Outcome {
+  :replied(commands.run(edit state, :buyer(buyer), command) catch refusal {
+    return :refused(refusal)
+  })
+}
+
+spec fn looks_like(one: State, other: State, buyer: Name) -> Bool {
+  one.market.looks_like(other.market, buyer)
+    and one.chats.looks_like(other.chats, buyer)
+    and one.guests.has(buyer) == other.guests.has(buyer)
+}
+
+pub fn commands_keep_secrets(
+  edit one: State,
+  edit other: State,
+  buyer: Name,
+  command: Command,
+) -> ProofOnly<Bool> fails nothing {
+  claim result
+
+  if command is :accept(_) { return proof_only(true) }
+  spec is_alike = looks_like(one, other, buyer)
+  proof if is_alike and command is :offer(_, _, items) {
+    market.objections_agree(one.market, other.market, :buyer(buyer), buyer, items)
+  }
+
+  proof if is_alike
+      and command is :counter(id, _, items)
+      and one.market.offer(id) is some(answered) {
+    market.objections_agree(
+      one.market,
+      other.market,
+      :buyer(buyer),
+      buyer,
+      items else answered.items,
+    )
+  }
+
+  replies_agree = send(edit one, buyer, command) == send(edit other, buyer, command)
+  proof_only(if is_alike { replies_agree })
 }
