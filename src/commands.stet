@@ -128,6 +128,20 @@ fn check_not_late(state: State, party: Party, id: OfferId) {
   if state.chats.ending_for(party, id) is some(event) { fail Refusal.late(event) }
 }
 
+fn check_none_late(state: State, party: Party, ids: [OfferId]) {
+  claim succeeds == (first_late(state.chats, party, ids) is none)
+  claim if fails refusal {
+    refusal is :late(event)
+      and state.chats.has(event)
+      and first_late(state.chats, party, ids) is some(at)
+      and every other: Event {
+        (other == event) == (state.chats.has(other) and other.ended_offer() == ids[at])
+      }
+  }
+
+  for id in ids { check_not_late(state, party, id) }
+}
+
 // A counteroffer turns down the offer that it answers.
 fn counter(edit state: State, party: Party, id: OfferId, price: Price, items: Bundle?) -> OfferId {
   check_not_late(state, party, id)
@@ -251,7 +265,7 @@ fn withdraw_all(edit market: Market, party: Party, offers: [Offer]) {
 
 // Accepts all of the offers or none, so that a combination can't be left half closed.
 fn accept_all(edit state: State, party: Party, ids: [OfferId]) {
-  for id in ids { check_not_late(state, party, id) }
+  check_none_late(state, party, ids)
   check_compatible(state.market, party, ids)
 
   closings = close_deals(edit state.market, party, ids)
@@ -294,6 +308,11 @@ fn close_deals(edit market: Market, party: Party, ids: [OfferId]) -> List<Closin
     has_accepted(old market, market, party, ids) and reports(result, old market, market, ids)
   }
 
+  claim if (old market).is_valid() and are_compatible(old market, party, ids) {
+    own = first_own(old market, party, ids)
+    if fails refusal { own is some(at) and refusal == :own_offer(ids[at]) } else { own is none }
+  }
+
   var closings = List<Closing>()
   for done, id in ids {
     invariant is_sound_change(old market, market)
@@ -308,12 +327,24 @@ fn close_deals(edit market: Market, party: Party, ids: [OfferId]) -> List<Closin
 
 // The Market would refuse the second of two offers that overlap, but without saying why.
 fn check_compatible(market: Market, party: Party, ids: [OfferId]) {
-  var takers = Map<Name, OfferId>()
-  for id in ids {
-    for item in market.find(party, id).items {
-      if takers.get(item) is some(taker) { fail Refusal.overlap(taker, id) }
-      takers[item] = id
+  claim succeeds == are_compatible(market, party, ids)
+  claim if fails refusal {
+    any at in 0..ids.size {
+      clashes_at(market, party, ids, at) and clash(market, party, ids[..at], ids[at]) == refusal
     }
+  }
+
+  var takers = Map<Name, OfferId>()
+  for done, id in ids {
+    invariant are_compatible(market, party, ids[..done])
+    invariant every item: Name { takers.get(item) == taker_of(market, ids[..done], item) }
+
+    items = market.find(party, id).items
+    for item in items {
+      if takers.get(item) is some(taker) { fail Refusal.overlap(taker, id) }
+    }
+
+    for item in items { takers[item] = id }
   }
 }
 
@@ -412,4 +443,67 @@ spec fn is_announced(chats: Chats, market: Market, accepted: [OfferId], offer: O
   } else {
     tells_of_lapse(chats, market, offer)
   }
+}
+
+spec fn is_late(chats: Chats, party: Party, id: OfferId) -> Bool {
+  party.is_in_chat(id.buyer) and any event: Event { chats.has(event) and event.ended_offer() == id }
+}
+
+// The first of these offers that has the item.
+spec fn taker_of(market: Market, ids: [OfferId], item: Name) -> OfferId? {
+  ids[try ids.find_where(id => market.offer(id) is some(offer) and offer.items.has(item))]
+}
+
+// Why an offer can't be accepted along with the earlier ones.
+spec fn clash(market: Market, party: Party, earlier: [OfferId], id: OfferId) -> Refusal? {
+  offer = market.offer(id) else return :no_offer(id)
+  if not market.shows(party, id) { return :no_offer(id) }
+  at = try offer.items.find_where(item => taker_of(market, earlier, item) is not none)
+  :overlap(try taker_of(market, earlier, offer.items[at]), id)
+}
+
+// The party can see all of these offers, and no two share an item.
+spec fn are_compatible(market: Market, party: Party, ids: [OfferId]) -> Bool {
+  every at in 0..ids.size {
+    market.shows(party, ids[at])
+      and market.offer(ids[at]) is some(offer)
+      and not competes_with_any(market, ids[..at], offer)
+  }
+}
+
+spec fn first_late(chats: Chats, party: Party, ids: [OfferId]) -> Int? {
+  ids.find_where(id => is_late(chats, party, id))
+}
+
+spec fn first_own(market: Market, party: Party, ids: [OfferId]) -> Int? {
+  ids.find_where(id => market.offer(id) is some(offer) and is_maker(party, offer))
+}
+
+pub proof fn acceptances_agree(one: State, other: State, buyer: Name, ids: [OfferId]) {
+  require one.market.looks_like(other.market, buyer), one.chats.looks_like(other.chats, buyer)
+
+  spec party = Party.buyer(buyer)
+  claim first_late(one.chats, party, ids) == first_late(other.chats, party, ids)
+  claim if first_late(one.chats, party, ids) is some(at) {
+    every event: Event {
+      event.ended_offer() != ids[at] or one.chats.has(event) == other.chats.has(event)
+    }
+  }
+
+  claim first_own(one.market, party, ids) == first_own(other.market, party, ids)
+  claim are_compatible(one.market, party, ids) == are_compatible(other.market, party, ids)
+  claim every at in 0..ids.size {
+    every other_at in 0..ids.size {
+      if clashes_at(one.market, party, ids, at) and clashes_at(other.market, party, ids, other_at) {
+        clash(one.market, party, ids[..at], ids[at])
+          == clash(other.market, party, ids[..other_at], ids[other_at])
+      }
+    }
+  }
+}
+
+spec fn clashes_at(market: Market, party: Party, ids: [OfferId], at: Int) -> Bool {
+  0 <= at < ids.size
+    and are_compatible(market, party, ids[..at])
+    and clash(market, party, ids[..at], ids[at]) is not none
 }

@@ -5,7 +5,7 @@ import ./protocol { Command, Query }
 import ./queries
 import ./refusal { Refusal }
 import ./state { State }
-import ./terms { Name }
+import ./terms { Name, OfferId }
 
 type Outcome = replied(Text) | refused(Refusal)
 
@@ -44,7 +44,7 @@ pub fn commands_keep_secrets(
 ) -> ProofOnly<Bool> fails nothing {
   claim result
 
-  if command is :accept(_) { return proof_only(true) }
+  if command is :accept(_) { return proof_only(true) }  // See below.
   spec is_alike = looks_like(one, other, buyer)
   proof if is_alike and command is :offer(_, _, items) {
     market.objections_agree(one.market, other.market, :buyer(buyer), buyer, items)
@@ -63,5 +63,19 @@ pub fn commands_keep_secrets(
   }
 
   replies_agree = send(edit one, buyer, command) == send(edit other, buyer, command)
+  proof_only(if is_alike { replies_agree })
+}
+
+pub fn acceptances_keep_secrets(
+  edit one: State,
+  edit other: State,
+  buyer: Name,
+  ids: List<OfferId>,
+) -> ProofOnly<Bool> fails nothing {
+  claim result
+
+  spec is_alike = looks_like(one, other, buyer)
+  proof if is_alike { commands.acceptances_agree(one, other, buyer, ids) }
+  replies_agree = send(edit one, buyer, :accept(ids)) == send(edit other, buyer, :accept(ids))
   proof_only(if is_alike { replies_agree })
 }
