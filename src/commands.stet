@@ -1,4 +1,6 @@
 // The requests that write. Each edits a draft of the State, which is discarded if it's refused.
+part command_terms
+
 import ./chats { Chats }
 import ./events { Ending, Event }
 import ./market { Closing, Market, is_maker, is_receiver, is_sound_change, objections_agree }
@@ -346,164 +348,4 @@ fn check_compatible(market: Market, party: Party, ids: [OfferId]) {
 
     for item in items { takers[item] = id }
   }
-}
-
-// ## Terms for the claims
-
-// Why an offer of these items would be refused.
-spec fn objection(state: State, party: Party, buyer: Name, items: [Name]) -> Refusal? {
-  if not (party.is_in_chat(buyer) and state.guests.has(buyer)) { return :no_buyer(buyer) }
-  if not state.chats.has_room(buyer, party.side()) { return :too_many_messages }
-  state.market.objection(party, buyer, items)
-}
-
-spec fn has_terms(offer: Offer, buyer: Name, price: Price, items: Bundle) -> Bool {
-  offer.id.buyer == buyer and offer.price == price and offer.items == items
-}
-
-// Whether the command asks for an offer on these terms.
-spec fn makes(command: Command, market: Market, offer: Offer) -> Bool {
-  match command {
-    :offer(buyer, price, items) => has_terms(offer, buyer, price, items)
-    :counter(id, price, items) => {
-      market.offer(id) is some(answered)
-        and has_terms(offer, id.buyer, price, items else answered.items)
-    }
-    else => false
-  }
-}
-
-spec fn replaces(party: Party, buyer: Name, items: Bundle, earlier: Offer) -> Bool {
-  is_maker(party, earlier) and earlier.id.buyer == buyer and earlier.items == items
-}
-
-// Whether the command should end this standing offer.
-spec fn ends(party: Party, command: Command, market: Market, offer: Offer) -> Bool {
-  match command {
-    :offer(buyer, _, items) => replaces(party, buyer, items, offer)
-    :counter(id, _, items) => {
-      (id == offer.id and is_receiver(party, offer))
-        or (market.offer(id) is some(answered)
-          and replaces(party, id.buyer, items else answered.items, offer))
-    }
-    :withdraw(id) => id == offer.id and is_maker(party, offer)
-    :decline(id) => id == offer.id and is_receiver(party, offer)
-    :accept(ids) => competes_with_any(market, ids, offer)
-    else => false
-  }
-}
-
-spec fn competes_with_any(market: Market, ids: [OfferId], offer: Offer) -> Bool {
-  any id in ids {
-    market.offer(id) is some(deal) and any item in offer.items { deal.items.has(item) }
-  }
-}
-
-spec fn has_accepted(before: Market, after: Market, party: Party, ids: [OfferId]) -> Bool {
-  deals_are_made = every id: OfferId {
-    if ids.has(id) {
-      before.offer(id) is some(offer) and is_receiver(party, offer) and after.deal(id) == offer
-    } else {
-      after.deal(id) == before.deal(id)
-    }
-  }
-
-  rivals_are_ended = every id: OfferId {
-    is_impossible = before.offer(id) is some(offer) and competes_with_any(before, ids, offer)
-    after.offer(id) == if is_impossible { none } else { before.offer(id) }
-  }
-
-  deals_are_made and rivals_are_ended
-}
-
-// Whether the closings are these offers' deals, and report each other offer that ended.
-spec fn reports(closings: [Closing], before: Market, after: Market, ids: [OfferId]) -> Bool {
-  closings.size == ids.size
-    and (every at, id in ids { before.offer(id) == closings[at].deal })
-    and every id: OfferId {
-      if before.offer(id) is some(offer) and after.offer(id) is none and not ids.has(id) {
-        any closing in closings { closing.lapsed.has(offer) }
-      }
-    }
-}
-
-// Whether the news tells that this offer lapsed, which of its items are sold and which are left.
-spec fn tells_of_lapse(chats: Chats, market: Market, offer: Offer) -> Bool {
-  any ending: Ending {
-    chats.has(:ended(offer.id, ending))
-      and ending is :lapsed(sold, left)
-      and sold == offer.items.filter(item => not market.is_for_sale(item))
-      and left == offer.items.filter(item => market.is_for_sale(item))
-  }
-}
-
-spec fn is_announced(chats: Chats, market: Market, accepted: [OfferId], offer: Offer) -> Bool {
-  if accepted.has(offer.id) {
-    chats.has(:dealt(offer))
-  } else {
-    tells_of_lapse(chats, market, offer)
-  }
-}
-
-spec fn is_late(chats: Chats, party: Party, id: OfferId) -> Bool {
-  party.is_in_chat(id.buyer) and any event: Event { chats.has(event) and event.ended_offer() == id }
-}
-
-// The first of these offers that has the item.
-spec fn taker_of(market: Market, ids: [OfferId], item: Name) -> OfferId? {
-  ids[try ids.find_where(id => market.offer(id) is some(offer) and offer.items.has(item))]
-}
-
-// Why an offer can't be accepted along with the earlier ones.
-spec fn clash(market: Market, party: Party, earlier: [OfferId], id: OfferId) -> Refusal? {
-  offer = market.offer(id) else return :no_offer(id)
-  if not market.shows(party, id) { return :no_offer(id) }
-  at = try offer.items.find_where(item => taker_of(market, earlier, item) is not none)
-  :overlap(try taker_of(market, earlier, offer.items[at]), id)
-}
-
-// The party can see all of these offers, and no two share an item.
-spec fn are_compatible(market: Market, party: Party, ids: [OfferId]) -> Bool {
-  every at in 0..ids.size {
-    market.shows(party, ids[at])
-      and market.offer(ids[at]) is some(offer)
-      and not competes_with_any(market, ids[..at], offer)
-  }
-}
-
-spec fn first_late(chats: Chats, party: Party, ids: [OfferId]) -> Int? {
-  ids.find_where(id => is_late(chats, party, id))
-}
-
-spec fn first_own(market: Market, party: Party, ids: [OfferId]) -> Int? {
-  ids.find_where(id => market.offer(id) is some(offer) and is_maker(party, offer))
-}
-
-pub proof fn acceptances_agree(one: State, other: State, buyer: Name, ids: [OfferId]) {
-  require one.market.looks_like(other.market, buyer), one.chats.looks_like(other.chats, buyer)
-
-  spec party = Party.buyer(buyer)
-  claim first_late(one.chats, party, ids) == first_late(other.chats, party, ids)
-  claim if first_late(one.chats, party, ids) is some(at) {
-    every event: Event {
-      event.ended_offer() != ids[at] or one.chats.has(event) == other.chats.has(event)
-    }
-  }
-
-  claim first_own(one.market, party, ids) == first_own(other.market, party, ids)
-  claim are_compatible(one.market, party, ids) == are_compatible(other.market, party, ids)
-  claim every at in 0..ids.size {
-    every other_at in 0..ids.size {
-      if clashes_at(one.market, party, ids, at) and clashes_at(other.market, party, ids, other_at) {
-        clash(one.market, party, ids[..at], ids[at])
-          == clash(other.market, party, ids[..other_at], ids[other_at])
-      }
-    }
-  }
-}
-
-spec fn clashes_at(market: Market, party: Party, ids: [OfferId], at: Int) -> Bool {
-  0 <= at < ids.size
-    and are_compatible(market, party, ids[..at])
-    and clash(market, party, ids[..at], ids[at]) is not none
 }
