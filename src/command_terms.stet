@@ -46,6 +46,15 @@ spec fn ends(party: Party, command: Command, market: Market, offer: Offer) -> Bo
   }
 }
 
+// Whether each offer that the new news says has ended did stand, and no longer does.
+spec fn ends_truly(earlier: Chats, later: Chats, before: Market, after: Market) -> Bool {
+  every event: Event {
+    if later.has(event) and not earlier.has(event) and event.ended_offer() is some(id) {
+      before.offer(id) is not none and after.offer(id) is none
+    }
+  }
+}
+
 // ## Closing deals
 
 spec fn competes_with_any(market: Market, ids: [OfferId], offer: Offer) -> Bool {
@@ -71,10 +80,15 @@ spec fn has_accepted(before: Market, after: Market, party: Party, ids: [OfferId]
   deals_are_made and rivals_are_ended
 }
 
-// Whether the closings are these offers' deals, and report each other offer that ended.
+// Whether the closings are these offers' deals, and report just the other offers that ended.
 spec fn reports(closings: [Closing], before: Market, after: Market, ids: [OfferId]) -> Bool {
   closings.size == ids.size
     and (every at, id in ids { before.offer(id) == closings[at].deal })
+    and (every closing in closings {
+      every offer in closing.lapsed {
+        before.offer(offer.id) == offer and after.offer(offer.id) is none
+      }
+    })
     and every id: OfferId {
       if before.offer(id) is some(offer) and after.offer(id) is none and not ids.has(id) {
         any closing in closings { closing.lapsed.has(offer) }

@@ -77,6 +77,19 @@ pub fn run(edit state: State, party: Party, command: Command) -> Text {
     }
   }
 
+  // **Nobody is told that an offer has ended while it could still bind them.**
+  claim if is_done {
+    ends_truly(old state.chats, state.chats, before, state.market)
+  }
+
+  // An acceptance isn't refused without a reason.
+  claim if command is :accept(ids) and before.is_valid() {
+    succeeds
+      == (first_late(old state.chats, party, ids) is none
+        and are_compatible(before, party, ids)
+        and first_own(before, party, ids) is none)
+  }
+
   match command {
     :invite(buyer) => {
       party.check_is_seller()
@@ -284,6 +297,14 @@ fn announce_closings(edit chats: Chats, market: Market, closings: [Closing]) {
   claim every deal: Offer {
     if chats.has(:dealt(deal)) {
       (old chats).has(:dealt(deal)) or any closing in closings { closing.deal == deal }
+    }
+  }
+
+  claim every event: Event {
+    if chats.has(event) and event.ended_offer() is some(id) {
+      (old chats).has(event) or any closing in closings {
+        closing.deal.id == id or any offer in closing.lapsed { offer.id == id }
+      }
     }
   }
 

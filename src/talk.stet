@@ -4,6 +4,7 @@ import error
 import net
 import server/listener
 import server/rules
+import ./chats { Chats }
 import ./commands
 import ./login { KeyHash, Session }
 import ./protocol
@@ -35,6 +36,10 @@ pub fn handle_connection(edit connection: listener.Connection, seller_key: KeyHa
 // News is read from the saved chats as the client takes it, so a slow client delays nobody and
 // misses nothing.
 fn converse(edit connection: listener.Connection, session: Session, seen: Int) {
+  // A connection is sent its own news, and its requests are made as whoever signed in on it.
+  claim before send_news(_, reader, _, _) { reader == session.party }
+  claim before respond(sender, _) { sender == session }
+
   party = session.party
   if seen > database.state().chats.latest_number(party) {
     return connection.send("BYE no such news\n")
@@ -67,8 +72,15 @@ fn latest_news_for(session: Session) -> Int? {
 }
 
 fn send_news(edit connection: listener.Connection, reader: Party, first: Int, last: Int) {
+  claim before Chats.event_for(_, asked_for, _) { asked_for == reader }
+
+  // **What remains.** A buyer who is sent a lapse, anywhere in this news, is told that too.
+  claim if succeeds and reader is :buyer(_) { not was_lapse_read() or queries.remains called }
+
   var has_lapsed = false
   for number in first..=last {
+    invariant has_lapsed or not was_lapse_read()
+
     event = database.state().chats.event_for(reader, number) else panic("news is never removed")
     connection.send("#{number} {event.line()}\n")
     if event is :ended(_, :lapsed(_, _)) { has_lapsed = true }
@@ -76,6 +88,10 @@ fn send_news(edit connection: listener.Connection, reader: Party, first: Int, la
 
   // This isn't saved with the news, so a buyer who was away hears what remains now.
   if has_lapsed and reader is :buyer(_) { connection.send("{queries.remains(database.state())}\n") }
+}
+
+spec fn was_lapse_read() -> Bool {
+  any Chats.event_for(_, _, _) returned found { found is some(:ended(_, :lapsed(_, _))) }
 }
 
 fn reply_to(session: Session, line: [u8]) -> Text {
