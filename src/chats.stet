@@ -55,6 +55,9 @@ pub fn Chats.count_message(edit self, buyer: Name, side: Side) {
 pub fn Chats.post(edit self, event: Event) {
   claim every other: Event { @has(other) == (other == event or (old self).has(other)) }
 
+  // The other buyers can't tell that it was posted.
+  claim every buyer: Name { buyer == event.buyer() or @looks_like(old self, buyer) }
+
   var tally = @tally(event.buyer())
   tally.events += 1
   @entries.insert(@entries.size() + 1, Entry { buyers_number: tally.events, event })

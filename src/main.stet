@@ -8,7 +8,7 @@ import tasks
 import server/listener
 import server/saved_state
 import ./login
-import ./privacy
+import ./privacy  // Nothing calls it. The import has it proved.
 import ./queries
 import ./state { database }
 import ./talk

@@ -243,6 +243,11 @@ pub fn Market.propose(edit self, party: Party, buyer: Name, price: Price, items:
       and @standing.differs_only_at(old @standing, result.id)
   }
 
+  // The other buyers can't tell that it was made.
+  claim if (old self).is_valid() {
+    every other: Name { other == buyer or @looks_like(old self, other) }
+  }
+
   claim identical(@deals, old @deals) and identical(@items, old @items)
   claim is_sound_change(old self, self)
 

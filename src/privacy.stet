@@ -1,4 +1,7 @@
 // Proves that what a buyer is told doesn't depend on the other chats. Nothing calls this code.
+//
+// Each proof takes any two States that look alike to the buyer, makes the same request of both, and
+// compares the whole replies, or the refusals. chats.news_is_alike does the same for their news.
 import ./commands
 import ./market
 import ./protocol { Command, Query }
@@ -44,7 +47,7 @@ pub fn commands_keep_secrets(
 ) -> ProofOnly<Bool> fails nothing {
   claim result
 
-  if command is :accept(_) { return proof_only(true) }  // See below.
+  if command is :accept(_) { return proof_only(true) }  // That's the next proof.
   spec is_alike = looks_like(one, other, buyer)
   proof if is_alike and command is :offer(_, _, items) {
     market.objections_agree(one.market, other.market, :buyer(buyer), buyer, items)
