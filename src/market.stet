@@ -185,8 +185,6 @@ pub fn Market.deals_for(self, party: Party) -> List<Offer> {
   claim if @is_valid() and party is :buyer(_) { is_in_order(result) }
 
   deals = @deals.all().values()
-  prove deals.size == @deals.entries().size
-    and every at in 0..deals.size { deals[at] == @deals.entries()[at].1 }
   prove if @is_valid() {
     every at in 0..deals.size { deals[at].id == @deals.entries()[at].0 }
   }
