@@ -77,24 +77,46 @@ test "a request that's overtaken by a new key is refused" {
   })
 }
 
-// The thief doesn't read their news, so the server is stuck sending it when the key is replaced,
-// with their next request already waiting.
+// A thief signs in with Ann's key and doesn't read her long backlog, so the server is stuck sending
+// it, with these lines already waiting.
+fn sign_in_and_stall(key: Str, lines: Str) {
+  close("ann")
+  for _ in 0..20 {
+    _ = send("seller", "SAY ann {"x".repeat(1_000)}\n".repeat(10).trim())
+  }
+
+  _ = write_bytes("thief", "HELLO {key}\n{lines}", 0s)
+  wait(1s)
+}
+
+fn receive_after_stall() -> Text {
+  receive("thief").lines().filter(line => not line.contains(" SAID seller ann x")).join("\n")
+}
+
 test "a request that was held back until after a new key is refused" {
   with_server(() => {
     key = welcome("ann")
-    close("ann")
     _ = send("seller", "STOCK teapot")
-    for _ in 0..20 {
-      _ = send("seller", "SAY ann {"x".repeat(1_000)}\n".repeat(10).trim())
-    }
-
-    request = each("OFFERS", "DEALS", "ITEMS", "ACCEPT 1")
-    _ = write_bytes("thief", "HELLO {key}\n{request}\n", 0s)
-    wait(1s)
+    sign_in_and_stall(key, each("OFFERS\n", "DEALS\n", "ITEMS\n", "ACCEPT 1\n"))
     _ = send("seller", "REKEY ann\nOFFER ann 20 teapot")
+    expect receive_after_stall() == "OK ann\nERR signed out\nBYE key replaced"
+  })
+}
 
-    lines = receive("thief").lines().filter(line => not line.contains(" SAID seller ann x"))
-    expect lines == ["OK ann", "ERR signed out", "BYE key replaced"]
+test "an old key isn't told what remains after it was replaced" {
+  with_server(() => {
+    key = welcome("ann")
+    _ = welcome("bob")
+    _ = send("seller", "STOCK teapot\nOFFER ann 20 teapot\nOFFER bob 20 teapot")
+    _ = send("bob", "ACCEPT 1")
+    sign_in_and_stall(key, "")
+    _ = send("seller", "REKEY ann\nSTOCK tiara")
+    expect receive_after_stall().lines() == [
+      "OK ann",
+      "#1 OFFER ann/1 seller 20.00 teapot",
+      "#2 ENDED ann/1 sold teapot",
+      "BYE key replaced",
+    ]
   })
 }
 

@@ -6,12 +6,11 @@ import server/listener
 import server/rules
 import ./chats { Chats }
 import ./commands
-import ./login { KeyHash, Session }
+import ./login { Guests, KeyHash, Session }
 import ./protocol
 import ./queries
 import ./refusal { Refusal }
 import ./state { database }
-import ./terms { Party }
 
 const max_hello_size = 512
 const max_line_size = 64 << 10  // An ACCEPT may name an offer for every item.
@@ -37,7 +36,7 @@ pub fn handle_connection(edit connection: listener.Connection, seller_key: KeyHa
 // misses nothing.
 fn converse(edit connection: listener.Connection, session: Session, seen: Int) {
   // A connection is sent its own news, and its requests are made as whoever signed in on it.
-  claim before send_news(_, reader, _, _) { reader == session.party }
+  claim before send_news(_, reader, _, _) { reader == session }
   claim before respond(sender, _) { sender == session }
 
   party = session.party
@@ -50,7 +49,7 @@ fn converse(edit connection: listener.Connection, session: Session, seen: Int) {
   var last_sent = seen
   loop {
     latest = latest_news_for(session) else return connection.send("BYE key replaced\n")
-    send_news(edit connection, party, last_sent + 1, latest)
+    send_news(edit connection, session, last_sent + 1, latest)
     last_sent = latest
 
     update = database.watch(
@@ -71,23 +70,31 @@ fn latest_news_for(session: Session) -> Int? {
   if state.guests.admits(session) { state.chats.latest_number(session.party) } else { none }
 }
 
-fn send_news(edit connection: listener.Connection, reader: Party, first: Int, last: Int) {
-  claim before Chats.event_for(_, asked_for, _) { asked_for == reader }
+fn send_news(edit connection: listener.Connection, session: Session, first: Int, last: Int) {
+  claim before Chats.event_for(_, reader, _) { reader == session.party }
 
-  // **What remains.** A buyer who is sent a lapse, anywhere in this news, is told that too.
-  claim if succeeds and reader is :buyer(_) { not was_lapse_read() or queries.remains called }
+  // **What remains.** A buyer who is sent a lapse, anywhere in this news, is told that too,
+  // unless their key has been replaced meanwhile.
+  claim if succeeds and session.party is :buyer(_) {
+    not was_lapse_read() or queries.remains called or Guests.admits returned false
+  }
+
+  claim before queries.remains(state) { state.guests.admits(session) }
 
   var has_lapsed = false
   for number in first..=last {
     invariant has_lapsed or not was_lapse_read()
 
-    event = database.state().chats.event_for(reader, number) else panic("news is never removed")
+    event =
+      database.state().chats.event_for(session.party, number) else panic("news is never removed")
     connection.send("#{number} {event.line()}\n")
     if event is :ended(_, :lapsed(_, _)) { has_lapsed = true }
   }
 
   // This isn't saved with the news, so a buyer who was away hears what remains now.
-  if has_lapsed and reader is :buyer(_) { connection.send("{queries.remains(database.state())}\n") }
+  if not has_lapsed or session.party is :seller { return }
+  state = database.state()
+  if state.guests.admits(session) { connection.send("{queries.remains(state)}\n") }
 }
 
 spec fn was_lapse_read() -> Bool {
