@@ -9,6 +9,8 @@
 - **Do the seller's own offers count toward "the most money"?** We count only the buyers' offers,
   which are the ones that she can close by herself.
 - **Who may be a buyer?** We took "private" to mean that the seller invites each one.
+- **How long may `BEST` take?** We let a hard search run for several seconds, since a smaller budget
+  would find less money.
 
 ## Rules that must always hold
 1. No item ends up in two deals.
@@ -32,6 +34,9 @@
 - Nobody is told who bought an item, or for how much, apart from the two sides of the deal.
 - Each item is one of a kind. It can't be renamed or taken off sale, and its name is never used again.
 - Buyers aren't told of new stock until they ask, or are sent what remains.
+- `REMAINS` has no number, and follows the batch of news that has the lapse. A client that reconnects
+  having seen the lapse isn't sent it again, and can ask for `ITEMS`.
+- A connection whose key is replaced may still get the news from before that, but nothing later.
 - A side that has used up its messages can still accept, decline and withdraw.
 - Text with a control character, or a mark that changes its direction, is refused.
 - Listings are in order of item name, or of buyer and then offer number.

@@ -112,31 +112,56 @@ side of a chat may have 20 offers standing, and may send 2,000 offers and lines 
 
 ## How sure it is
 
-**Proved of every change that's saved,** given that the store works as it says:
+The proofs take the store at its word, are about calls that don't panic, and suppose that the market
+began empty and was only changed by this program.
+
+**Proved of every change that's saved:**
 - No item is in two deals, and a deal is never changed or removed.
-- Every standing offer is for items that are unsold.
+- Each new deal is an offer that stood until then, on the very same terms.
+- Every standing offer is for items that are unsold. An item only goes off sale by a deal.
 - An offer's terms never change, and once it has ended, nothing stands under its id again.
 
-**Proved of the market and the chats:**
-- Accepting an offer works exactly when it stands and was made to the person who accepts it. The deal
-  is that very offer, and it's the only one that's added.
-- A deal ends just the offers that share an item with it, and hands back each one to be announced.
-- An offer is made in its sender's name. Only its maker can withdraw it, and only its receiver can
-  decline it.
-- The news, offers and deals that are looked up for a buyer are all from that buyer's own chat.
+**Proved of every command,** from the point where its line has been parsed:
+- Only `ACCEPT` makes a deal. When it succeeds, it closes every offer that it names and no other, and
+  each of them stood and was made to its sender. It's only refused if one of them isn't such an offer,
+  the news says that one has ended, or two of them overlap.
+- A new offer is in its sender's name, and on the terms that they sent. A counteroffer that names no
+  items has those of the offer that it answers.
+- An offer ends just when its maker withdraws or replaces it, its receiver declines or counters it, or
+  a deal takes one of its items.
+- Each new offer, deal and ending is added to the news, and a lapse says just which of its items are
+  sold and which are left. No deal or ending is added that didn't happen.
+
+**Proved of the market:** It takes an item or an offer exactly when that's allowed and within the
+limits. Its lists of items, offers and deals have all that the asker may see, and nothing else.
+
+**Proved of privacy:** Take any two states with the same items for sale, and the same chat, offers and
+deals for one buyer. That buyer gets the same reply or refusal to any request, the same news under the
+same numbers, and the same `REMAINS`. Making an offer or posting news in another chat changes none of
+what those depend on. This says nothing of how long a reply takes. That a whole haggle in other chats
+shows only in what's sold is tested and not proved.
+
+**Proved of a connection:**
+- Only the seller's key signs in as the seller, and only a buyer's current key as that buyer.
+- Each request runs as whoever signed in, and only on a state in which their key is still good. Their
+  news is looked up in their name.
+- When a buyer has been sent news with a lapse anywhere in it, what remains is worked out for them,
+  unless their key has been replaced. That those lines are written to the socket is only tested.
 
 **Checked at run time:** A suggestion is checked for overlapping bundles on every call, and is never
 shown with one. (That check is proved, and so is that the suggestion has only buyers' offers from
 those it was given, and their true total.) Every change is checked to leave earlier news as it was.
 
 **Only tested:**
-- That `BEST` finds the most money and gives an honest ceiling, against trying every combination.
-- Sign-in, parsing and wording, and that each command passes the right person and offer to the market
-  and posts the right news. Random haggles are compared with a separate model.
-- That nothing else a buyer sees depends on the other buyers' prices.
-- That `ACCEPT` of several offers closes all or none, and that buyers are told what remains.
+- That what `BEST` calls the best is, and that its ceiling is honest. It's compared with trying every
+  combination, at budgets that make it give up too, and with a simpler method on a long shelf of items.
+- Parsing and wording, that valid commands other than `ACCEPT` are carried out, and that the news has
+  the right reason for each ending. Random haggles are compared with a separate model.
+- That a refused command changes nothing, which rests on the store discarding its draft.
+- That each piece of news reaches both sides of its chat, in order, and again after a reconnect.
+- That every byte a buyer is sent is the same whether the other chats are busy or silent.
 - Requests that race, and that a deal that anyone heard of survives a crash or a power failure.
-- The largest market, on real sockets (test/run.stet).
+- The largest market and a search that uses up its budget, on real sockets (test/run.stet).
 
 ## The code
 
@@ -144,3 +169,4 @@ those it was given, and their true total.) Every change is checked to leave earl
 - **commands** and **queries** carry out requests on the **state**.
 - **market** has the rules for items, offers and deals, and **chats** stores the **events**.
 - **suggestions** answers `BEST`. It splits the offers into **tangles**, which **packing** searches.
+- **privacy**, **market_views** and **command_terms** are only for the proofs.
