@@ -137,12 +137,13 @@ limits. Its lists of items, offers and deals have all that the asker may see, an
 
 **Proved of privacy:** Take any two states with the same items for sale, and the same chat, offers and
 deals for one buyer. That buyer gets the same reply or refusal to any request, the same news under the
-same numbers, and the same `REMAINS`. Making an offer or posting news in another chat changes none of
-what those depend on. This says nothing of how long a reply takes. That a whole haggle in other chats
-shows only in what's sold is tested and not proved.
+same numbers, and the same `REMAINS`. Storing another chat's new offer, or its news, changes none of
+what those depend on. That a whole haggle in other chats shows only in what's sold is only tested, and
+nothing checks how long a reply takes.
 
 **Proved of a connection:**
-- Only the seller's key signs in as the seller, and only a buyer's current key as that buyer.
+- A key's hash is taken for the seller only if it's hers, and for a buyer only if it's their current
+  one. The rest of signing in is only tested.
 - Each request runs as whoever signed in, and only on a state in which their key is still good. Their
   news is looked up in their name.
 - When a buyer has been sent news with a lapse anywhere in it, what remains is worked out for them,
