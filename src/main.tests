@@ -277,16 +277,22 @@ test "when an acceptance and a withdrawal cross, both sides hear the same outcom
   })
 }
 
-test "whatever fails, a deal closes whole or not at all, and one that anyone heard of is kept" {
+// With no faults given, the simulation chooses them.
+fn accept_despite(faults: Str) {
   with_server(() => {
     set_up_haggle()
-    heard = simulate(() => [send("bob", "ACCEPT 1"), receive("ann"), receive("seller")])
+    heard = simulate(replay: faults, () => [
+      send("bob", "ACCEPT 1"),
+      receive("ann"),
+      receive("seller"),
+    ])
+      .map(text => "{text.trim_suffix("BYE shutting down").trim_end()}")  // It may follow a reply.
     power_loss()
     start([])
 
     replay = send("replay", "HELLO {seller_key} 4")
     if replay == "OK seller" {
-      expect heard.all(text => text is "" | "ERR unsaved" | "ERR unsure" | "BYE shutting down")
+      expect heard.all(text => text is "" | "ERR unsaved" | "ERR unsure")
       expect ask_afresh("DEALS") == "OK 0"
       expect ask_afresh("OFFERS").starts_with("OK 3\n")
     } else {
@@ -297,6 +303,16 @@ test "whatever fails, a deal closes whole or not at all, and one that anyone hea
       expect ask_afresh("OFFERS") == "OK 0"
     }
   })
+}
+
+test "whatever fails, a deal closes whole or not at all, and one that anyone heard of is kept" {
+  accept_despite("")
+}
+
+test "a sync that fails during a shutdown tells nobody of a deal that's lost" {
+  accept_despite(
+    "random_fault(step, 1), random_fault(step, 2), random_fault(step, 4), order(4203503648), dice(514005)"
+  )
 }
 
 test "an acceptance that can't be saved tells nobody of a deal, and can be sent again" {
