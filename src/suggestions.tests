@@ -75,3 +75,13 @@ test "the best for a long shelf of neighboring bundles is found" (seed: u64) {
   expect expect_honest(suggest(offers), most[80])
   _ = expect_honest(suggest(offers, steps: 1), most[80])
 }
+
+test "five buyers' offers for large bundles aren't too many to find the most money" {
+  offers = random_offers(1, 99, 400, 14)
+  numbers = [
+    1, 5, 17, 20, 21, 24, 30, 34, 37, 41, 44, 45, 46, 60, 61, 67, 73, 82, 84, 93, 95, 98, 99,
+  ]
+  by_hand = numbers.map(number => offers[number - 1])
+  expect are_apart(by_hand)
+  expect suggest(offers).total >= by_hand.sum(chosen => chosen.price)
+}
