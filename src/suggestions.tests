@@ -85,3 +85,9 @@ test "five buyers' offers for large bundles aren't too many to find the most mon
   expect are_apart(by_hand)
   expect suggest(offers).total >= by_hand.sum(chosen => chosen.price)
 }
+
+test "with under a hundred offers, the best is found for certain, whatever the stall and bundles" {
+  (item_count, max_bundle) = (each(20, 60, 150, 400, 1_000), each(2, 4, 8, 20))
+  suggestion = suggest(random_offers(2, each(50, 99), item_count, max_bundle))
+  expect suggestion.total == suggestion.ceiling
+}
