@@ -9,8 +9,9 @@
 - **Do the seller's own offers count toward "the most money"?** We count only the buyers' offers,
   which are the ones that she can close by herself.
 - **Who may be a buyer?** We took "private" to mean that the seller invites each one.
-- **How long may `BEST` take?** We let a hard search run for several seconds, since a smaller budget
-  would find less money.
+- **How long may `BEST` take?** We let a hard search run for up to about 15 seconds, since a smaller
+  budget would find less money. Meanwhile the seller needs a second connection to hear news or to
+  withdraw an offer.
 
 ## Rules that must always hold
 1. No item ends up in two deals.

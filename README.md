@@ -84,10 +84,10 @@ the start, so a client that reconnects misses nothing. Each later line gets one 
 
 An offer's id is its chat and a number, as in `ann/2`, which Ann may shorten to `2`.
 
-With hundreds of offers that overlap each other, `BEST` may give up its search. It then replies
-`OK good total at-most ceiling offer...`, and no combination pays more than that ceiling. The limit is
-on its work and not on the clock: searches that used it up have taken from 1 to 7 seconds. The chats
-carry on meanwhile, but the connection that asked gets nothing more until its reply.
+With more than about a hundred offers that overlap each other, `BEST` may give up its search. It then
+replies `OK good total at-most ceiling offer...`, and no combination pays more than that ceiling. The
+limit is on its work and not on the clock: searches that used it up have taken as long as 15 seconds.
+The chats carry on meanwhile, but the connection that asked gets nothing more until its reply.
 
 News arrives between replies, and goes to both sides of its chat. Each reader has their own numbers.
 
@@ -156,6 +156,7 @@ those it was given, and their true total.) Every change is checked to leave earl
 **Only tested:**
 - That what `BEST` calls the best is, and that its ceiling is honest. It's compared with trying every
   combination, at budgets that make it give up too, and with a simpler method on a long shelf of items.
+- That it doesn't give up on fewer than a hundred offers, which is tried on many shapes of market.
 - Parsing and wording, that valid commands other than `ACCEPT` are carried out, and that the news has
   the right reason for each ending. Random haggles are compared with a separate model.
 - That a refused command changes nothing, which rests on the store discarding its draft.
@@ -169,5 +170,6 @@ those it was given, and their true total.) Every change is checked to leave earl
 - **talk** handles a connection, with **login** for keys and **protocol** for parsing.
 - **commands** and **queries** carry out requests on the **state**.
 - **market** has the rules for items, offers and deals, and **chats** stores the **events**.
-- **suggestions** answers `BEST`. It splits the offers into **tangles**, which **packing** searches.
+- **suggestions** answers `BEST`. It splits the offers into **tangles**, which **packing** searches,
+  with help from **branching**.
 - **privacy**, **market_views** and **command_terms** are only for the proofs.

@@ -5,15 +5,18 @@
 // there are too many drafts, it drops the least promising, and remembers the most that they could
 // have made. So it always ends soon, and it knows whether its answer is the best.
 import bitset { BitSet }
+import ./branching
 import ./tangles { Bid, Tangle }
 
 const first_width = 8
+const branching_steps_per_bid = 4  // For each draft of a sweep, which takes much longer.
 
 // No choice of bids pays more than `ceiling`, so this one is the best if that equals `cents`.
 pub data Packing { positions: List<Size>, cents: Int, ceiling: Int }
 
 // Sweeps with more and more drafts, up to `max_width`, until it's sure. Each sweep gives the next
-// an amount to beat, which rules out most drafts early.
+// an amount to beat, which rules out most drafts early. Large bundles leave a sweep unsure even of
+// a few dozen bids, so branching gets a turn after each one.
 pub fn pack(tangle: Tangle, max_width: Size) -> Packing {
   worths = tangle.appraise()
   moves = moves_by_item(tangle, worths)
@@ -21,6 +24,10 @@ pub fn pack(tangle: Tangle, max_width: Size) -> Packing {
   var width = min(first_width, max_width)
   loop {
     sweep(moves, worths, width, edit best)
+    if best.cents < best.ceiling {
+      branching.improve(tangle, width * tangle.bids.size * branching_steps_per_bid, edit best)
+    }
+
     best.top_up(tangle)
     if best.cents == best.ceiling or width == max_width { return best }
     width = min(width * 8, max_width)
