@@ -1,5 +1,5 @@
 // Runs the built server at its largest sizes, on real sockets, and kills it after the deals close.
-// Then times its longest kind of search.
+// Then times its longest kind of search, and has one buyer try to take every connection.
 import exec
 import net
 import random
@@ -13,12 +13,13 @@ fn check(holds: Bool, what: Str) {
   if not holds { panic("wrong: {what}") }
 }
 
-fn start_server(port: net.Port, folder: Str) -> exec.Child {
+fn start_server(port: net.Port, folder: Str, limits: [exec.ResourceLimit] = []) -> exec.Child {
   program = Env.get("PROGRAM") else panic("PROGRAM isn't set")
   command = exec.any_program(program, ["--listen", "127.0.0.1:{port}"])
   options = exec.Start {
     output: :pipe,
     error: :inherit,
+    limits,
     env: [
       exec.Variable { name: "SELLER_KEY", value: seller_key },
       exec.Variable { name: "DATA", value: folder },
@@ -168,8 +169,31 @@ fn run_longest_search(port: net.Port) {
   _ = exec.stop(server, :kill, 10s)
 }
 
+// With so few descriptors, the server has room for well under 200 connections.
+fn run_greedy_buyer(port: net.Port) {
+  server =
+    start_server(port, "greedy", [exec.ResourceLimit { resource: :files, soft: 256, hard: 256 }])
+  first_socket = net.connect("127.0.0.1", port)
+  var seller = sign_in(first_socket, seller_key)
+  key = ask_ok(edit seller, "INVITE ann")
+
+  var held = List<net.Conn>()
+  for _ in 0..200 {
+    socket = net.connect("127.0.0.1", port)
+    var buyer = listener.wrap_outgoing(socket.id(), 60s)
+    if ask(edit buyer, "HELLO {key}") != "OK ann" { break }
+    held.push(socket)
+  }
+
+  second_socket = net.connect("127.0.0.1", port)
+  seller = sign_in(second_socket, seller_key)
+  _ = ask_ok(edit seller, "REKEY ann")
+  _ = exec.stop(server, :kill, 10s)
+}
+
 fn main() {
   port = settings.port("PORT") else panic("PORT isn't set")
   run_largest_market(port)
   run_longest_search(port)
+  run_greedy_buyer(port)
 }
