@@ -77,6 +77,37 @@ test "a request that's overtaken by a new key is refused" {
   })
 }
 
+type Visit = arrive | hang_up | be_thrown_out | get_new_key
+
+test "a buyer has up to 16 connections, and gets one back however it ends" (visits: [Visit]) {
+  with_server(() => {
+    var key = welcome("ann"), open: List<Text> = ["ann"]
+    for turn, visit in List.filled(16, Visit.arrive) + visits.first_items(20) {
+      match visit {
+        :arrive => {
+          has_room = open.size < 16
+          expect send("ann {turn}", "HELLO {key}")
+            == if has_room { "OK ann" } else { "BYE too many connections" }
+          if has_room { open.push("ann {turn}") }
+        }
+        :hang_up => if open.pop() is some(connection) { close(connection) }
+        :be_thrown_out => if open.pop() is some(connection) {
+          expect send(connection, "x".repeat(65_600)) == "BYE line too long"
+        }
+        :get_new_key => {
+          key = send("seller", "REKEY ann").trim_prefix("OK ")
+          open.clear()
+        }
+      }
+
+      wait(100ms)
+    }
+
+    _ = welcome("bob")
+    for connection in open { expect send(connection, "ITEMS") == "OK 0" }
+  })
+}
+
 // A thief signs in with Ann's key and doesn't read her long backlog, so the server is stuck sending
 // it, with these lines already waiting.
 fn sign_in_and_stall(key: Str, lines: Str) {
