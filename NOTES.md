@@ -27,6 +27,8 @@
 - Commands may be in any case, but names are lower case. No buyer may be called `seller`.
 - The seller's key is 16 to 256 ASCII characters with no spaces. Without one, the server won't start.
 - A person may be connected several times at once, and each connection gets all of their news.
+- A buyer's 17th connection gets `BYE too many connections`. One that went dead without closing counts
+  for a few minutes, and those of a replaced key don't count. The seller has no such limit.
 - Offers don't expire. They go on standing when their maker disconnects or is given a new key.
 - The seller may offer the same item to several buyers. The first to accept has it.
 - Each offer stands by itself, so several of one buyer's offers may be suggested and accepted together.

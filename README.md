@@ -108,7 +108,8 @@ reply, it may have been, and the news will show. `BYE reason` means that the rel
 
 **Limits.** A name is 1 to 32 of `a-z`, `0-9` and `-`. A price is from 0.01 to 1000000000, text is up
 to 1,000 bytes, and a bundle has up to 20 items. A market has up to 1,000 items and 200 buyers. Each
-side of a chat may have 20 offers standing, and may send 2,000 offers and lines of chat in all.
+side of a chat may have 20 offers standing, and may send 2,000 offers and lines of chat in all. A
+buyer may have 16 connections open at once.
 
 ## How sure it is
 
@@ -163,11 +164,13 @@ those it was given, and their true total.) Every change is checked to leave earl
 - That each piece of news reaches both sides of its chat, in order, and again after a reconnect.
 - That every byte a buyer is sent is the same whether the other chats are busy or silent.
 - Requests that race, and that a deal that anyone heard of survives a crash or a power failure.
+- That one buyer can't shut the others out by opening connections.
 - The largest market and a search that uses up its budget, on real sockets (test/run.stet).
 
 ## The code
 
-- **talk** handles a connection, with **login** for keys and **protocol** for parsing.
+- **talk** handles a connection, with **login** for keys and **protocol** for parsing. **seats**
+  counts each buyer's connections.
 - **commands** and **queries** carry out requests on the **state**.
 - **market** has the rules for items, offers and deals, and **chats** stores the **events**.
 - **suggestions** answers `BEST`. It splits the offers into **tangles**, which **packing** searches,

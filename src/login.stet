@@ -72,7 +72,7 @@ fn Guests.issue_key(edit self, buyer: Name) -> Text {
 // ## Sessions
 
 // Only this module can make one, so its party has shown their key.
-pub type Session { pub readonly party: Party, key: KeyHash }
+pub type Session { pub readonly party: Party, pub readonly key: KeyHash }
 
 pub fn Guests.sign_in(
   self,

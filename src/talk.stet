@@ -10,6 +10,7 @@ import ./login { Guests, KeyHash, Session }
 import ./protocol
 import ./queries
 import ./refusal { Refusal }
+import ./seats
 import ./state { database }
 
 const max_hello_size = 512
@@ -26,7 +27,11 @@ pub fn handle_connection(edit connection: listener.Connection, seller_key: KeyHa
   hello = protocol.parse_hello(connection.read_line(max_hello_size))
     else return connection.send("BYE expected HELLO key\n")
   match database.state().guests.sign_in(connection.socket, hello.key, seller_key) {
-    :valid(session) => converse(edit connection, session, hello.seen)
+    :valid(session) if session.party is :seller => converse(edit connection, session, hello.seen)
+    :valid(session) => {
+      _seat = seats.take_seat(session.key) else return connection.send("BYE too many connections\n")
+      converse(edit connection, session, hello.seen)
+    }
     :invalid => connection.send("BYE wrong key\n")
     :try_later => connection.send("BYE try later\n")
   }
