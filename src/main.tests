@@ -1,4 +1,5 @@
 // These tests run the real main on a simulated network, disk and clock.
+import fake_net
 import random
 import tasks
 import server/scenarios {
@@ -252,6 +253,22 @@ test "a stranger is turned away, and the lines that follow aren't run" {
     expect reply.bytes() == goodbye
     expect reply.is_closed()
     expect send("seller", "ITEMS") == "OK 0"
+  })
+}
+
+// Signs in from that address, and hangs up. A scene's named connections all come from a local one.
+fn knock(address: Str, key: Str) -> Text {
+  fake_net.at(address)
+  socket = net.connect("127.0.0.1", 8090)
+  var visitor = listener.wrap_outgoing(socket.id(), 2s)
+  visitor.send("HELLO {key}\n")
+  visitor.read_line(100).utf8_lossy()
+}
+
+test "a stranger can't go on guessing the seller's key at full speed" {
+  with_server(() => {
+    for number in 0..50 { _ = knock("8.8.8.8", "the-sellers-key-{number}") }
+    expect knock("8.8.8.8", seller_key) == "BYE try later"
   })
 }
 
