@@ -272,6 +272,31 @@ test "a stranger can't go on guessing the seller's key at full speed" {
   })
 }
 
+// Only a key of 32 hex digits is taken to be random, so the last of these can't be locked out.
+test "wrong guesses hold back any key that a person might choose, and no random one" {
+  (key, is_random) = each(
+    ("sixteen-letters!", false),
+    ("1234567890123456", false),
+    ("thirty-two-letters-but-not-hex-!", false),
+    ("ab".repeat(128), false),
+    ("6f1c0b7e52d94a38a1e07c44b9d2f583", true),
+  )
+  scenarios.run(main, settings: ["--listen", "127.0.0.1:8090", "SELLER_KEY={key}"], () => {
+    expect send("seller", "HELLO {key}") == "OK seller"
+    anns_key = welcome("ann")
+    for number in 0..50 {
+      _ = knock("8.8.8.8", "{key[2..]}{number.zero_pad(2)}")
+      _ = knock("8.8.8.8", "guess-{number}".pad_end(key.size, 'x'))
+    }
+
+    expect knock("8.8.8.8", key) == if is_random { "OK seller" } else { "BYE try later" }
+    expect knock("8.8.8.8", anns_key) == "OK ann"
+    expect knock("9.9.9.9", key) == "OK seller"
+    wait(1m)
+    expect knock("8.8.8.8", key) == "OK seller"
+  })
+}
+
 // The seller has asked 20 of both Ann and Bob for the teapot, and Ann has offered 15.
 fn set_up_haggle() {
   for buyer in ["ann", "bob"] { _ = welcome(buyer) }
