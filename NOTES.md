@@ -26,6 +26,8 @@
 ## Other rules
 - Commands may be in any case, but names are lower case. No buyer may be called `seller`.
 - The seller's key is 16 to 256 ASCII characters with no spaces. Without one, the server won't start.
+- After 30 wrong keys, a public address gets one try every 2 seconds, and otherwise `BYE try later`.
+  A key of 32 hex digits, as each buyer's is, is taken to be random and is never held back.
 - A person may be connected several times at once, and each connection gets all of their news.
 - A buyer's 17th connection gets `BYE too many connections`. One that went dead without closing counts
   for a few minutes, and those of a replaced key don't count. The seller has no such limit.

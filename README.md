@@ -8,16 +8,18 @@ those buyers are told what remains.
 ## Running it
 
     stet build
-    SELLER_KEY=choose-a-long-secret tmp/main --listen 127.0.0.1:9000
+    openssl rand -hex 16    # Prints a key for the seller.
+    SELLER_KEY=<that key> tmp/main --listen 127.0.0.1:9000
 
 Connect with any line client, such as `nc 127.0.0.1 9000`. Everything is saved in the folder that
 `DATA` names, or in `data`. Use a new folder for each market. The relay has no encryption, so beyond
-this machine put it behind a TLS proxy or an SSH tunnel.
+this machine put it behind a TLS proxy or an SSH tunnel. Nothing slows down guesses that come that way,
+so the seller's key has to be random.
 
 Here's a sale. Each person has a connection of their own, `>` is what they type, and `<` is what they
-get. The buyers' keys will differ.
+get. Your keys will differ.
 
-    seller > HELLO choose-a-long-secret
+    seller > HELLO 41b8e0c7a95d4f26b3c1d87e0a6f5923
     seller < OK seller
     seller > STOCK teapot Blue, with a chipped lid
     seller < OK

@@ -11,6 +11,7 @@ import ./terms { Name, Party }
 const max_buyers = 200
 const min_key_size = 16
 const max_key_size = 256
+const random_key_bytes = 16
 
 pub type KeyHash = [u8; 32]
 
@@ -64,7 +65,7 @@ pub fn Guests.rekey(edit self, buyer: Name) -> Text {
 }
 
 fn Guests.issue_key(edit self, buyer: Name) -> Text {
-  key = codec.hex(Random.bytes(16))
+  key = codec.hex(Random.bytes(random_key_bytes))
   @invitations.put(buyer, Invitation { key: hash_key(key) })
   key
 }
@@ -80,9 +81,19 @@ pub fn Guests.sign_in(
   key: Str,
   seller_key: KeyHash,
 ) -> auth_throttle.Outcome<Session> {
-  origin = auth_throttle.from_conn(socket).unless_long_token_text(key)
+  // The seller may have chosen her key, so guesses at it are limited. A random key can't be
+  // guessed, and its owner shouldn't be locked out by a guesser who shares their address.
+  origin = if looks_random(key) {
+    auth_throttle.unlimited()
+  } else {
+    auth_throttle.from_conn(socket)
+  }
+
   auth_throttle.attempt(origin, () => @session_for(hash_key(key), seller_key))
 }
+
+// Whether it has the form of the keys that `issue_key` makes.
+fn looks_random(key: Str) -> Bool { codec.from_hex(key)?.size == random_key_bytes }
 
 fn Guests.session_for(self, key: KeyHash, seller_key: KeyHash) -> Session? {
   // Only the seller's key signs in as the seller, and only a buyer's current key as that buyer.
