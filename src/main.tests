@@ -220,6 +220,17 @@ test "a buyer who comes back to a lapse hears what remains now, wherever it is i
   })
 }
 
+test "a buyer who is cut off just after a lapse still hears what remains" {
+  with_server(() => {
+    key = welcome("bob")
+    _ = welcome("ann")
+    _ = send("seller", "STOCK teapot\nSTOCK vase\nOFFER ann 20 teapot\nOFFER bob 20 teapot")
+    close("bob")
+    _ = send("ann", "ACCEPT 1")
+    expect send("phone", "HELLO {key} 2") == "OK bob\nREMAINS vase"
+  })
+}
+
 test "what remains is told once, whoever made the offers that lapsed, and even if it's nothing" {
   with_server(() => {
     set_up_haggle()
