@@ -231,6 +231,27 @@ test "a buyer who is cut off just after a lapse still hears what remains" {
   })
 }
 
+test "wherever a buyer is cut off, they miss no line once they reconnect" (seed: u64) {
+  with_server(() => {
+    var rng = random.new(seed)
+    key = welcome("bob")
+    _ = welcome("cy")
+    _ = send("seller", "STOCK teapot\nSTOCK cups\nSTOCK vase\nOFFER bob 9 teapot vase")
+    for turn in 0..6 {
+      if turn == 3 { sell_vase("cy", 5) }
+      haggle_with_bob(edit rng)
+    }
+
+    whole = send("steady", "HELLO {key}")
+    lines = whole.lines()[1..].map(line => "{line}")
+    for cut in 0..lines.size {
+      seen = lines[..cut].count(line => line.starts_with("#"))
+      expect send("phone", "HELLO {key} {seen}") == "OK bob\n{lines[cut..].join("\n")}"
+      close("phone")
+    }
+  })
+}
+
 test "what remains is told once, whoever made the offers that lapsed, and even if it's nothing" {
   with_server(() => {
     set_up_haggle()
