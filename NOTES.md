@@ -39,8 +39,8 @@
 - Nobody is told who bought an item, or for how much, apart from the two sides of the deal.
 - Each item is one of a kind. It can't be renamed or taken off sale, and its name is never used again.
 - Buyers aren't told of new stock until they ask, or are sent what remains.
-- `REMAINS` has no number, and follows the batch of news that has the lapse. A client that reconnects
-  having seen the lapse isn't sent it again, and can ask for `ITEMS`.
+- `REMAINS` has no number, and follows the batch of news that has the lapse. At sign-in it follows
+  the news that was missed.
 - A connection whose key is replaced may still get the news from before that, but nothing later.
 - A side that has used up its messages can still accept, decline and withdraw.
 - Text with a control character, or a mark that changes its direction, is refused.

@@ -100,7 +100,7 @@ News arrives between replies, and goes to both sides of its chat. Each reader ha
 | `#n CROSSED offer offer` | Each side has an offer for the same bundle. Both stand until one is answered. |
 | `#n ENDED offer how` | It was `withdrawn`, `declined`, `countered by offer` or `replaced by offer`. Or a deal took some of its items, and `how` is `sold item,... [left item,...]`. |
 | `#n DEAL offer price item...` | This offer was accepted. |
-| `REMAINS item...` | All that's unsold now. A buyer gets this after a deal has ended one of the offers in their chat. |
+| `REMAINS item...` | All that's unsold now. A buyer gets this after a deal has ended one of the offers in their chat, and from then on whenever they sign in. |
 
 When two requests cross, the one that reaches the relay first wins. The other gets `ERR late` and the
 news that ended its offer. Other refusals begin with `unknown`, `usage`, `bad`, `exists`,
@@ -150,7 +150,8 @@ nothing checks how long a reply takes.
 - Each request runs as whoever signed in, and only on a state in which their key is still good. Their
   news is looked up in their name.
 - When a buyer has been sent news with a lapse anywhere in it, what remains is worked out for them,
-  unless their key has been replaced. That those lines are written to the socket is only tested.
+  unless their key has been replaced. That it's worked out again at each sign-in, and that those lines
+  are written to the socket, is only tested.
 
 **Checked at run time:** A suggestion is checked for overlapping bundles on every call, and is never
 shown with one. (That check is proved, and so is that the suggestion has only buyers' offers from

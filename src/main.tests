@@ -213,9 +213,8 @@ test "a buyer who comes back to a lapse hears what remains now, wherever it is i
       "#5 ENDED bob/2 withdrawn",
     ]
     for seen in 0..5 {
-      remains = if seen < 2 { "\nREMAINS cups jug vase" } else { "" }
       expect send("phone {seen}", "HELLO {key} {seen}")
-        == "OK bob\n{news[seen..].join("\n")}{remains}"
+        == "OK bob\n{news[seen..].join("\n")}\nREMAINS cups jug vase"
     }
   })
 }

@@ -41,7 +41,7 @@ pub fn handle_connection(edit connection: listener.Connection, seller_key: KeyHa
 // misses nothing.
 fn converse(edit connection: listener.Connection, session: Session, seen: Int) {
   // A connection is sent its own news, and its requests are made as whoever signed in on it.
-  claim before send_news(_, reader, _, _) { reader == session }
+  claim before send_news(_, reader, _, _, _) { reader == session }
   claim before respond(sender, _) { sender == session }
 
   party = session.party
@@ -51,11 +51,14 @@ fn converse(edit connection: listener.Connection, session: Session, seen: Int) {
 
   connection.send("OK {party.title()}\n")
   connection.idle_timeout = forever  // A client may only listen. TCP keepalive drops a dead one.
-  var last_sent = seen
+
+  // REMAINS has no number, so a buyer may have seen a lapse and been cut off before that came. So
+  // their news is read from the start, though only what's new to them is sent.
+  var last_read = if party is :seller { seen } else { 0 }
   loop {
     latest = latest_news_for(session) else return connection.send("BYE key replaced\n")
-    send_news(edit connection, session, last_sent + 1, latest)
-    last_sent = latest
+    send_news(edit connection, session, last_read + 1, latest, seen)
+    last_read = latest
 
     update = database.watch(
       later => later.chats.latest_number(party) > latest or not later.guests.admits(session)
@@ -75,10 +78,16 @@ fn latest_news_for(session: Session) -> Int? {
   if state.guests.admits(session) { state.chats.latest_number(session.party) } else { none }
 }
 
-fn send_news(edit connection: listener.Connection, session: Session, first: Int, last: Int) {
+fn send_news(
+  edit connection: listener.Connection,
+  session: Session,
+  first: Int,
+  last: Int,
+  seen: Int,
+) {
   claim before Chats.event_for(_, reader, _) { reader == session.party }
 
-  // **What remains.** A buyer who is sent a lapse, anywhere in this news, is told that too,
+  // **What remains.** A buyer with a lapse anywhere in this news, seen or not, is told that,
   // unless their key has been replaced meanwhile.
   claim if succeeds and session.party is :buyer(_) {
     not was_lapse_read() or queries.remains called or Guests.admits returned false
@@ -92,7 +101,7 @@ fn send_news(edit connection: listener.Connection, session: Session, first: Int,
 
     event =
       database.state().chats.event_for(session.party, number) else panic("news is never removed")
-    connection.send("#{number} {event.line()}\n")
+    if number > seen { connection.send("#{number} {event.line()}\n") }
     if event is :ended(_, :lapsed(_, _)) { has_lapsed = true }
   }
 
