@@ -133,7 +133,7 @@ began empty and was only changed by this program.
 - An offer ends just when its maker withdraws or replaces it, its receiver declines or counters it, or
   a deal takes one of its items.
 - Each new offer, deal and ending is added to the news, and a lapse says just which of its items are
-  sold and which are left. No deal or ending is added that didn't happen.
+  sold and which are left. No offer, deal or ending is added that didn't happen.
 
 **Proved of the market:** It takes an item or an offer exactly when that's allowed and within the
 limits. Its lists of items, offers and deals have all that the asker may see, and nothing else.
@@ -163,6 +163,7 @@ those it was given, and their true total.) Every change is checked to leave earl
 - That it doesn't give up on fewer than a hundred offers, which is tried on many shapes of market.
 - Parsing and wording, that valid commands other than `ACCEPT` are carried out, and that the news has
   the right reason for each ending. Random haggles are compared with a separate model.
+- That a line of chat is shown in its sender's name.
 - That a refused command changes nothing, which rests on the store discarding its draft.
 - That each piece of news reaches both sides of its chat, in order, and again after a reconnect.
 - That every byte a buyer is sent is the same whether the other chats are busy or silent.

@@ -68,6 +68,15 @@ pub fn run(edit state: State, party: Party, command: Command) -> Text {
     }
   }
 
+  // **Nobody is told of an offer that wasn't made,** or on other terms than would bind them.
+  claim if is_done {
+    every offer: Offer {
+      if state.chats.has(:offered(offer)) {
+        (old state.chats).has(:offered(offer)) or state.market.offer(offer.id) == offer
+      }
+    }
+  }
+
   // **Nobody is told of a deal that wasn't made.**
   claim if is_done {
     every deal: Offer {
@@ -213,6 +222,14 @@ fn make_offer(
     }
   }
 
+  claim if succeeds and before.is_valid() {
+    every offer: Offer {
+      if state.chats.has(:offered(offer)) {
+        (old state.chats).has(:offered(offer)) or state.market.offer(offer.id) == offer
+      }
+    }
+  }
+
   claim if before.is_valid() and fails refusal {
     objection(old state, party, buyer, items) == refusal
   }
@@ -298,6 +315,10 @@ fn announce_closings(edit chats: Chats, market: Market, closings: [Closing]) {
     if chats.has(:dealt(deal)) {
       (old chats).has(:dealt(deal)) or any closing in closings { closing.deal == deal }
     }
+  }
+
+  claim every offer: Offer {
+    chats.has(:offered(offer)) == (old chats).has(:offered(offer))
   }
 
   claim every event: Event {
