@@ -12,6 +12,8 @@
 - **How long may `BEST` take?** We let a hard search run for up to about 15 seconds, since a smaller
   budget would find less money. Meanwhile the seller needs a second connection to hear news or to
   withdraw an offer.
+- **May a buyer tell that other chats are busy?** We took "private" to cover what they're sent. All
+  the chats share one disk, so a buyer who times their replies could notice activity elsewhere.
 
 ## Rules that must always hold
 1. No item ends up in two deals.
@@ -37,6 +39,7 @@
 - A counteroffer to an offer that has ended is refused, and doesn't become a new offer.
 - An offer in another buyer's chat is refused in the same way whether or not it exists.
 - Nobody is told who bought an item, or for how much, apart from the two sides of the deal.
+- A price's dot is always its decimal point, so `1.500` is 1.50. A fraction of a cent is refused.
 - Each item is one of a kind. It can't be renamed or taken off sale, and its name is never used again.
 - Buyers aren't told of new stock until they ask, or are sent what remains.
 - `REMAINS` has no number, and follows the batch of news that has the lapse. At sign-in it follows
