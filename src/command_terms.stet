@@ -46,6 +46,15 @@ spec fn ends(party: Party, command: Command, market: Market, offer: Offer) -> Bo
   }
 }
 
+// Whether each offer that the new news tells of stands, on those terms.
+spec fn offers_truly(earlier: Chats, later: Chats, after: Market) -> Bool {
+  every offer: Offer {
+    if later.has(:offered(offer)) and not earlier.has(:offered(offer)) {
+      after.offer(offer.id) == offer
+    }
+  }
+}
+
 // Whether each offer that the new news says has ended did stand, and no longer does.
 spec fn ends_truly(earlier: Chats, later: Chats, before: Market, after: Market) -> Bool {
   every event: Event {

@@ -69,13 +69,7 @@ pub fn run(edit state: State, party: Party, command: Command) -> Text {
   }
 
   // **Nobody is told of an offer that wasn't made,** or on other terms than would bind them.
-  claim if is_done {
-    every offer: Offer {
-      if state.chats.has(:offered(offer)) {
-        (old state.chats).has(:offered(offer)) or state.market.offer(offer.id) == offer
-      }
-    }
-  }
+  claim if is_done { offers_truly(old state.chats, state.chats, state.market) }
 
   // **Nobody is told of a deal that wasn't made.**
   claim if is_done {
@@ -223,11 +217,7 @@ fn make_offer(
   }
 
   claim if succeeds and before.is_valid() {
-    every offer: Offer {
-      if state.chats.has(:offered(offer)) {
-        (old state.chats).has(:offered(offer)) or state.market.offer(offer.id) == offer
-      }
-    }
+    offers_truly(old state.chats, state.chats, state.market)
   }
 
   claim if before.is_valid() and fails refusal {

@@ -66,6 +66,10 @@ pub fn commands_keep_secrets(
   }
 
   replies_agree = send(edit one, buyer, command) == send(edit other, buyer, command)
+
+  // The prover needs a long search if it takes these along with the other commands.
+  prove if is_alike and command is :offer(_, _, _) { replies_agree }
+  prove if is_alike and command is :counter(_, _, _) { replies_agree }
   proof_only(if is_alike { replies_agree })
 }
 
