@@ -1,19 +1,7 @@
 # Notes
 
 ## Open questions about the spec
-- **Does "recognizes offers" mean reading free text?** We took it not to. A line's first word says
-  what it is, and nothing that's said in chat binds anyone, since a misread "ok, maybe" would sell
-  a teapot.
-- **Do two matching offers that cross make a deal?** We took it that only an acceptance does. Both
-  offers stand, and both sides are told that they crossed.
-- **Do the seller's own offers count toward "the most money"?** We count only the buyers' offers,
-  which are the ones that she can close by herself.
-- **Who may be a buyer?** We took "private" to mean that the seller invites each one.
-- **How long may `BEST` take?** We let a hard search run for up to about 15 seconds, since a smaller
-  budget would find less money. Meanwhile the seller needs a second connection to hear news or to
-  withdraw an offer.
-- **May a buyer tell that other chats are busy?** We took "private" to cover what they're sent. All
-  the chats share one disk, so a buyer who times their replies could notice activity elsewhere.
+None.
 
 ## Rules that must always hold
 1. No item ends up in two deals.
@@ -26,6 +14,12 @@
 7. A deal that anyone was told of is never undone, even by a crash.
 
 ## Other rules
+- Only a line's first word makes it an offer or an answer. Chat binds nobody.
+- Crossed offers make no deal until one is accepted.
+- `BEST` counts only the buyers' offers.
+- The seller invites each buyer, and each may have 16 connections.
+- A hard search may take about 15 seconds.
+- Privacy covers what a buyer is sent, and not how long a reply takes.
 - Commands may be in any case, but names are lower case. No buyer may be called `seller`.
 - The seller's key is 16 to 256 ASCII characters with no spaces. Without one, the server won't start.
 - After 30 wrong keys, a public address gets one try every 2 seconds, and otherwise `BYE try later`.
