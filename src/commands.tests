@@ -42,6 +42,36 @@ test "a counteroffer that's refused leaves the offer standing" {
   expect send(edit state, "ann", "OFFERS") == "OK 1\nOFFER ann/1 ann 10.00 teapot"
 }
 
+test "a counteroffer of 1.500 is refused, since it may mean fifteen hundred" {
+  var state = open_stall()
+  expect send(edit state, "seller", "STOCK clock") == "OK"
+  expect send(edit state, "ann", "OFFER 900 clock") == "OK ann/1"
+  expect send(edit state, "seller", "COUNTER ann/1 1.500") == "ERR bad price"
+  expect news(state, "seller") == ["OFFER ann/1 ann 900.00 clock"]
+  expect send(edit state, "seller", "OFFERS") == "OK 1\nOFFER ann/1 ann 900.00 clock"
+  expect send(edit state, "seller", "COUNTER ann/1 1500") == "OK ann/2"
+  expect send(edit state, "ann", "OFFERS") == "OK 1\nOFFER ann/2 seller 1500.00 clock"
+}
+
+test "an offer's price may have up to two digits after its dot" {
+  var state = open_stall()
+  for price in ["2.000", "1.250", "0.010", ".500", "12.5000"] {
+    expect send(edit state, "ann", "OFFER {price} cups") == "ERR bad price"
+  }
+
+  expect send(edit state, "seller", "OFFER bob 2.000 cups") == "ERR bad price"
+  for at, (price, shown) in [
+    ("1.5", "1.50"),
+    ("1.50", "1.50"),
+    (".5", "0.50"),
+    ("12.", "12.00"),
+    ("007", "7.00"),
+  ] {
+    expect send(edit state, "ann", "OFFER {price} cups") == "OK ann/{at + 1}"
+    expect send(edit state, "seller", "OFFERS") == "OK 1\nOFFER ann/{at + 1} ann {shown} cups"
+  }
+}
+
 test "a new price for the same bundle replaces the old one, and another bundle doesn't" {
   var state = open_stall()
   for line in ["OFFER 10 teapot cups", "OFFER 7 teapot", "OFFER 12 cups teapot"] {
