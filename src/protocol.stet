@@ -135,6 +135,11 @@ fn parse_id(party: Party, word: Str) -> OfferId {
 }
 
 fn parse_price(word: Str) -> Price {
+  // No dot in a price could have been meant to mark thousands.
+  claim if succeeds {
+    every at in 0..word.size { word[at] != '.' or word.size - (at + 1) <= 2 }
+  }
+
   if not word.bytes.all(c => c is '0'..='9' | '.') { fail Refusal.bad_price }
   amount = Money.read(word) else fail Refusal.bad_price
   Price.of(amount) else fail Refusal.bad_price
