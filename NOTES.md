@@ -12,6 +12,7 @@ None.
 5. A suggested combination never includes overlapping bundles, and one that's called the best is.
 6. Buyers never see each other's prices.
 7. A deal that anyone was told of is never undone, even by a crash.
+8. A price with more than two digits after its dot never becomes an offer.
 
 ## Other rules
 - Only a line's first word makes it an offer or an answer. Chat binds nobody.
@@ -33,7 +34,7 @@ None.
 - A counteroffer to an offer that has ended is refused, and doesn't become a new offer.
 - An offer in another buyer's chat is refused in the same way whether or not it exists.
 - Nobody is told who bought an item, or for how much, apart from the two sides of the deal.
-- A price's dot is always its decimal point, so `1.500` is 1.50. A fraction of a cent is refused.
+- A price has only digits and at most one dot, so `.5`, `12.` and `007` are prices, and `1,50` isn't.
 - Each item is one of a kind. It can't be renamed or taken off sale, and its name is never used again.
 - Buyers aren't told of new stock until they ask, or are sent what remains.
 - `REMAINS` has no number, and follows the batch of news that has the lapse. At sign-in it follows

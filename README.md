@@ -108,10 +108,11 @@ news that ended its offer. Other refusals begin with `unknown`, `usage`, `bad`, 
 change nothing. `ERR unsaved` means that the request couldn't be saved. After `ERR unsure`, or no
 reply, it may have been, and the news will show. `BYE reason` means that the relay is hanging up.
 
-**Limits.** A name is 1 to 32 of `a-z`, `0-9` and `-`. A price is from 0.01 to 1000000000, text is up
-to 1,000 bytes, and a bundle has up to 20 items. A market has up to 1,000 items and 200 buyers. Each
-side of a chat may have 20 offers standing, and may send 2,000 offers and lines of chat in all. A
-buyer may have 16 connections open at once.
+**Limits.** A name is 1 to 32 of `a-z`, `0-9` and `-`. A price is from 0.01 to 1000000000, with at
+most two digits after its dot, so `1.500` gets `ERR bad price`. Text is up to 1,000 bytes, and a
+bundle has up to 20 items. A market has up to 1,000 items and 200 buyers. Each side of a chat may have
+20 offers standing, and may send 2,000 offers and lines of chat in all. A buyer may have 16
+connections open at once.
 
 ## How sure it is
 
@@ -123,6 +124,9 @@ began empty and was only changed by this program.
 - Each new deal is an offer that stood until then, on the very same terms.
 - Every standing offer is for items that are unsold. An item only goes off sale by a deal.
 - An offer's terms never change, and once it has ended, nothing stands under its id again.
+
+**Proved of a price:** No word with more than two digits after its dot is read as one. That `OFFER`
+and `COUNTER` read their prices that way, and what the other spellings are worth, is only tested.
 
 **Proved of every command,** from the point where its line has been parsed:
 - Only `ACCEPT` makes a deal. When it succeeds, it closes every offer that it names and no other, and

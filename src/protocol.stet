@@ -141,6 +141,7 @@ fn parse_price(word: Str) -> Price {
   }
 
   if not word.bytes.all(c => c is '0'..='9' | '.') { fail Refusal.bad_price }
+  if word.cut('.') is (_, some(fraction)) and fraction.size > 2 { fail Refusal.bad_price }
   amount = Money.read(word) else fail Refusal.bad_price
   Price.of(amount) else fail Refusal.bad_price
 }
