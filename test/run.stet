@@ -6,67 +6,14 @@ import random
 import settings
 import tasks
 import server/listener { Connection }
-
-const seller_key = "the-sellers-own-key"
-
-fn check(holds: Bool, what: Str) {
-  if not holds { panic("wrong: {what}") }
-}
-
-fn start_server(port: net.Port, folder: Str, limits: [exec.ResourceLimit] = []) -> exec.Child {
-  program = Env.get("PROGRAM") else panic("PROGRAM isn't set")
-  command = exec.any_program(program, ["--listen", "127.0.0.1:{port}"])
-  options = exec.Start {
-    output: :pipe,
-    error: :inherit,
-    limits,
-    env: [
-      exec.Variable { name: "SELLER_KEY", value: seller_key },
-      exec.Variable { name: "DATA", value: folder },
-    ],
-  }
-
-  :started(server) = exec.start(command, options) else panic("the server didn't start")
-  check(Exec.stream(server, :output)?.next() is not none, "the ready line")
-  server
-}
-
-fn read_line(edit client: Connection) -> Text { client.read_line(1 << 20).utf8_lossy() }
-
-// Returns the first line of the reply, and skips any news that comes before it.
-fn read_reply(edit client: Connection) -> Text {
-  loop {
-    line = read_line(edit client)
-    if not line.starts_with("#") and not line.starts_with("REMAINS") { return line }
-  }
-}
-
-fn ask(edit client: Connection, request: Str) -> Text {
-  client.send("{request}\n")
-  read_reply(edit client)
-}
-
-fn ask_ok(edit client: Connection, request: Str) -> Text {
-  reply = ask(edit client, request)
-  check(reply.starts_with("OK"), reply)
-  reply.trim_prefix("OK").trim()
+import ./harness {
+  ask, ask_ok, check, crowd_stall, random_bundle, read_line, read_reply, seller_key, sign_in,
+  start_server,
 }
 
 fn ask_listing(edit client: Connection, request: Str) -> List<Text> {
   count = ask_ok(edit client, request).to_int() else panic("no count")
   List.filled_by(count, _ => read_line(edit client))
-}
-
-fn sign_in(socket: net.Conn, key: Str) -> Connection {
-  var client = listener.wrap_outgoing(socket.id(), 60s)
-  _ = ask_ok(edit client, "HELLO {key}")
-  client
-}
-
-fn random_bundle(edit rng: random.Rng, size: Int, item_count: Int) -> Text {
-  var items = Set<Text>()
-  while items.size < size { items.add(rng.below(item_count).zero_pad(32)) }
-  items.keys().join(" ")
 }
 
 // Returns a price and 20 items.
@@ -128,25 +75,6 @@ fn run_largest_market(port: net.Port) {
   check(exec.stop(second_server, :term, 10s) is :exited(0), "the exit code after SIGTERM")
 }
 
-// Makes 500 offers for one to four of 200 items. Every item fetches about the same, so few
-// combinations can be ruled out early.
-fn crowd_stall(edit seller: Connection, port: net.Port) {
-  for item in 0..200 { _ = ask_ok(edit seller, "STOCK {item.zero_pad(32)}") }
-
-  var rng = random.new(1)
-  for number in 0..25 {
-    socket = net.connect("127.0.0.1", port)
-    var buyer = sign_in(socket, ask_ok(edit seller, "INVITE buyer-{number}"))
-    for _ in 0..20 {
-      size = 1 + rng.below(4)
-      _ = ask_ok(
-        edit buyer,
-        "OFFER {size * 100 + rng.below(10)} {random_bundle(edit rng, size, 200)}",
-      )
-    }
-  }
-}
-
 fn run_longest_search(port: net.Port) {
   server = start_server(port, "crowded")
   (sellers_socket, buyers_socket) = (net.connect("127.0.0.1", port), net.connect("127.0.0.1", port))
@@ -164,7 +92,9 @@ fn run_longest_search(port: net.Port) {
   search_time = Clock.monotonic() - started
 
   check(reply.starts_with("OK good "), "a search that should use up its budget: {reply}")
-  check(search_time < 30s, "the time of a search: {search_time}")  // It allows for a slow machine.
+
+  // It allows for a slow machine.
+  check(search_time < 30s, "the time of a search: {search_time}")
   check(chat_time < search_time / 2, "a chat held up by a search: {chat_time} of {search_time}")
   _ = exec.stop(server, :kill, 10s)
 }
