@@ -182,5 +182,5 @@ those it was given, and their true total.) Every change is checked to leave earl
 - **commands** and **queries** carry out requests on the **state**.
 - **market** has the rules for items, offers and deals, and **chats** stores the **events**.
 - **suggestions** answers `BEST`. It splits the offers into **tangles**, which **packing** searches,
-  with help from **branching**.
+  with help from **branching**. **searcher** runs that on a helper thread.
 - **privacy**, **market_views** and **command_terms** are only for the proofs.

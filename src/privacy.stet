@@ -5,12 +5,12 @@
 import ./commands
 import ./market
 import ./protocol { Command, Query }
-import ./queries
+import ./queries { Reply }
 import ./refusal { Refusal }
 import ./state { State }
 import ./terms { Name, OfferId }
 
-type Outcome = replied(Text) | refused(Refusal)
+type Outcome = replied(Reply) | refused(Refusal)
 
 fn ask(state: State, buyer: Name, query: Query) -> Outcome {
   :replied(queries.run(state, :buyer(buyer), query) catch refusal { return :refused(refusal) })
@@ -28,9 +28,9 @@ pub fn queries_keep_secrets(one: State, other: State, buyer: Name, query: Query)
 }
 
 fn send(edit state: State, buyer: Name, command: Command) -> Outcome {
-  :replied(commands.run(edit state, :buyer(buyer), command) catch refusal {
+  :replied(:ready(commands.run(edit state, :buyer(buyer), command) catch refusal {
     return :refused(refusal)
-  })
+  }))
 }
 
 spec fn looks_like(one: State, other: State, buyer: Name) -> Bool {

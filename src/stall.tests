@@ -30,7 +30,10 @@ pub fn send(edit state: State, sender: Str, line: Str) -> Text {
 
 fn respond(edit state: State, party: Party, line: Str) -> Text {
   match protocol.parse(party, line) {
-    :query(query) => queries.run(state, party, query)
+    :query(query) => match queries.run(state, party, query) {
+      :ready(text) => text
+      :search(standing) => queries.best_of(standing)
+    }
     :command(command) => commands.run(edit state, party, command)
   }
 }

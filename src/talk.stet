@@ -8,8 +8,9 @@ import ./chats { Chats }
 import ./commands
 import ./login { Guests, KeyHash, Session }
 import ./protocol
-import ./queries
+import ./queries { Reply }
 import ./refusal { Refusal }
+import ./searcher
 import ./seats
 import ./state { database }
 
@@ -68,7 +69,10 @@ fn converse(edit connection: listener.Connection, session: Session, seen: Int) {
 
     connection.mark_idle()
     line = connection.read_line_or(max_line_size, update.key, () => update.is_due()) else continue
-    connection.send("{reply_to(session, line)}\n")
+    match reply_to(session, line) {
+      :ready(text) => connection.send("{text}\n")
+      :search(standing) => connection.send("{searcher.run(standing)}\n")
+    }
   }
 }
 
@@ -115,19 +119,19 @@ spec fn was_lapse_read() -> Bool {
   any Chats.event_for(_, _, _) returned found { found is some(:ended(_, :lapsed(_, _))) }
 }
 
-fn reply_to(session: Session, line: [u8]) -> Text {
+fn reply_to(session: Session, line: [u8]) -> Reply {
   respond(session, line) catch e {
     match e {
-      Refusal(refusal) => "ERR {refusal.words()}"
+      Refusal(refusal) => :ready("ERR {refusal.words()}")
       error.Error(failure) => {
         Log.line("can't save a change: {failure}")
-        if failure.had_no_effect() { "ERR unsaved" } else { "ERR unsure" }
+        :ready(if failure.had_no_effect() { "ERR unsaved" } else { "ERR unsure" })
       }
     }
   }
 }
 
-fn respond(session: Session, line: [u8]) -> Text {
+fn respond(session: Session, line: [u8]) -> Reply {
   // A request runs in its sender's name, and only on a State in which their key is still good.
   claim before queries.run(state, party, _) {
     party == session.party and state.guests.admits(session)
@@ -143,10 +147,10 @@ fn respond(session: Session, line: [u8]) -> Text {
       if not state.guests.admits(session) { fail Refusal.signed_out }
       queries.run(state, session.party, query)
     }
-    :command(command) => database.change(rules.no_caller(), (state, _) => {
+    :command(command) => :ready(database.change(rules.no_caller(), (state, _) => {
       if not state.guests.admits(session) { fail Refusal.signed_out }
       commands.run(edit state, session.party, command)
-    })
+    }))
   }
 }
 
