@@ -5,6 +5,9 @@ import tasks
 import server/scenarios {
   checkpoint, close, power_loss, send_sigterm, set_disk_fault, start, wait, write_bytes,
 }
+import ./searcher { Searcher }
+import ./stall
+import ./terms { Offer }
 
 with scenarios
 
@@ -446,6 +449,85 @@ test "a shutdown doesn't wait for an idle client" {
     expect since.exit_codes() == [0]
     expect checkpoint().at - since.at < 1000
     expect receive("seller") == "BYE shutting down"
+  })
+}
+
+// ## During a search
+
+const search_may_end = tasks.Notify.new()
+
+// Each search lasts until the test calls `end_search`.
+type HeldSearcher {}
+
+HeldSearcher is Searcher {
+  fn search(self, standing: [Offer]) -> Searcher.search {
+    _ = search_may_end.wait()
+    Searcher.search(standing)
+  }
+}
+
+// Returns all that the seller then gets.
+fn end_search() -> Text {
+  search_may_end.wake_all()
+  receive("seller")
+}
+
+// Any kind of line about Bob's chat, which the seller has to name. It may be refused.
+fn random_line(edit rng: random.Rng, chat: Str) -> Text {
+  (id, price) = ("bob/{1 + rng.below(4)}", 1 + rng.below(40))
+  items = rng.choice(["teapot", "cups", "cups teapot", "vase"]) else panic("a bundle")
+  match rng.below(12) {
+    0..=2 => "BEST"
+    3 => "OFFERS"
+    4 => "ITEMS"
+    5 => "SAY {chat} How about {price}?"
+    6 => "COUNTER {id} {price}"
+    7 => "WITHDRAW {id}"
+    8 => "ACCEPT {id}"
+    else => "OFFER {chat} {price} {items}"
+  }
+}
+
+// Takes each of the `owed` replies off that list as it's found, whole and in order, in what the
+// seller heard. Returns the news that came between them.
+fn cross_off(edit owed: List<Text>, heard: Str) -> List<Text> {
+  var news = List<Text>(), rest = heard
+  while not rest.is_empty() {
+    is_news = rest.starts_with("#")
+    next: Text = if is_news { rest.cut('\n').0 } else { owed.remove(0) }
+    expect "{rest}\n".starts_with("{next}\n")
+    rest = rest[next.size..].trim_prefix("\n")
+    if is_news { news.push(next) }
+  }
+
+  news
+}
+
+test "however long searches take, only the replies behind them wait" (seed: u64)
+    with Searcher = HeldSearcher {} {
+  with_server(() => {
+    _ = welcome("bob")
+    _ = send("seller", "STOCK teapot\nSTOCK cups\nSTOCK vase")
+
+    // The model answers each line in full, at the moment when it's sent.
+    var rng = random.new(seed), model = stall.open_stall(), owed = List<Text>(), news = List<Text>()
+    for _ in 0..10 {
+      lines = List.filled_by(1 + rng.below(3), _ => random_line(edit rng, "bob"))
+      for line in lines { owed.push(stall.send(edit model, "seller", line)) }
+      news.append(cross_off(edit owed, send("seller", lines.join("\n"))))
+
+      bobs_line = random_line(edit rng, "")
+      expect send("bob", bobs_line).contains(stall.send(edit model, "bob", bobs_line))
+      heard = if rng.below(3) == 0 { end_search() } else { receive("seller") }
+      news.append(cross_off(edit owed, heard))
+
+      due = stall.news(model, "seller")
+      expect news == List.filled_by(due.size, at => "#{at + 1} {due[at]}")
+      expect owed.is_empty() or owed[0].starts_with("OK best ")
+    }
+
+    for _ in 0..owed.size { expect cross_off(edit owed, end_search()).is_empty() }
+    expect owed.is_empty()
   })
 }
 
