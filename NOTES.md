@@ -13,6 +13,9 @@ None.
 6. Buyers never see each other's prices.
 7. A deal that anyone was told of is never undone, even by a crash.
 8. A price with more than two digits after its dot never becomes an offer.
+9. A search never delays the seller's news. Nor does it delay the moment at which her other requests
+   take effect, until their connection is owed 32 replies.
+10. Each line gets one reply, in the order that the lines were sent.
 
 ## Other rules
 - Only a line's first word makes it an offer or an answer. Chat binds nobody.
@@ -45,3 +48,6 @@ None.
 - Listings are in order of item name, or of buyer and then offer number.
 - If several combinations pay the same, `BEST` may give any of them.
 - A connection is closed if it takes a minute to sign in or to finish a line, or sends one over 64 KB.
+- One connection's searches run one at a time.
+- The replies that wait behind a search are sent before any `BYE`. A shutdown gives searches about
+  3 seconds, and each one that hasn't ended by then gets `ERR busy`.

@@ -89,9 +89,14 @@ An offer's id is its chat and a number, as in `ann/2`, which Ann may shorten to 
 With more than about a hundred offers that overlap each other, `BEST` may give up its search. It then
 replies `OK good total at-most ceiling offer...`, and no combination pays more than that ceiling. The
 limit is on its work and not on the clock: searches that used it up have taken as long as 15 seconds.
-The chats carry on meanwhile, but the connection that asked gets nothing more until its reply.
 
-News arrives between replies, and goes to both sides of its chat. Each reader has their own numbers.
+The connection that asked carries on during a search. Its news keeps coming, and its later lines take
+effect as they arrive. Replies keep the order of their lines, so theirs wait behind that of `BEST`.
+Each reply tells of the market as it was when its line was taken up, so news that came ahead of it may
+be more recent. A client that closes its sending side still gets every reply.
+
+News arrives between replies, never inside a listing, and goes to both sides of its chat. Each reader
+has their own numbers.
 
 | News | Means |
 |-|-|
@@ -112,7 +117,8 @@ reply, it may have been, and the news will show. `BYE reason` means that the rel
 most two digits after its dot, so `1.500` gets `ERR bad price`. Text is up to 1,000 bytes, and a
 bundle has up to 20 items. A market has up to 1,000 items and 200 buyers. Each side of a chat may have
 20 offers standing, and may send 2,000 offers and lines of chat in all. A buyer may have 16
-connections open at once.
+connections open at once. Once a connection is owed 32 replies, counting that of `BEST`, its further
+lines are left unread until some have gone out.
 
 ## How sure it is
 
@@ -172,6 +178,8 @@ those it was given, and their true total.) Every change is checked to leave earl
 - That each piece of news reaches both sides of its chat, in order, and again after a reconnect.
 - That every byte a buyer is sent is the same whether the other chats are busy or silent.
 - Requests that race, and that a deal that anyone heard of survives a crash or a power failure.
+- That a search delays neither news nor other requests, and that each line gets one reply, in order.
+  Random haggles during searches are compared with a model, and test/searching.stet has real searches.
 - That one buyer can't shut the others out by opening connections.
 - The largest market and a search that uses up its budget, on real sockets (test/run.stet).
 

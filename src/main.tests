@@ -531,6 +531,141 @@ test "however long searches take, only the replies behind them wait" (seed: u64)
   })
 }
 
+test "lines are carried out until 32 replies are owed, and the rest once those have gone"
+    with Searcher = HeldSearcher {} {
+  with_server(() => {
+    _ = welcome("ann")
+    chat = List.filled_by(100, at => "SAY ann {at + 1}").join("\n")
+    news = List.filled_by(100, at => "#{at + 1} SAID seller ann {at + 1}")
+    expect send("seller", "BEST\n{chat}") == news[..31].join("\n")
+    expect receive("ann") == news[..31].join("\n")
+    expect end_search() == "OK best 0.00{"\nOK".repeat(32)}\n{news[31..].join("\nOK\n")}"
+    expect receive("ann") == news[31..].join("\n")
+  })
+}
+
+test "news still arrives after minutes of searching, however many replies are owed"
+    with Searcher = HeldSearcher {} {
+  with_server(() => {
+    _ = welcome("ann")
+    count = each(0, 40)
+    expect send("seller", "BEST{"\nDEALS".repeat(count)}") == ""
+    wait(3m)
+    expect send("ann", "SAY Hello?") == "OK\n#1 SAID ann seller Hello?"
+    expect receive("seller") == "#1 SAID ann seller Hello?"
+    expect end_search() == "OK best 0.00{"\nOK 0".repeat(count)}"
+    expect send("seller", "DEALS") == "OK 0"
+  })
+}
+
+test "half a line doesn't hold up the reply to a search, and isn't lost"
+    with Searcher = HeldSearcher {} {
+  with_server(() => {
+    expect exchange("seller", "DEALS\nBEST\nSTOCK tea") == "OK 0"
+    expect end_search() == "OK best 0.00"
+    expect send("seller", "pot\nITEMS") == "OK\nOK 1\nITEM teapot"
+  })
+}
+
+test "the replies that are owed come before the goodbye for a line that's too long"
+    with Searcher = HeldSearcher {} {
+  with_server(() => {
+    expect send("seller", "BEST\nSTOCK cups\n{"x".repeat(65_600)}\nSTOCK jug") == ""
+    expect end_search() == "OK best 0.00\nOK\nBYE line too long"
+    expect ask_afresh("ITEMS") == "OK 1\nITEM cups"
+  })
+}
+
+test "the replies that are owed come before the goodbye for a line that's too slow"
+    with Searcher = HeldSearcher {} {
+  with_server(() => {
+    expect exchange("seller", "BEST\nSTOCK cups\nSTOCK j") == ""
+    wait(70s)
+    expect end_search() == "OK best 0.00\nOK\nBYE too slow"
+  })
+}
+
+// Sends the text on a new connection, closes its sending side, and returns every line that arrives.
+fn send_and_close(text: Str) -> List<Text> {
+  socket = net.connect("127.0.0.1", 8090)
+  var client = listener.wrap_outgoing(socket.id(), 10s), heard = List<Text>()
+  client.send(text)
+  Net.shutdown(socket)
+  loop {
+    line = client.read_line(100) catch :closed { return heard }
+    heard.push(line.utf8_lossy())
+  }
+}
+
+test "a client that closes its sending side gets each reply, as of when its line was taken up" {
+  with_server(() => {
+    for buyer in ["ann", "bob"] { _ = welcome(buyer) }
+    _ = send("seller", "STOCK clock\nSTOCK cups\nSTOCK teapot")
+    close("seller")
+    _ = send("ann", "OFFER 12 teapot")
+    _ = send("bob", "OFFER 15 teapot cups")
+
+    heard = simulate(
+      only: [],
+      () => send_and_close("HELLO {seller_key} 2\nBEST\nDECLINE bob/1\nBEST\nOFFERS\n"),
+    )
+    var owed: List<Text> = [
+      "OK seller",
+      "OK best 15.00 bob/1",
+      "OK",
+      "OK best 12.00 ann/1",
+      "OK 1\nOFFER ann/1 ann 12.00 teapot",
+    ]
+    expect cross_off(edit owed, heard.join("\n")) == ["#3 ENDED bob/1 declined"]
+    expect owed.is_empty()
+  })
+}
+
+test "each of the seller's connections waits for just its own searches"
+    with Searcher = HeldSearcher {} {
+  with_server(() => {
+    _ = welcome("ann")
+    expect send("seller", "STOCK cups\nBEST\nBEST") == "OK"
+    _ = send("ann", "OFFER 5 cups")
+    expect send("phone", "HELLO {seller_key} 1\nBEST\nACCEPT ann/1")
+      == "OK seller\n#2 DEAL ann/1 5.00 cups"
+    expect receive("seller") == "#1 OFFER ann/1 ann 5.00 cups\n#2 DEAL ann/1 5.00 cups"
+    expect end_search() == "OK best 0.00"
+    expect receive("phone") == "OK best 5.00 ann/1\nOK"
+    expect end_search() == "OK best 0.00"
+  })
+}
+
+test "a shutdown waits a little for a search, and answers the lines behind it either way"
+    with Searcher = HeldSearcher {} {
+  with_server(() => {
+    _ = welcome("ann")
+    (ends_in_time, count) = (each(true, false), each(0, 29))
+    expect send("seller", "BEST\nBEST{"\nDEALS".repeat(count)}\nSAY ann Bye")
+      == "#1 SAID seller ann Bye"
+    since = checkpoint()
+    _ = tasks.all(send_sigterm, () => {
+      wait(1s)
+      if ends_in_time { search_may_end.wake_all() }
+    })
+
+    first = if ends_in_time { "OK best 0.00" } else { "ERR busy" }
+    expect receive("seller") == "{first}\nERR busy{"\nOK 0".repeat(count)}\nOK\nBYE shutting down"
+    expect since.exit_codes() == [0]
+  })
+}
+
+test "a shutdown answers just the lines that were carried out, when more lie unread"
+    with Searcher = HeldSearcher {} {
+  with_server(() => {
+    expect send("seller", "BEST\n{List.filled_by(40, at => "STOCK {at}").join("\n")}") == ""
+    send_sigterm()
+    expect receive("seller") == "ERR busy{"\nOK".repeat(31)}\nBYE shutting down"
+    start([])
+    expect ask_afresh("ITEMS").starts_with("OK 31\n")
+  })
+}
+
 // ## Privacy
 
 // Something that happens in Bob's chat, short of a deal. It may be refused.

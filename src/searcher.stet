@@ -1,5 +1,6 @@
-// Runs a search on a helper thread.
+// Runs a search on a helper thread, while the connection that asked for it carries on.
 import cores
+import tasks
 import ./queries
 import ./refusal { Refusal }
 import ./terms { Offer }
@@ -19,7 +20,26 @@ HelperThread is Searcher {
   }
 }
 
-// Returns the reply to BEST.
+// The search that a call of `run` has under way.
+pub shared port Search = Progress { is_over, wake_at_end, end }
+
+pub type Progress { has_ended: Bool = false, waiter: tasks.Notify? = none }
+
+pub fn Progress.new() -> Progress { Progress {} }
+
+fn Progress.is_over(self) -> Bool { @has_ended }
+
+// A connection waits on one key at a time, so it lends the search the one that it has for news.
+fn Progress.wake_at_end(edit self, key: tasks.Notify) { @waiter = key }
+
+fn Progress.end(edit self) {
+  @has_ended = true
+  if @waiter is some(key) { key.wake_all() }
+}
+
+// Returns the reply to BEST, and marks the Search as over.
 pub fn run(standing: [Offer]) -> Text {
-  if Searcher.search(standing) is :ok(reply) { reply } else { "ERR {Refusal.busy.words()}" }
+  outcome = Searcher.search(standing)
+  Search.end()
+  if outcome is :ok(reply) { reply } else { "ERR {Refusal.busy.words()}" }
 }

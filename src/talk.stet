@@ -2,20 +2,24 @@
 // what's on disk.
 import error
 import net
+import tasks
 import server/listener
 import server/rules
+import server/saved_state
 import ./chats { Chats }
 import ./commands
 import ./login { Guests, KeyHash, Session }
 import ./protocol
 import ./queries { Reply }
 import ./refusal { Refusal }
-import ./searcher
+import ./searcher { Search }
 import ./seats
 import ./state { database }
 
 const max_hello_size = 512
 const max_line_size = 64 << 10  // An ACCEPT may name an offer for every item.
+const max_replies_owed = 32
+const last_reply_timeout = 100ms
 
 pub const options: listener.Options = listener.Options {
   request_read_timeout: 60s,
@@ -55,24 +59,109 @@ fn converse(edit connection: listener.Connection, session: Session, seen: Int) {
 
   // REMAINS has no number, so a buyer may have seen a lapse and been cut off before that came. So
   // their news is read from the start, though only what's new to them is sent.
-  var last_read = if party is :seller { seen } else { 0 }
+  var bookmark = Bookmark { seen, last_read: if party is :seller { seen } else { 0 } }
   loop {
-    latest = latest_news_for(session) else return connection.send("BYE key replaced\n")
-    send_news(edit connection, session, last_read + 1, latest, seen)
-    last_read = latest
-
-    update = database.watch(
-      later => later.chats.latest_number(party) > latest or not later.guests.admits(session)
-    ) catch _ {
-      fail listener.EndReason.aborted
-    }
-
+    update = catch_up(edit connection, session, edit bookmark)
+      else return connection.send("BYE key replaced\n")
     connection.mark_idle()
     line = connection.read_line_or(max_line_size, update.key, () => update.is_due()) else continue
     match reply_to(session, line) {
       :ready(text) => connection.send("{text}\n")
-      :search(standing) => connection.send("{searcher.run(standing)}\n")
+      :search(standing) => work_through(edit connection, session, edit bookmark, :search(standing))
     }
+  }
+}
+
+data Backlog {
+  replies: Deque<Reply> = Deque(),  // These wait behind the one that's being worked out.
+  end: listener.EndReason? = none,  // The connection ends for this reason once they've been sent.
+}
+
+// Sends this reply, and then those of the lines that arrive while any is owed. Searches take turns.
+fn work_through(
+  edit connection: listener.Connection,
+  session: Session,
+  edit bookmark: Bookmark,
+  take first: Reply,
+) {
+  var backlog = Backlog {}
+  backlog.replies.push_back(first)
+  while backlog.replies.pop_front() is some(reply) {
+    match reply {
+      :ready(text) => send_reply(edit connection, text)
+      :search(standing) => with Search = searcher.Progress.new() {
+        (_, text) = tasks.all(
+          () => carry_on(edit connection, session, edit bookmark, edit backlog),
+          () => searcher.run(standing),
+        )
+        send_reply(edit connection, text)
+      }
+    }
+  }
+
+  connection.mark_idle()
+  if backlog.end is some(reason) { fail reason }
+}
+
+// Sends news and carries out lines until the search is over. The connection isn't marked idle
+// meanwhile, so a shutdown gives the search some time.
+fn carry_on(
+  edit connection: listener.Connection,
+  session: Session,
+  edit bookmark: Bookmark,
+  edit backlog: Backlog,
+) {
+  while not Search.is_over() and not tasks.is_canceled() {
+    update = catch_up(edit connection, session, edit bookmark)
+      else panic("only the seller searches, and her key is never replaced")
+    Search.wake_at_end(update.key)
+    if backlog.end is none and 1 + backlog.replies.size < max_replies_owed {
+      arrival = connection.read_line_or(
+        max_line_size,
+        update.key,
+        () => has_work(update),
+      ) catch reason {
+        backlog.end = reason
+        continue
+      }
+
+      if arrival is some(line) { backlog.replies.push_back(reply_to(session, line)) }
+    } else {
+      connection.flush()
+      _ = update.key.wait_until(forever, () => has_work(update))
+    }
+  }
+
+  if tasks.is_canceled() { backlog.end = :draining }
+}
+
+fn has_work(update: saved_state.Watch) -> Bool { update.is_due() or Search.is_over() }
+
+// A shutdown cancels a long search, but the lines behind it were carried out and need their
+// replies.
+fn send_reply(edit connection: listener.Connection, text: Str) {
+  if not tasks.is_canceled() { return connection.send("{text}\n") }
+  tasks.uncanceled(last_reply_timeout, () => connection.send("{text}\n"))
+}
+
+// How far a connection is through its news. Its client already had the first `seen` at sign-in.
+data Bookmark { seen: Int, last_read: Int }
+
+// Sends the news so far, and returns a watch for more, or none if the session's key has been
+// replaced.
+fn catch_up(
+  edit connection: listener.Connection,
+  session: Session,
+  edit bookmark: Bookmark,
+) -> saved_state.Watch? {
+  latest = try latest_news_for(session)
+  send_news(edit connection, session, bookmark.last_read + 1, latest, bookmark.seen)
+  bookmark.last_read = latest
+
+  database.watch(
+    later => later.chats.latest_number(session.party) > latest or not later.guests.admits(session)
+  ) catch _ {
+    fail listener.EndReason.aborted
   }
 }
 
