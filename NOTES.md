@@ -4,12 +4,13 @@
 None.
 
 ## Rules that must always hold
-1. No item ends up in two deals.
+1. No item ends up in two deals, and nor does any choice, however requests cross, and across a crash.
 2. An acceptance binds only the exact offer that it names, and only while that offer stands.
 3. Nobody is bound to a deal unless they made the offer or accepted it.
-4. Closing a deal withdraws every offer that it makes impossible, and no other, and those buyers are
-   told what remains.
-5. A suggested combination never includes overlapping bundles, and one that's called the best is.
+4. Closing a deal withdraws every offer that it makes impossible, by an item or by its choice, and no
+   other, and those buyers are told what remains.
+5. A suggested combination never includes overlapping bundles or two offers of one choice, and one
+   that's called the best is.
 6. Buyers never see each other's prices.
 7. A deal that anyone was told of is never undone, even by a crash.
 8. A price with more than two digits after its dot never becomes an offer.
@@ -33,15 +34,25 @@ None.
   for a few minutes, and those of a replaced key don't count. The seller has no such limit.
 - Offers don't expire. They go on standing when their maker disconnects or is given a new key.
 - The seller may offer the same item to several buyers. The first to accept has it.
-- Each offer stands by itself, so several of one buyer's offers may be suggested and accepted together.
+- Several of one buyer's offers may be suggested and accepted together, unless they share an item or
+  a choice.
+- A choice belongs to one chat, and both sides share it. An offer's choice never changes.
+- An offer without a mark takes the choice of the first of these that has one: the offer that it
+  counters, the one that it replaces, the one that it crosses. Those still go by the bundle alone.
+- A deal settles its choice for good. The choice's other offers end as `chose`, or as `sold` if that
+  `ACCEPT` sold any of their items. An offer that ends without a deal leaves its choice open.
+- Naming a settled choice gets `ERR late` and its deal, but only if nothing else refuses the request.
+- For which pair `ERR overlap` names, a choice counts as the last item of each of its bundles.
+- In `OFFER` and `COUNTER`, any word that begins with `@` is a mark. One that's bad or isn't last gets
+  `ERR bad name`, whatever else is wrong with the line.
 - A counteroffer to an offer that has ended is refused, and doesn't become a new offer.
 - An offer in another buyer's chat is refused in the same way whether or not it exists.
 - Nobody is told who bought an item, or for how much, apart from the two sides of the deal.
 - A price has only digits and at most one dot, so `.5`, `12.` and `007` are prices, and `1,50` isn't.
 - Each item is one of a kind. It can't be renamed or taken off sale, and its name is never used again.
 - Buyers aren't told of new stock until they ask, or are sent what remains.
-- `REMAINS` has no number, and follows the batch of news that has the lapse. At sign-in it follows
-  the news that was missed.
+- `REMAINS` has no number, and follows the batch of news that has the `sold` or `chose` ending. At
+  sign-in it follows the news that was missed.
 - A connection whose key is replaced may still get the news from before that, but nothing later.
 - A side that has used up its messages can still accept, decline and withdraw.
 - Text with a control character, or a mark that changes its direction, is refused.
