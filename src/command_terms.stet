@@ -17,8 +17,8 @@ spec fn has_terms(offer: Offer, buyer: Name, price: Price, items: Bundle) -> Boo
 // Whether the command asks for an offer on these terms.
 spec fn makes(command: Command, market: Market, offer: Offer) -> Bool {
   match command {
-    :offer(buyer, price, items) => has_terms(offer, buyer, price, items)
-    :counter(id, price, items) => {
+    :offer(buyer, price, items, _) => has_terms(offer, buyer, price, items)
+    :counter(id, price, items, _) => {
       market.offer(id) is some(answered)
         and has_terms(offer, id.buyer, price, items else answered.items)
     }
@@ -33,8 +33,8 @@ spec fn replaces(party: Party, buyer: Name, items: Bundle, earlier: Offer) -> Bo
 // Whether the command should end this standing offer.
 spec fn ends(party: Party, command: Command, market: Market, offer: Offer) -> Bool {
   match command {
-    :offer(buyer, _, items) => replaces(party, buyer, items, offer)
-    :counter(id, _, items) => {
+    :offer(buyer, _, items, _) => replaces(party, buyer, items, offer)
+    :counter(id, _, items, _) => {
       (id == offer.id and is_receiver(party, offer))
         or (market.offer(id) is some(answered)
           and replaces(party, id.buyer, items else answered.items, offer))

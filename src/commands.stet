@@ -112,8 +112,9 @@ pub fn run(edit state: State, party: Party, command: Command) -> Text {
       state.chats.post(:said(buyer, party.side(), text))
       "OK"
     }
-    :offer(buyer, price, items) => "OK {make_offer(edit state, party, buyer, price, items)}"
-    :counter(id, price, items) => "OK {counter(edit state, party, id, price, items)}"
+    :offer(buyer, price, items, mark) =>
+      "OK {make_offer(edit state, party, buyer, price, items, mark)}"
+    :counter(id, price, items, mark) => "OK {counter(edit state, party, id, price, items, mark)}"
     :withdraw(id) => {
       check_not_late(state, party, id)
       state.market.withdraw(party, id)
@@ -161,14 +162,21 @@ fn check_none_late(state: State, party: Party, ids: [OfferId]) {
 }
 
 // A counteroffer turns down the offer that it answers.
-fn counter(edit state: State, party: Party, id: OfferId, price: Price, items: Bundle?) -> OfferId {
+fn counter(
+  edit state: State,
+  party: Party,
+  id: OfferId,
+  price: Price,
+  items: Bundle?,
+  mark: Name?,
+) -> OfferId {
   check_not_late(state, party, id)
   answered = state.market.decline(party, id)
   proof if (old state.market).is_valid() {
     objections_agree(old state.market, state.market, party, id.buyer, items else answered.items)
   }
 
-  new_id = make_offer(edit state, party, id.buyer, price, items else answered.items)
+  new_id = make_offer(edit state, party, id.buyer, price, items else answered.items, mark)
   state.chats.post(:ended(id, :countered(new_id)))
   new_id
 }
@@ -181,6 +189,7 @@ fn make_offer(
   buyer: Name,
   price: Price,
   items: Bundle,
+  choice: Name?,
 ) -> OfferId {
   spec before = old state.market
   claim if succeeds { is_sound_change(before, state.market) }
@@ -235,7 +244,7 @@ fn make_offer(
   withdraw_all(edit state.market, party, same_bundle.filter(earlier => earlier.by == party.side()))
 
   proof if before.is_valid() { objections_agree(before, state.market, party, buyer, items) }
-  offer = state.market.propose(party, buyer, price, items)
+  offer = state.market.propose(party, buyer, price, items, choice)
   announce_offer(edit state.chats, offer, same_bundle)
   offer.id
 }

@@ -1,4 +1,4 @@
-import ./stall { news, open_stall, send }
+import ./stall { gift_stall, news, open_stall, send }
 
 test "both sides are told of an offer, and of how it ends" {
   var state = open_stall()
@@ -180,4 +180,57 @@ test "a buyer who has used up their messages can still withdraw, and be spoken t
   expect send(edit state, "ann", "OFFER 11 teapot") == "ERR limit messages"
   expect send(edit state, "ann", "WITHDRAW 1") == "OK"
   expect send(edit state, "seller", "SAY ann No") == "OK"
+}
+
+// ## Choices
+
+test "an offer's mark is shown wherever its terms are" {
+  var state = gift_stall()
+  expect send(edit state, "ann", "OFFER 12 teapot cups @gift") == "OK ann/1"
+  expect send(edit state, "seller", "COUNTER ann/1 14 @tea") == "OK ann/2"
+  expect send(edit state, "seller", "OFFER bob 8 jug \t@pick ") == "OK bob/1"
+  expect send(edit state, "seller", "OFFERS")
+    == "OK 2\nOFFER ann/2 seller 14.00 cups teapot @tea\nOFFER bob/1 seller 8.00 jug @pick"
+  expect send(edit state, "ann", "ACCEPT 2") == "OK"
+  expect send(edit state, "ann", "ACCEPT 2") == "ERR late DEAL ann/2 14.00 cups teapot @tea"
+  expect send(edit state, "ann", "DEALS") == "OK 1\nDEAL ann/2 14.00 cups teapot @tea"
+  expect news(state, "ann") == [
+    "OFFER ann/1 ann 12.00 cups teapot @gift",
+    "OFFER ann/2 seller 14.00 cups teapot @tea",
+    "ENDED ann/1 countered by ann/2",
+    "DEAL ann/2 14.00 cups teapot @tea",
+  ]
+}
+
+test "a mark has a good name, comes last, and stands in for nothing else" {
+  var state = gift_stall()
+  for (sender, line, reason) in [
+    ("ann", "OFFER 5 cups @", "bad name"),
+    ("ann", "OFFER 5 cups @Gift", "bad name"),
+    ("ann", "OFFER 5 cups @{"x".repeat(33)}", "bad name"),
+    ("ann", "OFFER 5 cups @ gift", "bad name"),
+    ("ann", "OFFER 5 cups @@gift", "bad name"),
+    ("ann", "OFFER 5 cups@gift", "bad name"),
+    ("ann", "OFFER 5 @gift cups", "bad name"),
+    ("ann", "OFFER @gift 5 cups", "bad name"),
+    ("ann", "OFFER 5 cups @a @b", "bad name"),
+    ("ann", "COUNTER 1 @gift 5", "bad name"),
+    ("ann", "COUNTER @gift 1 5", "bad name"),
+    ("seller", "OFFER ann @gift 5 cups", "bad name"),
+    ("ann", "OFFER 5@ cups", "bad price"),
+    ("ann", "OFFER 5 @gift", "usage OFFER price item..."),
+    ("ann", "OFFER @gift", "usage OFFER price item..."),
+    ("seller", "OFFER ann 5 @gift", "usage OFFER buyer price item..."),
+    ("ann", "COUNTER 1 @gift", "usage COUNTER offer price [item...]"),
+  ] {
+    expect send(edit state, sender, line) == "ERR {reason}"
+  }
+}
+
+test "a mark doesn't count towards a bundle's 20 items" {
+  var state = gift_stall()
+  items = List.filled_by(20, at => "{at}")
+  for item in items { expect send(edit state, "seller", "STOCK {item}") == "OK" }
+  expect send(edit state, "ann", "OFFER 5 {items.join(" ")} @{"x".repeat(32)}") == "OK ann/1"
+  expect send(edit state, "ann", "OFFER 5 {items.join(" ")} jug @gift") == "ERR bad bundle"
 }

@@ -42,12 +42,16 @@ pub fn Event.line(self) -> Text {
     :said(buyer, :seller, text) => "SAID seller {buyer} {text}"
     :offered(offer) => {
       maker: Text = if offer.by is :seller { "seller" } else { offer.id.buyer }
-      "OFFER {offer.id} {maker} {offer.price} {offer.items.join(" ")}"
+      "OFFER {offer.id} {maker} {offer.price} {offer.items.join(" ")}{mark_of(offer)}"
     }
     :crossed(earlier, later) => "CROSSED {earlier} {later}"
     :ended(id, ending) => "ENDED {id} {ending.words()}"
-    :dealt(deal) => "DEAL {deal.id} {deal.price} {deal.items.join(" ")}"
+    :dealt(deal) => "DEAL {deal.id} {deal.price} {deal.items.join(" ")}{mark_of(deal)}"
   }
+}
+
+fn mark_of(offer: Offer) -> Text {
+  if offer.choice is some(choice) { " @{choice}" } else { "" }
 }
 
 fn Ending.words(self) -> Text {

@@ -206,7 +206,14 @@ pub fn Market.find(self, party: Party, id: OfferId) -> Offer {
 // ## Haggling
 
 // Makes an offer in that buyer's chat.
-pub fn Market.propose(edit self, party: Party, buyer: Name, price: Price, items: Bundle) -> Offer {
+pub fn Market.propose(
+  edit self,
+  party: Party,
+  buyer: Name,
+  price: Price,
+  items: Bundle,
+  choice: Name? = none,
+) -> Offer {
   // It works exactly when it's in the party's own chat, for unsold items, and within their quota.
   claim succeeds
     == ((party is :seller or party == :buyer(buyer))
@@ -233,6 +240,7 @@ pub fn Market.propose(edit self, party: Party, buyer: Name, price: Price, items:
       and result.id.buyer == buyer
       and result.price == price
       and result.items == items
+      and result.choice == choice
   }
 
   claim if succeeds {
@@ -260,7 +268,7 @@ pub fn Market.propose(edit self, party: Party, buyer: Name, price: Price, items:
   }
 
   id = OfferId { buyer, number: (@last_numbers.get(buyer) else 0) + 1 }
-  offer = Offer { id, by, price, items }
+  offer = Offer { id, by, price, items, choice }
   @last_numbers.put(buyer, id.number)
   @standing.insert(id, offer)
   offer

@@ -49,12 +49,12 @@ pub fn commands_keep_secrets(
 
   if command is :accept(_) { return proof_only(true) }  // That's the next proof.
   spec is_alike = looks_like(one, other, buyer)
-  proof if is_alike and command is :offer(_, _, items) {
+  proof if is_alike and command is :offer(_, _, items, _) {
     market.objections_agree(one.market, other.market, :buyer(buyer), buyer, items)
   }
 
   proof if is_alike
-      and command is :counter(id, _, items)
+      and command is :counter(id, _, items, _)
       and one.market.offer(id) is some(answered) {
     market.objections_agree(
       one.market,
@@ -68,8 +68,8 @@ pub fn commands_keep_secrets(
   replies_agree = send(edit one, buyer, command) == send(edit other, buyer, command)
 
   // The prover needs a long search if it takes these along with the other commands.
-  prove if is_alike and command is :offer(_, _, _) { replies_agree }
-  prove if is_alike and command is :counter(_, _, _) { replies_agree }
+  prove if is_alike and command is :offer(_, _, _, _) { replies_agree }
+  prove if is_alike and command is :counter(_, _, _, _) { replies_agree }
   proof_only(if is_alike { replies_agree })
 }
 

@@ -11,8 +11,9 @@ pub type Command =
   | rekey(buyer: Name)
   | stock(item: Name, description: Remark)
   | say(buyer: Name, text: Remark)
-  | offer(buyer: Name, price: Price, items: Bundle)
-  | counter(id: OfferId, price: Price, items: Bundle?)  // With none, it's for the same items.
+  | offer(buyer: Name, price: Price, items: Bundle, mark: Name?)
+  // No items means the same ones.
+  | counter(id: OfferId, price: Price, items: Bundle?, mark: Name?)
   | withdraw(OfferId)
   | decline(OfferId)
   | accept(List<OfferId>)
@@ -79,18 +80,28 @@ fn parse_say(party: Party, text: Str) -> Command {
 
 fn parse_offer(party: Party, text: Str) -> Command {
   usage = usage_in_chat(party, "OFFER", "price item...")
-  (buyer, rest) = split_chat(party, text) else fail usage
+  (terms, mark) = split_mark(text)
+  (buyer, rest) = split_chat(party, terms) else fail usage
   (price, items) = split_word(rest)
   if items.is_empty() { fail usage }
-  :offer(parse_name(buyer), parse_price(price), parse_bundle(items))
+  :offer(parse_name(buyer), parse_price(price), parse_bundle(items), mark)
 }
 
 fn parse_counter(party: Party, text: Str) -> Command {
-  (id, rest) = split_word(text)
+  (terms, mark) = split_mark(text)
+  (id, rest) = split_word(terms)
   (price, items) = split_word(rest)
   if price.is_empty() { fail Refusal.usage("COUNTER offer price [item...]") }
   bundle: Bundle? = if items.is_empty() { none } else { parse_bundle(items) }
-  :counter(parse_id(party, id), parse_price(price), bundle)
+  :counter(parse_id(party, id), parse_price(price), bundle, mark)
+}
+
+// Returns the text before a mark such as "@gift", and the mark's name. The name runs to the end of
+// the line, so it's a bad one unless the mark is the last word.
+fn split_mark(text: Str) -> (Str, Name?) {
+  (terms, some(name)) = text.cut('@') else return (text, none)
+  if terms.bytes.last() is some(c) and not c.is_space() { return (text, none) }
+  (terms.trim(), parse_name(name))
 }
 
 fn parse_accept(party: Party, text: Str) -> Command {

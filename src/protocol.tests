@@ -4,7 +4,7 @@ import ./terms { Party }
 fn price_in(sender: Party, line: Str) -> Int? {
   request = parse(sender, line) catch :bad_price { return none }
   match request {
-    :command(:offer(_, price, _)) | :command(:counter(_, price, _)) => price.units
+    :command(:offer(_, price, _, _)) | :command(:counter(_, price, _, _)) => price.units
     else => panic("it isn't an offer")
   }
 }

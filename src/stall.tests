@@ -16,6 +16,17 @@ pub fn open_stall() -> State {
   state
 }
 
+// Has four items and two buyers, and no news yet.
+pub fn gift_stall() -> State {
+  var state = State.new()
+  for item in ["clock", "cups", "jug", "teapot"] {
+    expect send(edit state, "seller", "STOCK {item}") == "OK"
+  }
+
+  for buyer in ["ann", "bob"] { _ = send(edit state, "seller", "INVITE {buyer}") }
+  state
+}
+
 fn party_named(name: Str) -> Party {
   if name == "seller" { :seller } else { :buyer(name) }
 }

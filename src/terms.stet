@@ -3,7 +3,7 @@
 import bytes { Bytes }
 import ./refusal { Refusal }
 
-// The name of an item or a buyer.
+// The name of an item, a buyer or a choice.
 pub type Name = Text where is_name(it)
 
 // Free text that another person will read, so it can't hold a line break or a terminal's escapes.
@@ -25,8 +25,9 @@ pub OfferId is Shown {
   fn text(self) -> Text { "{@buyer}/{@number}" }
 }
 
-// One price for all of the items together.
-pub data Offer { id: OfferId, by: Side, price: Price, items: Bundle }
+// One price for all of the items together. Of a chat's offers with the same `choice`, only one can
+// become a deal.
+pub data Offer { id: OfferId, by: Side, price: Price, items: Bundle, choice: Name? = none }
 
 pub fn Offer.overlaps(self, other: Offer) -> Bool {
   claim result == any item in @items { other.items.has(item) }
