@@ -14,13 +14,34 @@ spec fn has_terms(offer: Offer, buyer: Name, price: Price, items: Bundle) -> Boo
   offer.id.buyer == buyer and offer.price == price and offer.items == items
 }
 
+// Whether a new offer is in the choice that it was given. Failing that, it takes the choice of the
+// offer that it replaces, or else of the one that it crosses.
+spec fn has_choice(offer: Offer, given: Name?, market: Market) -> Bool {
+  if given is not none { return offer.choice == given }
+  if every id: OfferId { choice_met(market, id, offer) is none } { return offer.choice is none }
+  offer.choice is not none and any id: OfferId {
+    choice_met(market, id, offer) == offer.choice
+      and (market.offer(id)?.by == offer.by or every other: OfferId {
+        market.offer(other)?.by != offer.by or choice_met(market, other, offer) is none
+      })
+  }
+}
+
+// The choice of the offer with this id, if the new one replaces or crosses it.
+spec fn choice_met(market: Market, id: OfferId, new: Offer) -> Name? {
+  earlier = try market.offer(id)
+  if id.buyer == new.id.buyer and earlier.items == new.items { earlier.choice } else { none }
+}
+
 // Whether the command asks for an offer on these terms.
 spec fn makes(command: Command, market: Market, offer: Offer) -> Bool {
   match command {
-    :offer(buyer, price, items, _) => has_terms(offer, buyer, price, items)
-    :counter(id, price, items, _) => {
+    :offer(buyer, price, items, mark) =>
+      has_terms(offer, buyer, price, items) and has_choice(offer, mark, market)
+    :counter(id, price, items, mark) => {
       market.offer(id) is some(answered)
         and has_terms(offer, id.buyer, price, items else answered.items)
+        and has_choice(offer, mark else answered.choice, market)
     }
     else => false
   }

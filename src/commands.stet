@@ -161,7 +161,8 @@ fn check_none_late(state: State, party: Party, ids: [OfferId]) {
   for id in ids { check_not_late(state, party, id) }
 }
 
-// A counteroffer turns down the offer that it answers.
+// A counteroffer turns down the offer that it answers, and keeps its choice unless it names
+// another.
 fn counter(
   edit state: State,
   party: Party,
@@ -176,13 +177,15 @@ fn counter(
     objections_agree(old state.market, state.market, party, id.buyer, items else answered.items)
   }
 
-  new_id = make_offer(edit state, party, id.buyer, price, items else answered.items, mark)
+  choice = mark else answered.choice
+  new_id = make_offer(edit state, party, id.buyer, price, items else answered.items, choice)
   state.chats.post(:ended(id, :countered(new_id)))
   new_id
 }
 
 // A side has one price for a bundle, so a new offer replaces its earlier one. If the other side has
-// a price for that bundle too, the two have crossed, and both stand.
+// a price for that bundle too, the two have crossed, and both stand. An offer that's given no
+// choice takes one from those.
 fn make_offer(
   edit state: State,
   party: Party,
@@ -198,6 +201,7 @@ fn make_offer(
       and state.market.offer(result) is some(made)
       and is_maker(party, made)
       and has_terms(made, buyer, price, items)
+      and has_choice(made, choice, before)
   }
 
   claim if succeeds and before.is_valid() {
@@ -241,12 +245,18 @@ fn make_offer(
 
   begin_message(edit state, party, buyer)
   same_bundle = state.market.offers_for(:buyer(buyer)).filter(earlier => earlier.items == items)
-  withdraw_all(edit state.market, party, same_bundle.filter(earlier => earlier.by == party.side()))
+  replaced = same_bundle.filter(earlier => earlier.by == party.side())
+  kept = choice else first_choice(replaced) else first_choice(same_bundle)
+  withdraw_all(edit state.market, party, replaced)
 
   proof if before.is_valid() { objections_agree(before, state.market, party, buyer, items) }
-  offer = state.market.propose(party, buyer, price, items, choice)
+  offer = state.market.propose(party, buyer, price, items, kept)
   announce_offer(edit state.chats, offer, same_bundle)
   offer.id
+}
+
+fn first_choice(offers: [Offer]) -> Name? {
+  offers.first_where(offer => offer.choice is not none)?.choice
 }
 
 fn announce_offer(edit chats: Chats, offer: Offer, same_bundle: [Offer]) {

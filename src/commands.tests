@@ -234,3 +234,51 @@ test "a mark doesn't count towards a bundle's 20 items" {
   expect send(edit state, "ann", "OFFER 5 {items.join(" ")} @{"x".repeat(32)}") == "OK ann/1"
   expect send(edit state, "ann", "OFFER 5 {items.join(" ")} jug @gift") == "ERR bad bundle"
 }
+
+test "an offer without a mark takes the choice of the one that it counters, replaces or crosses" {
+  var state = gift_stall()
+  for (sender, line) in [
+    ("ann", "OFFER 10 jug @gift"),
+    ("ann", "OFFER 11 jug"),
+    ("seller", "OFFER ann 13 jug"),
+    ("ann", "OFFER 4 cups @tea"),
+    ("seller", "COUNTER ann/2 6 cups"),
+    ("ann", "COUNTER 3 12 @tea"),
+  ] {
+    expect send(edit state, sender, line).starts_with("OK ")
+  }
+
+  expect news(state, "ann") == [
+    "OFFER ann/1 ann 10.00 jug @gift",
+    "OFFER ann/2 ann 11.00 jug @gift",
+    "ENDED ann/1 replaced by ann/2",
+    "OFFER ann/3 seller 13.00 jug @gift",
+    "CROSSED ann/2 ann/3",
+    "OFFER ann/4 ann 4.00 cups @tea",
+    "OFFER ann/5 seller 6.00 cups @gift",
+    "CROSSED ann/4 ann/5",
+    "ENDED ann/2 countered by ann/5",
+    "OFFER ann/6 ann 12.00 jug @tea",
+    "ENDED ann/3 countered by ann/6",
+  ]
+}
+
+test "of its own mark and those three offers, the first that has a choice gives it" {
+  marks = [
+    each("", " @own"),
+    each("", " @countered"),
+    each("", " @replaced"),
+    each("", " @crossed"),
+  ]
+  var state = gift_stall(), earlier = [("ann", "OFFER 5 jug"), ("seller", "OFFER ann 9 jug")]
+  if each(false, true) { earlier.reverse() }
+  for (sender, line) in earlier {
+    _ = send(edit state, sender, "{line}{marks[if sender == "ann" { 2 } else { 3 }]}")
+  }
+
+  _ = send(edit state, "seller", "OFFER ann 4 cups{marks[1]}")
+  _ = send(edit state, "bob", "OFFER 5 jug @elsewhere")
+  expect send(edit state, "ann", "COUNTER 3 6 jug{marks[0]}") == "OK ann/4"
+  mark = marks.first_where(mark => not mark.is_empty()) else ""
+  expect news(state, "ann").has("OFFER ann/4 ann 6.00 jug{mark}")
+}
