@@ -88,9 +88,7 @@ spec fn ends_truly(earlier: Chats, later: Chats, before: Market, after: Market) 
 // ## Closing deals
 
 spec fn competes_with_any(market: Market, ids: [OfferId], offer: Offer) -> Bool {
-  any id in ids {
-    market.offer(id) is some(deal) and any item in offer.items { deal.items.has(item) }
-  }
+  any id in ids { market.offer(id) is some(deal) and compete(offer, deal) }
 }
 
 spec fn has_accepted(before: Market, after: Market, party: Party, ids: [OfferId]) -> Bool {
@@ -116,7 +114,9 @@ spec fn reports(closings: [Closing], before: Market, after: Market, ids: [OfferI
     and (every at, id in ids { before.offer(id) == closings[at].deal })
     and (every closing in closings {
       every offer in closing.lapsed {
-        before.offer(offer.id) == offer and after.offer(offer.id) is none
+        before.offer(offer.id) == offer
+          and after.offer(offer.id) is none
+          and compete(offer, closing.deal)
       }
     })
     and every id: OfferId {
@@ -126,8 +126,13 @@ spec fn reports(closings: [Closing], before: Market, after: Market, ids: [OfferI
     }
 }
 
-// Whether the news tells that this offer lapsed, which of its items are sold and which are left.
-spec fn tells_of_lapse(chats: Chats, market: Market, offer: Offer) -> Bool {
+// Whether the news tells that this offer lapsed, which of its items are sold and which are left. If
+// none is sold, it has to tell that this deal was chosen instead.
+spec fn tells_of_lapse(chats: Chats, market: Market, offer: Offer, deal: OfferId) -> Bool {
+  if every item in offer.items { market.is_for_sale(item) } {
+    return chats.has(:ended(offer.id, :chose(deal)))
+  }
+
   any ending: Ending {
     chats.has(:ended(offer.id, ending))
       and ending is :lapsed(sold, left)
@@ -136,11 +141,21 @@ spec fn tells_of_lapse(chats: Chats, market: Market, offer: Offer) -> Bool {
   }
 }
 
-spec fn is_announced(chats: Chats, market: Market, accepted: [OfferId], offer: Offer) -> Bool {
+spec fn is_announced(
+  chats: Chats,
+  before: Market,
+  after: Market,
+  accepted: [OfferId],
+  offer: Offer,
+) -> Bool {
   if accepted.has(offer.id) {
     chats.has(:dealt(offer))
   } else {
-    tells_of_lapse(chats, market, offer)
+    any id in accepted {
+      before.offer(id) is some(deal)
+        and compete(offer, deal)
+        and tells_of_lapse(chats, after, offer, id)
+    }
   }
 }
 
@@ -155,15 +170,21 @@ spec fn taker_of(market: Market, ids: [OfferId], item: Name) -> OfferId? {
   ids[try ids.find_where(id => market.offer(id) is some(offer) and offer.items.has(item))]
 }
 
+// The first of these offers that's in the choice.
+spec fn chooser_of(market: Market, ids: [OfferId], choice: ChoiceId) -> OfferId? {
+  ids[try ids.find_where(id => market.offer(id)?.choice_id() == choice)]
+}
+
 // Why an offer can't be accepted along with the earlier ones.
 spec fn clash(market: Market, party: Party, earlier: [OfferId], id: OfferId) -> Refusal? {
   offer = market.offer(id) else return :no_offer(id)
   if not market.shows(party, id) { return :no_offer(id) }
-  at = try offer.items.find_where(item => taker_of(market, earlier, item) is not none)
+  at = offer.items.find_where(item => taker_of(market, earlier, item) is not none)
+    else return :overlap(try chooser_of(market, earlier, try offer.choice_id()), id)
   :overlap(try taker_of(market, earlier, offer.items[at]), id)
 }
 
-// The party can see all of these offers, and no two share an item.
+// The party can see all of these offers, and no two share an item or a choice.
 spec fn are_compatible(market: Market, party: Party, ids: [OfferId]) -> Bool {
   every at in 0..ids.size {
     market.shows(party, ids[at])

@@ -7,7 +7,7 @@ import ./market { Closing, Market, is_maker, is_receiver, is_sound_change, objec
 import ./protocol { Command }
 import ./refusal { Refusal }
 import ./state { State }
-import ./terms { Bundle, Name, Offer, OfferId, Party, Price }
+import ./terms { Bundle, ChoiceId, Name, Offer, OfferId, Party, Price, compete }
 
 // Returns the reply.
 pub fn run(edit state: State, party: Party, command: Command) -> Text {
@@ -60,7 +60,7 @@ pub fn run(edit state: State, party: Party, command: Command) -> Text {
     every id: OfferId {
       if before.offer(id) is some(offer) and state.market.offer(id) is none {
         if command is :accept(ids) {
-          is_announced(state.chats, state.market, ids, offer)
+          is_announced(state.chats, before, state.market, ids, offer)
         } else {
           any ending: Ending { state.chats.has(:ended(id, ending)) }
         }
@@ -317,7 +317,7 @@ fn accept_all(edit state: State, party: Party, ids: [OfferId]) {
 fn announce_closings(edit chats: Chats, market: Market, closings: [Closing]) {
   claim every closing in closings {
     chats.has(:dealt(closing.deal))
-      and every offer in closing.lapsed { tells_of_lapse(chats, market, offer) }
+      and every offer in closing.lapsed { tells_of_lapse(chats, market, offer, closing.deal.id) }
   }
 
   claim every deal: Offer {
@@ -344,14 +344,36 @@ fn announce_closings(edit chats: Chats, market: Market, closings: [Closing]) {
     chats.post(:dealt(closing.deal))
   }
 
-  lapsed = closings.flat_map(closing => closing.lapsed)
-  for done, offer in lapsed {
-    invariant every closing in closings { chats.has(:dealt(closing.deal)) }
-    invariant every earlier in lapsed[..done] { tells_of_lapse(chats, market, earlier) }
+  for done, closing in closings {
+    invariant every other in closings { chats.has(:dealt(other.deal)) }
+    invariant every earlier in closings[..done] {
+      every offer in earlier.lapsed { tells_of_lapse(chats, market, offer, earlier.deal.id) }
+    }
+
+    announce_lapses(edit chats, market, closing)
+  }
+}
+
+fn announce_lapses(edit chats: Chats, market: Market, closing: Closing) {
+  claim every offer in closing.lapsed { tells_of_lapse(chats, market, offer, closing.deal.id) }
+  claim every event: Event {
+    if (old chats).has(event) {
+      chats.has(event)
+    } else {
+      not chats.has(event)
+        or (event is :ended(id, _) and any offer in closing.lapsed { offer.id == id })
+    }
+  }
+
+  for done, offer in closing.lapsed {
+    invariant every earlier in closing.lapsed[..done] {
+      tells_of_lapse(chats, market, earlier, closing.deal.id)
+    }
 
     sold = offer.items.filter(item => not market.is_for_sale(item))
     left = offer.items.filter(item => market.is_for_sale(item))
-    chats.post(:ended(offer.id, :lapsed(sold, left)))
+    ending: Ending = if sold.is_empty() { :chose(closing.deal.id) } else { :lapsed(sold, left) }
+    chats.post(:ended(offer.id, ending))
   }
 }
 
@@ -387,16 +409,23 @@ fn check_compatible(market: Market, party: Party, ids: [OfferId]) {
     }
   }
 
-  var takers = Map<Name, OfferId>()
+  var takers = Map<Name, OfferId>(), choosers = Map<ChoiceId, OfferId>()
   for done, id in ids {
     invariant are_compatible(market, party, ids[..done])
     invariant every item: Name { takers.get(item) == taker_of(market, ids[..done], item) }
+    invariant every choice: ChoiceId {
+      choosers.get(choice) == chooser_of(market, ids[..done], choice)
+    }
 
-    items = market.find(party, id).items
-    for item in items {
+    offer = market.find(party, id)
+    for item in offer.items {
       if takers.get(item) is some(taker) { fail Refusal.overlap(taker, id) }
     }
 
-    for item in items { takers[item] = id }
+    for item in offer.items { takers[item] = id }
+    if offer.choice_id() is some(choice) {
+      if choosers.get(choice) is some(chooser) { fail Refusal.overlap(chooser, id) }
+      choosers[choice] = id
+    }
   }
 }

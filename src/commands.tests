@@ -1,3 +1,4 @@
+import ./queries
 import ./stall { gift_stall, news, open_stall, send }
 
 test "both sides are told of an offer, and of how it ends" {
@@ -281,4 +282,44 @@ test "of its own mark and those three offers, the first that has a choice gives 
   expect send(edit state, "ann", "COUNTER 3 6 jug{marks[0]}") == "OK ann/4"
   mark = marks.first_where(mark => not mark.is_empty()) else ""
   expect news(state, "ann").has("OFFER ann/4 ann 6.00 jug{mark}")
+}
+
+test "a deal ends the rest of its choice, whichever side made them, and a lapse doesn't" {
+  var state = gift_stall()
+  expect send(edit state, "seller", "OFFER bob 20 clock @pick") == "OK bob/1"
+  expect send(edit state, "seller", "OFFER bob 8 jug @pick") == "OK bob/2"
+  expect send(edit state, "ann", "OFFER 25 clock") == "OK ann/1"
+  expect send(edit state, "seller", "ACCEPT ann/1") == "OK"
+  expect send(edit state, "bob", "OFFERS") == "OK 1\nOFFER bob/2 seller 8.00 jug @pick"
+  expect send(edit state, "bob", "OFFER 3 cups @pick") == "OK bob/3"
+  expect send(edit state, "bob", "ACCEPT 2") == "OK"
+  expect news(state, "bob")[2..] == [
+    "ENDED bob/1 sold clock",
+    "OFFER bob/3 bob 3.00 cups @pick",
+    "DEAL bob/2 8.00 jug @pick",
+    "ENDED bob/3 chose bob/2",
+  ]
+  expect queries.remains(state) == "REMAINS cups teapot"
+}
+
+test "an offer in a settled choice is told as sold if any deal of that ACCEPT took an item" {
+  var state = gift_stall()
+  for line in ["OFFER 12 teapot @gift", "OFFER 10 jug @gift"] { _ = send(edit state, "ann", line) }
+  for line in ["OFFER 11 teapot @gift", "OFFER 4 clock @gift"] { _ = send(edit state, "bob", line) }
+  expect send(edit state, "seller", each("ACCEPT ann/2 bob/1", "ACCEPT bob/1 ann/2")) == "OK"
+  expect news(state, "ann")[2..] == ["DEAL ann/2 10.00 jug @gift", "ENDED ann/1 sold teapot"]
+  expect news(state, "bob")[2..] == ["DEAL bob/1 11.00 teapot @gift", "ENDED bob/2 chose bob/1"]
+  expect queries.remains(state) == "REMAINS clock cups"
+}
+
+test "two offers of one choice overlap, and a shared item is named before a shared choice" {
+  var state = gift_stall()
+  for line in ["OFFER 12 teapot @gift", "OFFER 3 jug", "OFFER 10 jug cups @gift"] {
+    _ = send(edit state, "ann", line)
+  }
+
+  expect send(edit state, "seller", "ACCEPT ann/3 ann/1") == "ERR overlap ann/3 ann/1"
+  expect send(edit state, "seller", "ACCEPT ann/1 ann/2 ann/3") == "ERR overlap ann/2 ann/3"
+  expect send(edit state, "seller", "ACCEPT ann/1 ann/3 ann/2") == "ERR overlap ann/1 ann/3"
+  expect send(edit state, "seller", "DEALS") == "OK 0"
 }

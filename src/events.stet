@@ -14,6 +14,7 @@ pub type Ending =
   | countered(by: OfferId)
   | replaced(by: OfferId)
   | lapsed(sold: List<Name>, left: List<Name>)  // The two parts of its bundle, after a deal.
+  | chose(deal: OfferId)  // A deal settled its choice, and took none of its items.
 
 // The buyer whose chat this belongs in.
 pub fn Event.buyer(self) -> Name {
@@ -61,5 +62,6 @@ fn Ending.words(self) -> Text {
     :countered(by) => "countered by {by}"
     :replaced(by) => "replaced by {by}"
     :lapsed(sold, left) => "sold {sold.join(",")} left {left.join(",")}".trim_suffix(" left ")
+    :chose(deal) => "chose {deal}"
   }
 }

@@ -3,7 +3,7 @@ import fake_net
 import random
 import tasks
 import server/scenarios {
-  checkpoint, close, power_loss, send_sigterm, set_disk_fault, start, wait, write_bytes,
+  checkpoint, close, kill, power_loss, send_sigterm, set_disk_fault, start, wait, write_bytes,
 }
 import ./searcher { Searcher }
 import ./stall
@@ -449,6 +449,50 @@ test "a shutdown doesn't wait for an idle client" {
     expect since.exit_codes() == [0]
     expect checkpoint().at - since.at < 1000
     expect receive("seller") == "BYE shutting down"
+  })
+}
+
+// ## Choices
+
+// Ann would pay 12 for the teapot, as a gift. Returns her key and Bob's.
+fn set_up_gift() -> (Text, Text) {
+  keys = (welcome("ann"), welcome("bob"))
+  _ = send("seller", "STOCK clock\nSTOCK cups\nSTOCK jug\nSTOCK teapot")
+  expect send("ann", "OFFER 12 teapot @gift") == "OK ann/1\n#1 OFFER ann/1 ann 12.00 teapot @gift"
+  keys
+}
+
+test "a buyer is sold one offer of a choice, and hears what remains then and at each sign-in" {
+  with_server(() => {
+    (anns_key, _) = set_up_gift()
+    _ = send("ann", "OFFER 10 jug @gift\nOFFER 3 cups")
+    _ = receive("seller")
+    expect send("seller", "ACCEPT ann/1 ann/2") == "ERR overlap ann/1 ann/2"
+    news = "#4 DEAL ann/1 12.00 teapot @gift\n#5 ENDED ann/2 chose ann/1"
+    expect send("seller", "ACCEPT ann/1") == "OK\n{news}"
+    expect receive("ann") == "{news}\nREMAINS clock cups jug"
+    expect send("seller", "ACCEPT ann/2") == "ERR late ENDED ann/2 chose ann/1"
+    expect send("seller", "OFFERS") == "OK 1\nOFFER ann/3 ann 3.00 cups"
+    expect send("seller", "DEALS") == "OK 1\nDEAL ann/1 12.00 teapot @gift"
+
+    if each(false, true) { power_loss() } else { kill() }
+    start([])
+    expect send("ann again", "HELLO {anns_key} 5") == "OK ann\nREMAINS clock cups jug"
+  })
+}
+
+test "when each side accepts the other's offer in one choice at once, there's one deal" {
+  with_server(() => {
+    _ = set_up_gift()
+    _ = send("seller", "OFFER ann 10 jug @gift")
+    replies = race([("seller", "ACCEPT ann/1"), ("ann", "ACCEPT 2")])
+    if replies[0] == "OK" {
+      expect replies[1] == "ERR late ENDED ann/2 chose ann/1"
+      expect ask_afresh("DEALS") == "OK 1\nDEAL ann/1 12.00 teapot @gift"
+    } else {
+      expect replies == ["ERR late ENDED ann/1 chose ann/2", "OK"]
+      expect ask_afresh("DEALS") == "OK 1\nDEAL ann/2 10.00 jug @gift"
+    }
   })
 }
 

@@ -4,14 +4,18 @@ part market_views
 
 import server/store
 import ./refusal { Refusal }
-import ./terms { Bundle, Name, Offer, OfferId, Party, Price, Remark }
+import ./terms { Bundle, ChoiceId, Name, Offer, OfferId, Party, Price, Remark, compete }
 
 const max_items = 1_000
 const max_standing_offers = 20  // From each side of a chat.
 
 pub data Item { description: Remark, deal: OfferId? = none }
 
-data OfferIndexes { buyer: store.Index<Name>, item: store.Index<Name> }
+data OfferIndexes {
+  buyer: store.Index<Name>,
+  item: store.Index<Name>,
+  choice: store.Index<ChoiceId>,
+}
 
 OfferIndexes is store.Indexes<OfferId, Offer> {
   fn add_keys(edit self, _id: OfferId, offer: Offer) {
@@ -23,8 +27,13 @@ OfferIndexes is store.Indexes<OfferId, Offer> {
       @buyer.has(buyer) == ((old @buyer).has(buyer) or buyer == offer.id.buyer)
     }
 
+    claim every choice: ChoiceId {
+      @choice.has(choice) == ((old @choice).has(choice) or offer.choice_id() == choice)
+    }
+
     @buyer.add(offer.id.buyer)
     for item in offer.items { @item.add(item) }
+    if offer.choice_id() is some(choice) { @choice.add(choice) }
   }
 }
 
@@ -341,12 +350,12 @@ pub fn Market.accept(edit self, party: Party, id: OfferId) -> Closing {
     }
   }
 
-  // **Lapses.** An offer goes on standing unless it has one of those items, and each one that
-  // doesn't is reported.
+  // **Lapses.** An offer goes on standing unless it has one of those items or is in the deal's
+  // choice, and each one that doesn't is reported.
   claim if succeeds and (old self).is_valid() {
     every other: OfferId {
       if (old @standing).row(other) is some(offer) {
-        is_impossible = any item in offer.items { result.deal.items.has(item) }
+        is_impossible = compete(offer, result.deal)
         (@standing.row(other) is none) == is_impossible
           and result.lapsed.has(offer) == (is_impossible and other != id)
       } else {
@@ -370,7 +379,7 @@ pub fn Market.accept(edit self, party: Party, id: OfferId) -> Closing {
   @deals.insert(id, deal)
   mark_sold(edit @items, deal.items, id)
 
-  rivals = ids_with_any(@standing, deal.items)
+  rivals = ids_of_rivals(@standing, deal)
   lapsed = rivals.map(rival => @standing.get(rival) else panic("it was just found"))
   remove_all(edit @standing, rivals)
   Closing { deal, lapsed }
@@ -391,17 +400,24 @@ fn mark_sold(edit items: store.Table<Name, Item>, names: [Name], id: OfferId) {
   }
 }
 
-fn ids_with_any(offers: Offers, items: [Name]) -> List<OfferId> {
-  claim every id: OfferId { result.has(id) == has_any(offers, id, items) }
+fn ids_of_rivals(offers: Offers, deal: Offer) -> List<OfferId> {
+  claim every id: OfferId {
+    result.has(id) == (offers.row(id) is some(offer) and compete(offer, deal))
+  }
+
   claim every later in 0..result.size {
     every earlier in 0..later { result[earlier] != result[later] }
   }
 
   var ids = Set<OfferId>()
-  for done, item in items {
-    invariant every id: OfferId { ids.has(id) == has_any(offers, id, items[..done]) }
+  for done, item in deal.items {
+    invariant every id: OfferId { ids.has(id) == has_any(offers, id, deal.items[..done]) }
 
     ids.extend(offers.all_with_key(it => it.item, item).keys())
+  }
+
+  if deal.choice_id() is some(choice) {
+    ids.extend(offers.all_with_key(it => it.choice, choice).keys())
   }
 
   ids.keys()

@@ -29,6 +29,20 @@ pub OfferId is Shown {
 // become a deal.
 pub data Offer { id: OfferId, by: Side, price: Price, items: Bundle, choice: Name? = none }
 
+// A chat's buyer, and a choice's name. The same name in another chat is another choice.
+pub type ChoiceId = (Name, Name)
+
+pub fn Offer.choice_id(self) -> ChoiceId? { (@id.buyer, try @choice) }
+
+pub spec fn share_a_choice(one: Offer, other: Offer) -> Bool {
+  one.choice is not none and one.choice == other.choice and one.id.buyer == other.id.buyer
+}
+
+// Whether a deal on either one makes the other impossible.
+pub spec fn compete(one: Offer, other: Offer) -> Bool {
+  share_a_choice(one, other) or any item in one.items { other.items.has(item) }
+}
+
 pub fn Offer.overlaps(self, other: Offer) -> Bool {
   claim result == any item in @items { other.items.has(item) }
 
