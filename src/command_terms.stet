@@ -3,11 +3,17 @@ part of commands
 
 // ## Making and ending offers
 
-// Why an offer of these items would be refused.
-spec fn objection(state: State, party: Party, buyer: Name, items: [Name]) -> Refusal? {
+// Why an offer of these items, in this choice, would be refused.
+spec fn objection(
+  state: State,
+  party: Party,
+  buyer: Name,
+  items: [Name],
+  choice: Name?,
+) -> Refusal? {
   if not (party.is_in_chat(buyer) and state.guests.has(buyer)) { return :no_buyer(buyer) }
   if not state.chats.has_room(buyer, party.side()) { return :too_many_messages }
-  state.market.objection(party, buyer, items)
+  state.market.objection(party, buyer, items, choice)
 }
 
 spec fn has_terms(offer: Offer, buyer: Name, price: Price, items: Bundle) -> Bool {

@@ -174,7 +174,14 @@ fn counter(
   check_not_late(state, party, id)
   answered = state.market.decline(party, id)
   proof if (old state.market).is_valid() {
-    objections_agree(old state.market, state.market, party, id.buyer, items else answered.items)
+    objections_agree(
+      old state.market,
+      state.market,
+      party,
+      id.buyer,
+      items else answered.items,
+      mark,
+    )
   }
 
   choice = mark else answered.choice
@@ -234,11 +241,11 @@ fn make_offer(
   }
 
   claim if before.is_valid() and fails refusal {
-    objection(old state, party, buyer, items) == refusal
+    objection(old state, party, buyer, items, choice) == refusal
   }
 
   claim if succeeds and before.is_valid() {
-    objection(old state, party, buyer, items) is none
+    objection(old state, party, buyer, items, choice) is none
       and result.buyer == buyer
       and result.number == before.next_number(buyer)
   }
@@ -249,7 +256,10 @@ fn make_offer(
   kept = choice else first_choice(replaced) else first_choice(same_bundle)
   withdraw_all(edit state.market, party, replaced)
 
-  proof if before.is_valid() { objections_agree(before, state.market, party, buyer, items) }
+  proof if before.is_valid() {
+    objections_agree(before, state.market, party, buyer, items, choice)
+  }
+
   offer = state.market.propose(party, buyer, price, items, kept)
   announce_offer(edit state.chats, offer, same_bundle)
   offer.id

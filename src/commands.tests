@@ -323,3 +323,21 @@ test "two offers of one choice overlap, and a shared item is named before a shar
   expect send(edit state, "seller", "ACCEPT ann/1 ann/3 ann/2") == "ERR overlap ann/1 ann/3"
   expect send(edit state, "seller", "DEALS") == "OK 0"
 }
+
+test "a settled choice is the last reason to refuse an offer, which then replaces nothing" {
+  var state = gift_stall()
+  expect send(edit state, "ann", "OFFER 12 teapot @gift") == "OK ann/1"
+  expect send(edit state, "seller", "ACCEPT ann/1") == "OK"
+  for item in 0..20 {
+    expect send(edit state, "seller", "STOCK {item}") == "OK"
+    expect send(edit state, "ann", "OFFER 1 {item}").starts_with("OK ")
+  }
+
+  offers = send(edit state, "ann", "OFFERS")
+  expect send(edit state, "ann", "OFFER 9 jug @gift") == "ERR limit offers"
+  expect send(edit state, "ann", "COUNTER 2 9 @gift") == "ERR yours ann/2"
+  expect send(edit state, "ann", "OFFER 9 0 @gift") == "ERR late DEAL ann/1 12.00 teapot @gift"
+  expect send(edit state, "ann", "OFFERS") == offers
+  for _ in 21..2_000 { _ = run(edit state, :buyer("ann"), :say("ann", "Well?")) }
+  expect send(edit state, "ann", "OFFER 9 0 @gift") == "ERR limit messages"
+}

@@ -343,7 +343,7 @@ fn set_up_haggle() {
 fn race(requests: [(Str, Str)]) -> List<Text> {
   simulate(only: [], () => tasks.map(requests, ((sender, line)) => {
     lines = send(sender, line).lines().map(each_line => "{each_line}")
-    lines.first_where(reply => reply == "OK" or reply.starts_with("ERR")) else "no reply"
+    lines.first_where(reply => reply.starts_with("OK") or reply.starts_with("ERR")) else "no reply"
   }))
 }
 
@@ -462,9 +462,9 @@ fn set_up_gift() -> (Text, Text) {
   keys
 }
 
-test "a buyer is sold one offer of a choice, and hears what remains then and at each sign-in" {
+test "a deal settles its choice, even across a crash, and the buyer hears what remains" {
   with_server(() => {
-    (anns_key, _) = set_up_gift()
+    (anns_key, bobs_key) = set_up_gift()
     _ = send("ann", "OFFER 10 jug @gift\nOFFER 3 cups")
     _ = receive("seller")
     expect send("seller", "ACCEPT ann/1 ann/2") == "ERR overlap ann/1 ann/2"
@@ -478,6 +478,14 @@ test "a buyer is sold one offer of a choice, and hears what remains then and at 
     if each(false, true) { power_loss() } else { kill() }
     start([])
     expect send("ann again", "HELLO {anns_key} 5") == "OK ann\nREMAINS clock cups jug"
+    late = "ERR late DEAL ann/1 12.00 teapot @gift"
+    expect send("ann again", "OFFER 9 jug @gift") == late
+    expect ask_afresh("COUNTER ann/3 4 @gift") == late
+    expect ask_afresh("OFFERS") == "OK 1\nOFFER ann/3 ann 3.00 cups"
+    expect send("ann again", "OFFER 9 teapot @gift") == "ERR unavailable teapot"
+    expect send("ann again", "OFFER 9 jug @other") == "OK ann/4\n#6 OFFER ann/4 ann 9.00 jug @other"
+    expect send("bob again", "HELLO {bobs_key}\nOFFER 8 jug @gift")
+      == "OK bob\nOK bob/1\n#1 OFFER bob/1 bob 8.00 jug @gift"
   })
 }
 
@@ -493,6 +501,39 @@ test "when each side accepts the other's offer in one choice at once, there's on
       expect replies == ["ERR late ENDED ann/1 chose ann/2", "OK"]
       expect ask_afresh("DEALS") == "OK 1\nDEAL ann/2 10.00 jug @gift"
     }
+  })
+}
+
+test "an offer that crosses with the deal in its choice is ended or refused, and never stands" {
+  with_server(() => {
+    _ = set_up_gift()
+    replies = race([("seller", "ACCEPT ann/1"), ("ann", "OFFER 10 jug @gift")])
+    expect replies[0] == "OK"
+    expect (replies[1], ask_afresh("ACCEPT ann/2")) is (
+      "OK ann/2",
+      "ERR late ENDED ann/2 chose ann/1",
+    ) | ("ERR late DEAL ann/1 12.00 teapot @gift", "ERR unknown offer ann/2")
+  })
+}
+
+test "whatever fails, a choice ends up in one deal, which is the one that anyone heard of" {
+  with_server(() => {
+    (anns_key, _) = set_up_gift()
+    _ = send("seller", "OFFER ann 10 jug @gift")
+    heard =
+      simulate(() => tasks.all(() => send("seller", "ACCEPT ann/1"), () => send("ann", "ACCEPT 2")))
+    power_loss()
+    start([])
+
+    _ = send("ann again", "HELLO {anns_key}\nACCEPT 2")
+    _ = ask_afresh("ACCEPT ann/1")
+    ["OK 1", deal] = ask_afresh("DEALS").lines() else panic("there isn't just one deal")
+    for (text, won) in [(heard.0, "DEAL ann/1 "), (heard.1, "DEAL ann/2 ")] {
+      expect text.contains(deal) or not text.contains("DEAL")
+      expect deal.starts_with(won) or not text.lines().has("OK")
+    }
+
+    expect ask_afresh("OFFER ann 3 cups @gift") == "ERR late {deal}"
   })
 }
 

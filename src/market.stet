@@ -4,7 +4,9 @@ part market_views
 
 import server/store
 import ./refusal { Refusal }
-import ./terms { Bundle, ChoiceId, Name, Offer, OfferId, Party, Price, Remark, compete }
+import ./terms {
+  Bundle, ChoiceId, Name, Offer, OfferId, Party, Price, Remark, compete, share_a_choice,
+}
 
 const max_items = 1_000
 const max_standing_offers = 20  // From each side of a chat.
@@ -39,10 +41,19 @@ OfferIndexes is store.Indexes<OfferId, Offer> {
 
 type Offers = store.Table<OfferId, Offer, store.InMemory, OfferIndexes>
 
+data DealIndexes { choice: store.Index<ChoiceId> }
+
+DealIndexes is store.Indexes<OfferId, Offer> {
+  fn add_keys(edit self, _id: OfferId, deal: Offer) {
+    if deal.choice_id() is some(choice) { @choice.add_unique(choice) }
+  }
+}
+
 pub type Market {
   items: store.Table<Name, Item> = store.Table(),
   standing: Offers = store.Table(),
-  deals: store.Table<OfferId, Offer> = store.Table(),  // The offers that were accepted.
+  // The offers that were accepted.
+  deals: store.Table<OfferId, Offer, store.InMemory, DealIndexes> = store.Table(),
   // Of the latest offer in each buyer's chat.
   last_numbers: store.Table<Name, Int> = store.Table(),
 }
@@ -77,7 +88,17 @@ pub spec fn Market.is_valid(self) -> Bool {
     if @items.row(name)?.deal is some(id) { @deals.row(id) is some(deal) and deal.items.has(name) }
   }
 
-  offers_are_possible and deals_are_marked and marks_are_deals
+  // A deal has its choice to itself.
+  choices_are_settled = every id: OfferId {
+    every other: OfferId {
+      if @deals.row(id) is some(deal) and other != id {
+        not (@deals.row(other) is some(second) and share_a_choice(deal, second))
+          and not (@standing.row(other) is some(offer) and share_a_choice(deal, offer))
+      }
+    }
+  }
+
+  offers_are_possible and deals_are_marked and marks_are_deals and choices_are_settled
 }
 
 spec fn Market.follows(self, earlier: Market) -> Bool {
@@ -117,6 +138,17 @@ pub proof fn nothing_is_sold_twice(market: Market, first: OfferId, second: Offer
   require market.is_valid()
   claim if market.deals.row(first) is some(one) and market.deals.row(second) is some(other) {
     first == second or not (one.items.has(item) and other.items.has(item))
+  }
+}
+
+// **No choice is in two deals.**
+pub proof fn nothing_is_chosen_twice(market: Market, first: OfferId, second: OfferId) {
+  require market.is_valid()
+  claim if market.deals.row(first) is some(one) and market.deals.row(second) is some(other) {
+    first == second
+      or first.buyer != second.buyer
+      or one.choice is none
+      or one.choice != other.choice
   }
 }
 
@@ -212,6 +244,18 @@ pub fn Market.find(self, party: Party, id: OfferId) -> Offer {
   fail Refusal.no_offer(id)
 }
 
+// Returns the deal that settled this choice, if one has.
+fn Market.deal_in(self, choice: ChoiceId) -> Offer? {
+  claim if result is some(deal) {
+    deal.choice_id() == choice and any id: OfferId { @deals.row(id) == deal }
+  } else {
+    every id: OfferId { @deals.row(id)?.choice_id() != choice }
+  }
+
+  (_, deal) = try @deals.find(it => it.choice, choice)
+  deal
+}
+
 // ## Haggling
 
 // Makes an offer in that buyer's chat.
@@ -223,19 +267,21 @@ pub fn Market.propose(
   items: Bundle,
   choice: Name? = none,
 ) -> Offer {
-  // It works exactly when it's in the party's own chat, for unsold items, and within their quota.
+  // It works exactly when it's in the party's own chat, for unsold items, within their quota, and
+  // in no choice that's settled.
   claim succeeds
     == ((party is :seller or party == :buyer(buyer))
       and (every item in items { is_unsold(old @items, item) })
-      and (old self).offers_for(:buyer(buyer)).count(offer => is_maker(party, offer)) < 20)
+      and (old self).offers_for(:buyer(buyer)).count(offer => is_maker(party, offer)) < 20
+      and not (old self).is_settled(buyer, choice))
 
   claim if (old self).is_valid() and every offer in (old self).offers_in(buyer) {
     not is_maker(party, offer) or offer.items != items
   } {
     if fails refusal {
-      (old self).objection(party, buyer, items) == refusal
+      (old self).objection(party, buyer, items, choice) == refusal
     } else {
-      (old self).objection(party, buyer, items) is none
+      (old self).objection(party, buyer, items, choice) is none
     }
   }
 
@@ -274,6 +320,10 @@ pub fn Market.propose(
   by = party.side()
   if @offers_for(:buyer(buyer)).count(offer => offer.by == by) >= max_standing_offers {
     fail Refusal.too_many_offers
+  }
+
+  if choice is some(name) and @deal_in((buyer, name)) is some(deal) {
+    fail Refusal.late(:dealt(deal))
   }
 
   id = OfferId { buyer, number: (@last_numbers.get(buyer) else 0) + 1 }
@@ -464,14 +514,35 @@ spec fn Market.other_offers(self, party: Party, buyer: Name, items: [Name]) -> [
 pub spec fn Market.next_number(self, buyer: Name) -> Int { (@last_numbers.row(buyer) else 0) + 1 }
 
 // Why this offer would be refused, once it has replaced any of the party's for the same bundle.
-pub spec fn Market.objection(self, party: Party, buyer: Name, items: [Name]) -> Refusal? {
+pub spec fn Market.objection(
+  self,
+  party: Party,
+  buyer: Name,
+  items: [Name],
+  choice: Name?,
+) -> Refusal? {
   if party is not :seller and party != :buyer(buyer) { return :no_buyer(buyer) }
   if items.find_where(item => not is_unsold(@items, item)) is some(at) {
     return :not_for_sale(items[at])
   }
 
   if @other_offers(party, buyer, items).size >= 20 { return :too_many_offers }
-  none
+  :late(:dealt(try @settlement(buyer, try choice)))
+}
+
+spec fn Market.is_settled(self, buyer: Name, choice: Name?) -> Bool {
+  choice is some(name) and any id: OfferId { @deals.row(id)?.choice_id() == (buyer, name) }
+}
+
+// The deal in that buyer's choice of this name.
+spec fn Market.settlement(self, buyer: Name, name: Name) -> Offer? {
+  claim if result is some(deal) {
+    deal.choice_id() == (buyer, name) and any id: OfferId { @deals.row(id) == deal }
+  } else {
+    not @is_settled(buyer, name)
+  }
+
+  @deals.entries().map(((_, deal)) => deal).first_where(deal => deal.choice_id() == (buyer, name))
 }
 
 // The two differ at most in their standing offers.

@@ -35,13 +35,15 @@ pub proof fn listings_are_alike(one: Market, other: Market, buyer: Name) {
   }
 }
 
-// Whether an offer is refused depends only on what's unsold, and on its maker's other offers.
+// Whether an offer is refused depends only on what's unsold, on its maker's other offers and on the
+// deals in its chat.
 pub proof fn objections_agree(
   one: Market,
   other: Market,
   party: Party,
   buyer: Name,
   items: [Name],
+  choice: Name?,
 ) {
   require one.is_valid(), other.is_valid()
   require every name: Name { is_unsold(one.items, name) == is_unsold(other.items, name) }
@@ -52,7 +54,8 @@ pub proof fn objections_agree(
         or is_other_offer(other.offer(id), party, items))
   }
 
-  claim one.objection(party, buyer, items) == other.objection(party, buyer, items)
+  require every id: OfferId { id.buyer != buyer or one.deal(id) == other.deal(id) }
+  claim one.objection(party, buyer, items, choice) == other.objection(party, buyer, items, choice)
 
   same_offers_in_order(
     one.other_offers(party, buyer, items),

@@ -49,12 +49,12 @@ pub fn commands_keep_secrets(
 
   if command is :accept(_) { return proof_only(true) }  // That's the next proof.
   spec is_alike = looks_like(one, other, buyer)
-  proof if is_alike and command is :offer(_, _, items, _) {
-    market.objections_agree(one.market, other.market, :buyer(buyer), buyer, items)
+  proof if is_alike and command is :offer(_, _, items, mark) {
+    market.objections_agree(one.market, other.market, :buyer(buyer), buyer, items, mark)
   }
 
   proof if is_alike
-      and command is :counter(id, _, items, _)
+      and command is :counter(id, _, items, mark)
       and one.market.offer(id) is some(answered) {
     market.objections_agree(
       one.market,
@@ -62,6 +62,7 @@ pub fn commands_keep_secrets(
       :buyer(buyer),
       buyer,
       items else answered.items,
+      mark,
     )
   }
 

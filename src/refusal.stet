@@ -15,7 +15,7 @@ pub type Refusal =
   | busy        // The search for a combination was canceled, or had no turn.
   | no_buyer(Name)
   | no_offer(OfferId)
-  | late(Event)  // The offer has already ended, with this event.
+  | late(Event)  // This event has already ended the offer, or settled the choice.
   | own_offer(OfferId)
   | their_offer(OfferId)
   | overlap(OfferId, OfferId)
