@@ -467,6 +467,7 @@ test "a deal settles its choice, even across a crash, and the buyer hears what r
     (anns_key, bobs_key) = set_up_gift()
     _ = send("ann", "OFFER 10 jug @gift\nOFFER 3 cups")
     _ = receive("seller")
+    expect send("seller", "BEST") == "OK best 15.00 ann/1 ann/3"
     expect send("seller", "ACCEPT ann/1 ann/2") == "ERR overlap ann/1 ann/2"
     news = "#4 DEAL ann/1 12.00 teapot @gift\n#5 ENDED ann/2 chose ann/1"
     expect send("seller", "ACCEPT ann/1") == "OK\n{news}"

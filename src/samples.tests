@@ -25,9 +25,24 @@ pub fn random_offers(seed: u64, count: Size, item_count: Size, max_bundle: Size)
   offers
 }
 
-// Tries every combination, and returns the most cents that one with no shared item pays.
+// Deals the offers out to buyers, 20 each, who put each run of `choice_size` in one choice.
+pub fn in_choices(offers: [Offer], choice_size: Int) -> List<Offer> {
+  List.filled_by(offers.size, at => Offer {
+    ..offers[at],
+    id: OfferId { buyer: Name.of("buyer-{at / 20}") else panic("a name"), number: 1 + at % 20 },
+    choice: Name.of("item-{at % 20 / choice_size}") else panic("a name"),
+  })
+}
+
+// Tries every combination, and returns the most cents that one with no shared item or choice pays.
 pub fn most_by_brute_force(offers: [Offer]) -> Int {
   first = offers.first() else return 0
-  compatible = offers[1..].filter(other => other.items.all(item => not first.items.has(item)))
+  compatible = offers[1..]
+    .filter(other => other.items.all(item => not first.items.has(item)))
+    .filter(
+      other => other.choice is none
+        or other.choice != first.choice
+        or other.id.buyer != first.id.buyer
+    )
   max(most_by_brute_force(offers[1..]), first.price.units + most_by_brute_force(compatible))
 }

@@ -1,7 +1,7 @@
 // Suggests which of the buyers' offers the seller should accept together.
 import ./packing
 import ./tangles
-import ./terms { Money, Offer }
+import ./terms { Money, Offer, share_a_choice }
 
 // These keep the hardest search to a few seconds, and some tens of megabytes.
 const max_steps = 20_000_000
@@ -15,6 +15,12 @@ pub fn suggest(standing: [Offer], steps: Size = max_steps) -> Suggestion {
   claim every later in 0..result.offers.size {
     every earlier in 0..later {
       every item in result.offers[earlier].items { not result.offers[later].items.has(item) }
+    }
+  }
+
+  claim every later in 0..result.offers.size {
+    every earlier in 0..later {
+      not share_a_choice(result.offers[earlier], result.offers[later])
     }
   }
 

@@ -1,9 +1,15 @@
 import random
-import ./samples { most_by_brute_force, offer, random_offers }
+import ./samples { in_choices, most_by_brute_force, offer, random_offers }
 
 test "the check rejects offers that share an item" {
   expect are_apart([offer(1, 5, [1, 2]), offer(2, 5, [3])])
   expect not are_apart([offer(1, 5, [1, 2]), offer(2, 5, [3]), offer(3, 5, [2, 4])])
+}
+
+test "the check rejects offers that share a choice, which another chat's don't" {
+  offers = in_choices(List.filled_by(21, at => offer(at, 5, [at])), 2)
+  expect are_apart([offers[0], offers[2], offers[20]])
+  expect not are_apart([offers[0], offers[2], offers[1]])
 }
 
 test "a busy stall's best combination is found for certain" {
@@ -51,6 +57,19 @@ test "a search that gives up short of the most money doesn't say that it has the
 test "whatever its budget, the seller is told the truth" (seed: u64) {
   for (item_count, max_bundle) in [(9, 4), (30, 3), (300, 20)] {
     offers = random_offers(seed, 12, item_count, max_bundle)
+    most = most_by_brute_force(offers)
+    for steps in [1, 100, 1_000] { _ = expect_honest(suggest(offers, steps), most) }
+    expect expect_honest(suggest(offers), most)
+  }
+}
+
+test "with choices too, the seller is told the truth" (seed: u64) {
+  var rng = random.new(seed)
+  for (item_count, max_bundle) in [(6, 1), (9, 4), (30, 3), (300, 20)] {
+    var offers = in_choices(random_offers(seed, 40, item_count, max_bundle), 1 + rng.below(7))
+    rng.shuffle(edit offers)
+    offers.truncate(14)
+    for edit unmarked in offers[..rng.below(5)] { unmarked.choice = none }
     most = most_by_brute_force(offers)
     for steps in [1, 100, 1_000] { _ = expect_honest(suggest(offers, steps), most) }
     expect expect_honest(suggest(offers), most)

@@ -1,5 +1,14 @@
 // Splits offers into groups that don't compete with each other, so each can be searched by itself.
-import ./terms { Name, Offer }
+import ./terms { ChoiceId, Name, Offer }
+
+// Something that only one deal can have. The rest of the search takes each one for an item.
+type Stake = item(Name) | choice(ChoiceId)
+
+fn stakes_of(offer: Offer) -> List<Stake> {
+  var stakes = offer.items.map(item => Stake.item(item))
+  if offer.choice_id() is some(choice) { stakes.push(:choice(choice)) }
+  stakes
+}
 
 // An offer as the search sees it.
 pub data Bid {
@@ -13,15 +22,15 @@ pub data Bid {
 pub data Tangle { item_count: Size, bids: List<Bid> }
 
 pub fn split(offers: [Offer]) -> List<Tangle> {
-  var bidders = Map<Name, List<Size>>()
+  var bidders = Map<Stake, List<Size>>()
   for position, offer in offers {
-    for item in offer.items { bidders.get_or_insert(item, []).push(position) }
+    for item in stakes_of(offer) { bidders.get_or_insert(item, []).push(position) }
   }
 
   var is_placed = List.filled(offers.size, false), tangles = List<Tangle>()
   for position, offer in offers {
     if not is_placed[position] {
-      tangles.push(gather(offers, bidders, offer.items[0], edit is_placed))
+      tangles.push(gather(offers, bidders, :item(offer.items[0]), edit is_placed))
     }
   }
 
@@ -31,18 +40,21 @@ pub fn split(offers: [Offer]) -> List<Tangle> {
 // Returns the tangle that has this item.
 fn gather(
   offers: [Offer],
-  bidders: Map<Name, List<Size>>,
-  first: Name,
+  bidders: Map<Stake, List<Size>>,
+  first: Stake,
   edit is_placed: List<Bool>,
 ) -> Tangle {
-  var items: List<Name> = [first], numbers = Map<Name, Size>(), bids = List<Bid>(), next = 0
+  var items: List<Stake> = [first], numbers = Map<Stake, Size>(), bids = List<Bid>(), next = 0
   numbers[first] = 0
   while next < items.size {
     for position in bidders.get(items[next]) else panic("each item came from an offer") {
       if replace(edit is_placed[position], true) { continue }
 
       var bid = Bid { position, cents: offers[position].price.units, items: [] }
-      for item in offers[position].items {
+      for item in stakes_of(offers[position]) {
+        // A choice of one bid rules nothing out, and would only use up the search's budget.
+        if item is :choice(_) and bidders.get(item)?.size == 1 { continue }
+
         number = numbers.get_or_insert(item, items.size)
         if number == items.size { items.push(item) }
         bid.items.push(number)

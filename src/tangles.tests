@@ -1,4 +1,4 @@
-import ./samples { offer, random_offers }
+import ./samples { in_choices, offer, random_offers }
 
 test "offers are in one tangle just when a chain of shared items links them" {
   offers = [offer(1, 5, [1]), offer(2, 5, [7]), offer(3, 5, [2, 3]), offer(4, 5, [1, 2])]
@@ -6,6 +6,11 @@ test "offers are in one tangle just when a chain of shared items links them" {
   expect tangles.map(tangle => tangle.bids.map(bid => bid.position)) == [[0, 3, 2], [1]]
   expect tangles[0].bids.map(bid => bid.items) == [[0], [0, 1], [1, 2]]
   expect tangles.map(tangle => tangle.item_count) == [3, 1]
+}
+
+test "a choice links its offers as an item would, unless it has only one" {
+  offers = in_choices([offer(1, 5, [1]), offer(2, 5, [2]), offer(3, 5, [3])], 2)
+  expect split(offers).map(tangle => tangle.bids.map(bid => bid.items)) == [[[0, 1], [1, 2]], [[0]]]
 }
 
 test "no bid pays more than its items are worth, and no worth is negative" (seed: u64) {

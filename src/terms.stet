@@ -44,9 +44,10 @@ pub spec fn compete(one: Offer, other: Offer) -> Bool {
 }
 
 pub fn Offer.overlaps(self, other: Offer) -> Bool {
-  claim result == any item in @items { other.items.has(item) }
+  claim result == compete(self, other)
 
   @items.any(item => other.items.has(item))
+    or (@choice is not none and @choice_id() == other.choice_id())
 }
 
 // Each chat has two sides.
