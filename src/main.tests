@@ -759,12 +759,13 @@ fn haggle_with_bob(edit rng: random.Rng) {
   (id, price) = ("bob/{1 + rng.below(4)}", 1 + rng.below(40))
   items = rng.choice(["teapot", "cups", "cups teapot", "cups vase"]) else panic("a bundle")
   (sender, chat) = if rng.below(2) == 0 { ("bob", "") } else { ("seller", "bob ") }
+  mark = rng.choice(["", " @gift"]) else panic("a mark")
   line: Text = match rng.below(7) {
     0 => "SAY {chat}How about {price}?"
-    1 => "COUNTER {id} {price}"
+    1 => "COUNTER {id} {price}{mark}"
     2 => "WITHDRAW {id}"
     3 => "DECLINE {id}"
-    else => "OFFER {chat}{price} {items}"
+    else => "OFFER {chat}{price} {items}{mark}"
   }
 
   _ = send(sender, line)
@@ -792,6 +793,7 @@ fn heard_by_ann(seed: u64?) -> Text {
       ("seller", "COUNTER ann/1 25\nOFFER ann 35 cups vase"),
       ("ann", "OFFER 5 vase\nCOUNTER 3 20\nSAY Any other takers?"),
       ("seller", "ACCEPT ann/5"),
+      ("ann", "OFFER 3 cups @gift"),
     ] {
       if seed is not none {
         for _ in 0..4 { haggle_with_bob(edit rng) }
@@ -815,7 +817,7 @@ fn heard_by_ann(seed: u64?) -> Text {
 
 fn sell_vase(buyer: Str, price: Int) {
   _ = receive(buyer)
-  id = send(buyer, "OFFER {price} vase").lines()[0].trim_prefix("OK ")
+  id = send(buyer, "OFFER {price} vase @gift").lines()[0].trim_prefix("OK ")
   expect send("seller", "ACCEPT {id}").contains("DEAL {id} ")
 }
 

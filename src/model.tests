@@ -18,6 +18,7 @@ data Step {
   more_ids: List<Text> = [],
   price: Int,
   items: List<Text>,
+  mark: Text = "",  // Such as " @gift".
 }
 
 // Often names an offer that has ended, is yet to be made or is in another chat.
@@ -58,8 +59,11 @@ fn aimed_step(edit rng: random.Rng, standing: [Note]) -> Step {
   step
 }
 
+// One of the names is also an item's.
+fn random_mark(edit rng: random.Rng) -> Text { ["", "", " @gift", " @gift", " @jug"][rng.below(5)] }
+
 fn Step.line(self) -> Text {
-  terms = "{@price} {@items.join(" ")}"
+  terms = "{@price} {@items.join(" ")}{@mark}"
   match @verb {
     :offer => if @sender == "seller" { "OFFER {@buyer} {terms}" } else { "OFFER {terms}" }
     :counter => "COUNTER {@id} {terms}"
@@ -75,7 +79,13 @@ fn stall_with_wares() -> State {
 
 // ## The model
 
-data Note { id: Text, buyer: Text, from: Text, to: Text, price: Int, items: List<Text> }
+data Note { id: Text, buyer: Text, from: Text, to: Text, price: Int, items: List<Text>, mark: Text }
+
+fn Note.is_in_choice_with(self, other: Note) -> Bool {
+  not @mark.is_empty() and (@buyer, @mark) == (other.buyer, other.mark)
+}
+
+fn Note.terms(self) -> Text { "{@price}.00 {@items.join(" ")}{@mark}" }
 
 data Model {
   made: List<Note> = [],
@@ -87,6 +97,10 @@ data Model {
 
 fn Model.is_available(self, items: [Text]) -> Bool {
   not @deals.any(deal => deal.items.any(item => items.has(item)))
+}
+
+fn Model.is_settled(self, buyer: Text, mark: Text) -> Bool {
+  not mark.is_empty() and @deals.any(deal => deal.buyer == buyer and deal.mark == mark)
 }
 
 fn Model.standing(self) -> List<Note> {
@@ -104,9 +118,10 @@ fn Model.play(edit self, step: Step) -> Bool {
   if step.sender != if step.verb is :withdraw { named.from } else { named.to } { return false }
   if step.verb is :counter {
     items = if step.items.is_empty() { named.items } else { step.items }
-    if not @is_available(items) { return false }
+    if not @is_available(items) or @is_settled(named.buyer, step.mark) { return false }
+    mark = if step.mark.is_empty() { named.mark } else { step.mark }
     @end(named, "countered by {@next_id(named.buyer)}")
-    return @add_offer(Step { ..step, items }, named.buyer)
+    return @add_offer(Step { ..step, items, mark }, named.buyer)
   }
 
   @end(named, if step.verb is :withdraw { "withdrawn" } else { "declined" })
@@ -123,13 +138,18 @@ fn Model.accept(edit self, sender: Text, ids: [Text]) -> Bool {
   named = ids.flat_map(id => standing.filter(note => note.id == id and note.to == sender))
   taken = named.flat_map(note => note.items)
   if named.size != ids.size or Set.of(taken).size != taken.size { return false }
+  if named.any(note => named.count(other => other.is_in_choice_with(note)) > 1) { return false }
 
   @deals.extend(named)
   for note in standing {
     sold = note.items.filter(item => taken.has(item)).join(",")
     left = note.items.filter(item => not taken.has(item)).join(",")
-    if ids.has(note.id) or sold.is_empty() { continue }
-    @end(note, if left.is_empty() { "sold {sold}" } else { "sold {sold} left {left}" })
+    if ids.has(note.id) { continue }
+    if not sold.is_empty() {
+      @end(note, if left.is_empty() { "sold {sold}" } else { "sold {sold} left {left}" })
+    } else if named.first_where(deal => deal.is_in_choice_with(note)) is some(deal) {
+      @end(note, "chose {deal.id}")
+    }
   }
 
   true
@@ -140,25 +160,33 @@ fn Model.next_id(self, buyer: Text) -> Text {
 }
 
 fn Model.add_offer(edit self, step: Step, buyer: Text) -> Bool {
-  if not @is_available(step.items) { return false }
+  if not @is_available(step.items) or @is_settled(buyer, step.mark) { return false }
   id = @next_id(buyer)
+
+  // Its own, the replaced offer's and the crossed one's.
+  var marks: List<Text> = [step.mark, "", ""]
   for note in @standing() {
     if note.buyer != buyer or note.items != step.items { continue }
     if note.from == step.sender {
       @end(note, "replaced by {id}")
+      marks[1] = note.mark
     } else {
       @endings.push((buyer, "CROSSED {note.id} {id}"))
+      marks[2] = note.mark
     }
   }
 
   to: Text = if step.sender == "seller" { buyer } else { "seller" }
-  @made.push(Note { id, buyer, from: step.sender, to, price: step.price, items: step.items })
+  mark = marks.first_where(mark => not mark.is_empty()) else ""
+  @made.push(Note { id, buyer, from: step.sender, to, price: step.price, items: step.items, mark })
   true
 }
 
 fn most_money(bids: [Note]) -> Int {
   first = bids.first() else return 0
-  compatible = bids[1..].filter(bid => not bid.items.any(item => first.items.has(item)))
+  compatible = bids[1..].filter(
+    bid => not bid.items.any(item => first.items.has(item)) and not bid.is_in_choice_with(first)
+  )
   max(most_money(bids[1..]), first.price + most_money(compatible))
 }
 
@@ -185,10 +213,10 @@ fn expect_agreement(edit stall: State, model: Model) {
   for reader in buyers + ["seller"] {
     offers = model.standing()
       .filter(note => reader == note.from or reader == note.to)
-      .map(note => "OFFER {note.id} {note.from} {note.price}.00 {note.items.join(" ")}")
+      .map(note => "OFFER {note.id} {note.from} {note.terms()}")
     deals = model.deals
       .filter(note => reader == note.from or reader == note.to)
-      .map(note => "DEAL {note.id} {note.price}.00 {note.items.join(" ")}")
+      .map(note => "DEAL {note.id} {note.terms()}")
     expect send(edit stall, reader, "OFFERS") == listing(offers.sorted_by(id_of))
     expect send(edit stall, reader, "DEALS") == listing(deals.sorted_by(id_of))
     expect standing_by_news(news(stall, reader)) == offers
@@ -208,9 +236,11 @@ fn expect_agreement(edit stall: State, model: Model) {
 
 test "every reply, listing and piece of news agrees with the model" (seed: u64) {
   is_aimed = each(false, true)  // Aimed steps reach more cases, but sell out sooner.
+  has_marks = each(false, true)
   var rng = random.new(seed), stall = stall_with_wares(), model = Model {}
   for turn in 1..=40 {
-    step = if is_aimed { aimed_step(edit rng, model.standing()) } else { random_step(edit rng) }
+    var step = if is_aimed { aimed_step(edit rng, model.standing()) } else { random_step(edit rng) }
+    if has_marks { step.mark = random_mark(edit rng) }
     expect send(edit stall, step.sender, step.line()).starts_with("OK") == model.play(step)
     if turn % 10 == 0 { expect_agreement(edit stall, model) }
   }
@@ -225,10 +255,11 @@ test "every reply, listing and piece of news agrees with the model" (seed: u64) 
 // ## Privacy
 
 // Returns all that Ann sees of a haggle in which the other chats' prices are raised by `markup`.
-fn seen_by_ann(seed: u64, markup: Int) -> List<Text> {
+fn seen_by_ann(seed: u64, has_marks: Bool, markup: Int) -> List<Text> {
   var rng = random.new(seed), stall = stall_with_wares(), seen = List<Text>()
   for _ in 0..40 {
     var step = random_step(edit rng)
+    if has_marks { step.mark = random_mark(edit rng) }
     is_in_her_chat = if step.verb is :offer {
       step.buyer == "ann"
     } else {
@@ -245,7 +276,8 @@ fn seen_by_ann(seed: u64, markup: Int) -> List<Text> {
 }
 
 test "what a buyer sees doesn't depend on anyone else's prices" (seed: u64) {
-  expect seen_by_ann(seed, 0) == seen_by_ann(seed, 500)
+  has_marks = each(false, true)
+  expect seen_by_ann(seed, has_marks, 0) == seen_by_ann(seed, has_marks, 500)
 }
 
 test "no line makes the server panic" (sender_is_seller: Bool, verb: Verb, rest: Text) {
