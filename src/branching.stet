@@ -6,7 +6,7 @@ import bitset { BitSet }
 import ./packing { Packing }
 import ./tangles { Bid, Tangle }
 
-const max_bids = 256  // With more, it would seldom finish.
+pub const max_bids = 256  // With more, it would seldom finish.
 
 // Improves `best`, and lowers its ceiling to what it pays if the search ends within `steps`.
 pub fn improve(tangle: Tangle, steps: Int, edit best: Packing) {
@@ -22,7 +22,7 @@ pub fn improve(tangle: Tangle, steps: Int, edit best: Packing) {
 }
 
 // For each bid, the other bids that share an item with it.
-fn rivals_of(bids: [Bid]) -> List<BitSet> {
+pub fn rivals_of(bids: [Bid]) -> List<BitSet> {
   bundles = bids.map(bid => BitSet.of(bid.items))
   var rivals = List.filled(bids.size, BitSet.new())
   for at, bundle in bundles {
@@ -70,7 +70,7 @@ fn Search.rank(edit self, open: BitSet) -> List<(Size, Int)> {
   var cents_left = @bids.map(bid => bid.cents), unlisted = copy open, most = 0
   var ranking = List<(Size, Int)>()
   loop {
-    group = @competing_group(copy unlisted)
+    group = competing_group(@rivals, copy unlisted)
     amount = group.map(at => cents_left[at]).min() else return ranking
     @steps_left -= group.size
     most += amount
@@ -84,11 +84,11 @@ fn Search.rank(edit self, open: BitSet) -> List<(Size, Int)> {
 }
 
 // Returns the first of these bids, and more of them such that every two compete.
-fn Search.competing_group(self, take candidates: BitSet) -> List<Size> {
+pub fn competing_group(rivals: [BitSet], take candidates: BitSet) -> List<Size> {
   var group = List<Size>()
   while candidates.first_from(0) is some(at) {
     group.push(at)
-    candidates.retain_all(@rivals[at])
+    candidates.retain_all(rivals[at])
   }
 
   group

@@ -6,18 +6,20 @@
 // have made. So it always ends soon, and it knows whether its answer is the best.
 import bitset { BitSet }
 import ./branching
+import ./relaxing
 import ./tangles { Bid, Tangle }
 
 const first_width = 8
 const branching_steps_per_bid = 4  // For each draft of a sweep, which takes much longer.
 
-// No choice of bids pays more than `ceiling`, so this one is the best if that equals `cents`.
+// No combination pays more than `ceiling`, so this one is the best if that equals `cents`.
 pub data Packing { positions: List<Size>, cents: Int, ceiling: Int }
 
 // Sweeps with more and more drafts, up to `max_width`, until it's sure. Each sweep gives the next
 // an amount to beat, which rules out most drafts early. Large bundles leave a sweep unsure even of
-// a few dozen bids, so branching gets a turn after each one.
-pub fn pack(tangle: Tangle, max_width: Size) -> Packing {
+// a few dozen bids, so branching gets a turn after each one. If all of that leaves it unsure, it
+// spends up to `relaxing_steps` on a last search.
+pub fn pack(tangle: Tangle, max_width: Size, relaxing_steps: Int = 0) -> Packing {
   worths = tangle.appraise()
   moves = moves_by_item(tangle, worths)
   var best = Packing { positions: [], cents: 0, ceiling: worths.sum() }
@@ -29,9 +31,14 @@ pub fn pack(tangle: Tangle, max_width: Size) -> Packing {
     }
 
     best.top_up(tangle)
-    if best.cents == best.ceiling or width == max_width { return best }
+    if best.cents == best.ceiling { return best }
+    if width == max_width { break }
     width = min(width * 8, max_width)
   }
+
+  relaxing.improve(tangle, relaxing_steps, edit best)
+  best.top_up(tangle)
+  best
 }
 
 // A narrow sweep can leave items unsold for the sake of a draft that it later drops.

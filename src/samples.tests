@@ -25,6 +25,24 @@ pub fn random_offers(seed: u64, count: Size, item_count: Size, max_bundle: Size)
   offers
 }
 
+// Each offer is for `size` items at random, and for 10.00 plus less than `spread` cents.
+pub fn close_offers(
+  seed: u64,
+  count: Size,
+  item_count: Size,
+  size: Size,
+  spread: Size,
+) -> List<Offer> {
+  var rng = random.new(seed), offers = List<Offer>()
+  for number in 1..=count {
+    var items = Set<Int>()
+    while items.size < size { items.add(rng.below(item_count)) }
+    offers.push(offer(number, 1_000 + rng.below(spread), items.keys()))
+  }
+
+  offers
+}
+
 // Deals the offers out to buyers, 20 each, who put each run of `choice_size` in one choice.
 pub fn in_choices(offers: [Offer], choice_size: Int) -> List<Offer> {
   List.filled_by(offers.size, at => Offer {

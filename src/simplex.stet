@@ -7,12 +7,16 @@ const tolerance = 1e-7
 const least_gain = 1e-4  // In cents.
 const max_pivots_per_bid = 10
 
-// `shares` has one for each bid. `worths` has one for each group: no bid pays more than its groups
-// are worth, and together they're worth what the shares pay. `steps` is the work that it took.
+// `shares` has one for each bid. `worths` has one for each group, for each unit of its room. No bid
+// pays more than the room that it takes is worth, and all the room is worth what the shares pay.
+// `steps` is the work that it took.
 pub data Optimum { shares: List<F64>, worths: List<F64>, steps: Int }
 
-// The shares of each group's bids add up to at most 1. A bid that's in no group gets no share.
-pub fn solve(prices: [Int], groups: [BitSet]) -> Optimum {
+// The shares of these bids may add up to at most `room`.
+pub data Group { bids: BitSet, room: Int = 1 }
+
+// A bid that's in no group gets no share.
+pub fn solve(prices: [Int], groups: [Group]) -> Optimum {
   var tableau = Tableau.new(prices, groups)
   for _ in 0..max_pivots_per_bid * prices.size {
     (row, column) = tableau.next_pivot() else break
@@ -37,16 +41,16 @@ type Variable = share(bid: Size) | room(group: Size)
 // one last row has what's lost by raising each of them.
 data Tableau { rows: List<List<F64>>, basis: List<Variable>, columns: List<Variable>, steps: Int }
 
-fn Tableau.new(prices: [Int], groups: [BitSet]) -> Tableau {
+fn Tableau.new(prices: [Int], groups: [Group]) -> Tableau {
   var rows = List.filled(groups.size + 1, List.filled(prices.size + 1, 0.0))
   for row, group in groups {
-    for bid in group.iter() {
+    for bid in group.bids.iter() {
       rows[row][bid] = 1.0
       rows[groups.size][bid] = -F64(prices[bid])
     }
 
     // If the groups all had just the same room, the pivots could go round in a circle.
-    rows[row][prices.size] = 1.0 + tolerance * F64(row + 1).sin()
+    rows[row][prices.size] = F64(group.room) + tolerance * F64(row + 1).sin()
   }
 
   Tableau {

@@ -1,5 +1,6 @@
 import random
-import ./samples { in_choices, most_by_brute_force, offer, random_offers }
+import ./samples { close_offers, in_choices, most_by_brute_force, offer, random_offers }
+import ./terms { Bundle, Name }
 
 test "the check rejects offers that share an item" {
   expect are_apart([offer(1, 5, [1, 2]), offer(2, 5, [3])])
@@ -108,5 +109,35 @@ test "five buyers' offers for large bundles aren't too many to find the most mon
 test "with under a hundred offers, the best is found for certain, whatever the stall and bundles" {
   (item_count, max_bundle) = (each(20, 60, 150, 400, 1_000), each(2, 4, 8, 20))
   suggestion = suggest(random_offers(2, each(50, 99), item_count, max_bundle))
+  expect suggestion.total == suggestion.ceiling
+}
+
+test "with under a hundred offers in choices, the best is found for certain" {
+  (item_count, max_bundle) = each((20, 1), (60, 2), (150, 4), (400, 8), (1_000, 20))
+  suggestion = suggest(in_choices(random_offers(2, 99, item_count, max_bundle), each(2, 3, 5, 20)))
+  expect suggestion.total == suggestion.ceiling
+}
+
+// Without `relaxing`, the search gives up on each of these.
+test "the best is found for certain even if those offers are at much the same price" {
+  set_time_limit(120s)
+  offers = each(
+    in_choices(close_offers(1, 99, 33, 1, 1), 5),
+    in_choices(close_offers(2, 99, 20, 1, 1), 4),
+    in_choices(close_offers(2, 99, 31, 2, 2), 2),
+    in_choices(close_offers(4, 99, 200, 3, 1), 5),
+    in_choices(close_offers(1, 99, 1_000, 8, 100), 5),
+  )
+  suggestion = suggest(offers)
+  expect suggestion.total == suggestion.ceiling
+}
+
+test "it's found too if an item that five offers share stands in for each choice" {
+  offers = close_offers(1, 99, 33, 1, 1)
+  suggestion = suggest(List.filled_by(99, at => {
+    items = Bundle.of(offers[at].items + [Name.of("shared-{at / 5}") else panic("a name")])
+    Offer { ..offers[at], items: items else panic("a bundle") }
+  }))
+
   expect suggestion.total == suggestion.ceiling
 }

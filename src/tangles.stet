@@ -19,7 +19,7 @@ pub data Bid {
 
 // Bids that are linked by the items that they share. Items are numbered breadth first, so those in
 // one bundle tend to be close together.
-pub data Tangle { item_count: Size, bids: List<Bid> }
+pub data Tangle { item_count: Size, bids: List<Bid>, has_choice: Bool }
 
 pub fn split(offers: [Offer]) -> List<Tangle> {
   var bidders = Map<Stake, List<Size>>()
@@ -67,7 +67,7 @@ fn gather(
     next += 1
   }
 
-  Tangle { item_count: items.size, bids }
+  Tangle { item_count: items.size, bids, has_choice: items.any(item => item is :choice(_)) }
 }
 
 // Returns a worth in cents for each item, such that no bid pays more than its items are worth. So
