@@ -235,4 +235,34 @@ pub proof fn acceptances_agree(one: State, other: State, buyer: Name, ids: [Offe
       }
     }
   }
+
+  prove every at in 0..ids.size {
+    if are_compatible(one.market, party, ids[..at]) {
+      clash(one.market, party, ids[..at], ids[at]) == clash(other.market, party, ids[..at], ids[at])
+    }
+  } by {
+    if are_compatible(one.market, party, ids[..at]) {
+      clashes_agree(one.market, other.market, buyer, ids[..at], ids[at])
+    }
+  }
+
+  prove every at in 0..ids.size {
+    if clashes_at(one.market, party, ids, at) {
+      not are_compatible(one.market, party, ids[..at + 1])
+    }
+  }
+}
+
+proof fn clashes_agree(one: Market, other: Market, buyer: Name, earlier: [OfferId], id: OfferId) {
+  require one.looks_like(other, buyer), are_compatible(one, :buyer(buyer), earlier)
+  claim clash(one, :buyer(buyer), earlier, id) == clash(other, :buyer(buyer), earlier, id)
+
+  prove every taker in earlier { one.offer(taker) == other.offer(taker) }
+  prove every item: Name {
+    taker_of(one, earlier, item) == taker_of(other, earlier, item)
+  }
+
+  prove every choice: ChoiceId {
+    chooser_of(one, earlier, choice) == chooser_of(other, earlier, choice)
+  }
 }

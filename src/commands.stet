@@ -7,7 +7,7 @@ import ./market { Closing, Market, is_maker, is_receiver, is_sound_change, objec
 import ./protocol { Command }
 import ./refusal { Refusal }
 import ./state { State }
-import ./terms { Bundle, ChoiceId, Name, Offer, OfferId, Party, Price, compete }
+import ./terms { Bundle, ChoiceId, Name, Offer, OfferId, Party, Price, Side, compete }
 
 // Returns the reply.
 pub fn run(edit state: State, party: Party, command: Command) -> Text {
@@ -252,12 +252,42 @@ fn make_offer(
 
   begin_message(edit state, party, buyer)
   same_bundle = state.market.offers_for(:buyer(buyer)).filter(earlier => earlier.items == items)
-  replaced = same_bundle.filter(earlier => earlier.by == party.side())
-  kept = choice else first_choice(replaced) else first_choice(same_bundle)
-  withdraw_all(edit state.market, party, replaced)
+  prove if before.is_valid() {
+    every earlier in same_bundle {
+      before.offer(earlier.id) == earlier and earlier.id.buyer == buyer and earlier.items == items
+    }
+  }
+
+  prove if before.is_valid() {
+    every id: OfferId {
+      if before.offer(id) is some(earlier) and id.buyer == buyer and earlier.items == items {
+        same_bundle.has(earlier) and earlier.id == id
+      }
+    }
+  }
+
+  withdraw_all(edit state.market, party, same_bundle.filter(earlier => earlier.by == party.side()))
+  prove if before.is_valid() {
+    every id: OfferId {
+      is_replaced = before.offer(id) is some(earlier) and replaces(party, buyer, items, earlier)
+      state.market.offer(id) == if is_replaced { none } else { before.offer(id) }
+    }
+  }
+
+  prove if before.is_valid() {
+    every earlier in state.market.offers_in(buyer) {
+      not is_maker(party, earlier) or earlier.items != items
+    }
+  }
 
   proof if before.is_valid() {
     objections_agree(before, state.market, party, buyer, items, choice)
+  }
+
+  kept = choice else inherited_choice(same_bundle, party.side())
+  prove if before.is_valid() {
+    state.market.objection(party, buyer, items, kept)
+      == before.objection(party, buyer, items, choice)
   }
 
   offer = state.market.propose(party, buyer, price, items, kept)
@@ -265,8 +295,17 @@ fn make_offer(
   offer.id
 }
 
-fn first_choice(offers: [Offer]) -> Name? {
-  offers.first_where(offer => offer.choice is not none)?.choice
+// The choice of this side's earlier offer for the bundle, or else that of the other side's.
+fn inherited_choice(same_bundle: [Offer], side: Side) -> Name? {
+  claim (result is none) == every offer in same_bundle { offer.choice is none }
+  claim result is none or any offer in same_bundle {
+    offer.choice == result
+      and (offer.by == side
+        or every other in same_bundle { other.by != side or other.choice is none })
+  }
+
+  same_bundle.first_where(offer => offer.by == side and offer.choice is not none)?.choice
+    else same_bundle.first_where(offer => offer.choice is not none)?.choice
 }
 
 fn announce_offer(edit chats: Chats, offer: Offer, same_bundle: [Offer]) {
@@ -433,6 +472,7 @@ fn check_compatible(market: Market, party: Party, ids: [OfferId]) {
     }
 
     for item in offer.items { takers[item] = id }
+    prove every item: Name { takers.get(item) == taker_of(market, ids[..done + 1], item) }
     if offer.choice_id() is some(choice) {
       if choosers.get(choice) is some(chooser) { fail Refusal.overlap(chooser, id) }
       choosers[choice] = id

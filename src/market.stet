@@ -493,7 +493,7 @@ pub spec fn Market.shows(self, party: Party, id: OfferId) -> Bool {
   @standing.row(id) is some(offer) and is_party_to(party, offer)
 }
 
-spec fn Market.offers_in(self, buyer: Name) -> [Offer] {
+pub spec fn Market.offers_in(self, buyer: Name) -> [Offer] {
   claim if @is_valid() { is_in_order(result) }
   claim if @is_valid() {
     every offer in result { offer.id.buyer == buyer and @offer(offer.id) == offer }
