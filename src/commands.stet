@@ -268,13 +268,6 @@ fn make_offer(
 
   withdraw_all(edit state.market, party, same_bundle.filter(earlier => earlier.by == party.side()))
   prove if before.is_valid() {
-    every id: OfferId {
-      is_replaced = before.offer(id) is some(earlier) and replaces(party, buyer, items, earlier)
-      state.market.offer(id) == if is_replaced { none } else { before.offer(id) }
-    }
-  }
-
-  prove if before.is_valid() {
     every earlier in state.market.offers_in(buyer) {
       not is_maker(party, earlier) or earlier.items != items
     }
@@ -285,11 +278,6 @@ fn make_offer(
   }
 
   kept = choice else inherited_choice(same_bundle, party.side())
-  prove if before.is_valid() {
-    state.market.objection(party, buyer, items, kept)
-      == before.objection(party, buyer, items, choice)
-  }
-
   offer = state.market.propose(party, buyer, price, items, kept)
   announce_offer(edit state.chats, offer, same_bundle)
   offer.id
@@ -394,7 +382,6 @@ fn announce_closings(edit chats: Chats, market: Market, closings: [Closing]) {
   }
 
   for done, closing in closings {
-    invariant every other in closings { chats.has(:dealt(other.deal)) }
     invariant every earlier in closings[..done] {
       every offer in earlier.lapsed { tells_of_lapse(chats, market, offer, earlier.deal.id) }
     }
@@ -471,8 +458,17 @@ fn check_compatible(market: Market, party: Party, ids: [OfferId]) {
       if takers.get(item) is some(taker) { fail Refusal.overlap(taker, id) }
     }
 
-    for item in offer.items { takers[item] = id }
-    prove every item: Name { takers.get(item) == taker_of(market, ids[..done + 1], item) }
+    spec earlier_takers = takers
+    for count, item in offer.items {
+      // Saying just what this loop changes steadies the proof of the outer one.
+      invariant every name: Name {
+        takers.get(name)
+          == if offer.items[..count].has(name) { id } else { earlier_takers.get(name) }
+      }
+
+      takers[item] = id
+    }
+
     if offer.choice_id() is some(choice) {
       if choosers.get(choice) is some(chooser) { fail Refusal.overlap(chooser, id) }
       choosers[choice] = id
