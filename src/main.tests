@@ -4,6 +4,7 @@ import random
 import tasks
 import server/scenarios {
   checkpoint, close, kill, power_loss, send_sigterm, set_disk_fault, start, wait, write_bytes,
+  write_file,
 }
 import ./searcher { Searcher }
 import ./stall
@@ -535,6 +536,36 @@ test "whatever fails, a choice ends up in one deal, which is the one that anyone
     }
 
     expect ask_afresh("OFFER ann 3 cups @gift") == "ERR late {deal}"
+  })
+}
+
+// The relay left this file when it was killed, in the last version that had no choices.
+const old_store: [u8] = embed "../test/data/before-choices.store"
+
+test "a market that was saved before there were choices opens as it was, and can have them" {
+  settings: List<Text> = ["--listen", "127.0.0.1:8090", "SELLER_KEY={seller_key}", "DATA=data"]
+  scenarios.run(main, autostart: false, settings: settings, () => {
+    write_file("data/state.1", old_store)
+    start([])
+    expect send("ann", "HELLO 480ccdc08406b2b49c49ce58628dde49").lines() == [
+      "OK ann",
+      "#1 OFFER ann/1 ann 12.00 teapot",
+      "#2 OFFER ann/2 ann 15.00 cups teapot",
+      "#3 OFFER ann/3 ann 5.00 jug",
+      "#4 SAID ann seller Well?",
+      "#5 DEAL ann/1 12.00 teapot",
+      "#6 ENDED ann/2 sold teapot left cups",
+      "#7 OFFER ann/4 seller 7.00 jug",
+      "#8 ENDED ann/3 countered by ann/4",
+      "REMAINS clock cups jug",
+    ]
+    expect ask_afresh("OFFERS") == "OK 1\nOFFER ann/4 seller 7.00 jug"
+    expect ask_afresh("DEALS") == "OK 1\nDEAL ann/1 12.00 teapot"
+    expect send("ann", "COUNTER 4 6 @gift").starts_with("OK ann/5\n")
+
+    power_loss()
+    start([])
+    expect ask_afresh("OFFERS") == "OK 1\nOFFER ann/5 ann 6.00 jug @gift"
   })
 }
 
