@@ -61,20 +61,27 @@ pub fn random_bundle(edit rng: random.Rng, size: Int, item_count: Int) -> Text {
   items.keys().join(" ")
 }
 
+// The end of the line that puts each pair of a buyer's offers in a choice, if there are to be
+// marks.
+pub fn mark_for(number: Int, has_marks: Bool) -> Text {
+  if has_marks { " @{(number / 2).zero_pad(32)}" } else { "" }
+}
+
 // Makes 500 offers for one to four of 200 items. Every item fetches about the same, so few
 // combinations can be ruled out early.
-pub fn crowd_stall(edit seller: Connection, port: net.Port) {
+pub fn crowd_stall(edit seller: Connection, port: net.Port, has_marks: Bool = false) {
   for item in 0..200 { _ = ask_ok(edit seller, "STOCK {item.zero_pad(32)}") }
 
   var rng = random.new(1)
   for number in 0..25 {
     socket = net.connect("127.0.0.1", port)
     var buyer = sign_in(socket, ask_ok(edit seller, "INVITE buyer-{number}"))
-    for _ in 0..20 {
+    for turn in 0..20 {
       size = 1 + rng.below(4)
+      mark = mark_for(turn, has_marks)
       _ = ask_ok(
         edit buyer,
-        "OFFER {size * 100 + rng.below(10)} {random_bundle(edit rng, size, 200)}",
+        "OFFER {size * 100 + rng.below(10)} {random_bundle(edit rng, size, 200)}{mark}",
       )
     }
   }

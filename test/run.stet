@@ -7,8 +7,8 @@ import settings
 import tasks
 import server/listener { Connection }
 import ./harness {
-  ask, ask_ok, check, crowd_stall, random_bundle, read_line, read_reply, seller_key, sign_in,
-  start_server,
+  ask, ask_ok, check, crowd_stall, mark_for, random_bundle, read_line, read_reply, seller_key,
+  sign_in, start_server,
 }
 
 fn ask_listing(edit client: Connection, request: Str) -> List<Text> {
@@ -21,7 +21,7 @@ fn random_terms(edit rng: random.Rng) -> Text {
   "{900_000_000 + rng.below(100_000_001)} {random_bundle(edit rng, 20, 1_000)}"
 }
 
-fn fill_stall(edit seller: Connection, port: net.Port) {
+fn fill_stall(edit seller: Connection, port: net.Port, has_marks: Bool) {
   for item in 0..1_000 {
     _ = ask_ok(edit seller, "STOCK {item.zero_pad(32)} {"x".repeat(1_000)}")
   }
@@ -33,9 +33,10 @@ fn fill_stall(edit seller: Connection, port: net.Port) {
     name = number.zero_pad(32)
     socket = net.connect("127.0.0.1", port)
     var buyer = sign_in(socket, ask_ok(edit seller, "INVITE {name}"))
-    for _ in 0..20 {
-      _ = ask_ok(edit buyer, "OFFER {random_terms(edit rng)}")
-      _ = ask_ok(edit seller, "OFFER {name} {random_terms(edit rng)}")
+    for turn in 0..20 {
+      mark = mark_for(turn, has_marks)
+      _ = ask_ok(edit buyer, "OFFER {random_terms(edit rng)}{mark}")
+      _ = ask_ok(edit seller, "OFFER {name} {random_terms(edit rng)}{mark}")
     }
   }
 
@@ -54,33 +55,37 @@ fn accept_best(edit seller: Connection) -> List<Text> {
   check(deals.size == ids.words().count(), "the number of deals")
   var sold = Set<Text>()
   for deal in deals {
-    for item in deal.words().list()[3..] { check(sold.add(item), "an item in two deals") }
+    buyer = deal.trim_prefix("DEAL ").cut('/').0
+    for word in deal.words().list()[3..] {
+      stake: Text = if word.starts_with("@") { "{buyer}{word}" } else { word }
+      check(sold.add(stake), "an item or a choice in two deals")
+    }
   }
 
   deals
 }
 
-fn run_largest_market(port: net.Port) {
-  first_server = start_server(port, "largest")
+fn run_largest_market(port: net.Port, has_marks: Bool) {
+  first_server = start_server(port, "largest-{has_marks}")
   first_socket = net.connect("127.0.0.1", port)
   var seller = sign_in(first_socket, seller_key)
-  fill_stall(edit seller, port)
+  fill_stall(edit seller, port, has_marks)
   deals = accept_best(edit seller)
   _ = exec.stop(first_server, :kill, 10s)
 
-  second_server = start_server(port, "largest")
+  second_server = start_server(port, "largest-{has_marks}")
   second_socket = net.connect("127.0.0.1", port)
   seller = sign_in(second_socket, seller_key)
   check(ask_listing(edit seller, "DEALS") == deals, "the deals after a kill")
   check(exec.stop(second_server, :term, 10s) is :exited(0), "the exit code after SIGTERM")
 }
 
-fn run_longest_search(port: net.Port) {
-  server = start_server(port, "crowded")
+fn run_longest_search(port: net.Port, has_marks: Bool) {
+  server = start_server(port, "crowded-{has_marks}")
   (sellers_socket, buyers_socket) = (net.connect("127.0.0.1", port), net.connect("127.0.0.1", port))
   var seller = sign_in(sellers_socket, seller_key)
   var buyer = sign_in(buyers_socket, ask_ok(edit seller, "INVITE ann"))
-  crowd_stall(edit seller, port)
+  crowd_stall(edit seller, port, has_marks)
 
   started = Clock.monotonic()
   seller.send("BEST\n")
@@ -123,7 +128,10 @@ fn run_greedy_buyer(port: net.Port) {
 
 fn main() {
   port = settings.port("PORT") else panic("PORT isn't set")
-  run_largest_market(port)
-  run_longest_search(port)
+  for has_marks in [false, true] {
+    run_largest_market(port, has_marks)
+    run_longest_search(port, has_marks)
+  }
+
   run_greedy_buyer(port)
 }
