@@ -61,6 +61,29 @@ get. Your keys will differ.
     seller > ACCEPT bob/1
     seller < ERR late ENDED bob/1 sold teapot left cups
 
+A buyer who wants one thing or another puts the offers in a **choice**, by ending each with the same
+mark. Only one of them can become a deal. Here's a new market, with a clock, cups, a jug and a teapot.
+
+    ann    > OFFER 12 teapot @gift
+    ann    < OK ann/1
+    ann    < #1 OFFER ann/1 ann 12.00 teapot @gift
+    ann    > OFFER 10 jug @gift
+    ann    < OK ann/2
+    ann    < #2 OFFER ann/2 ann 10.00 jug @gift
+    seller < #1 OFFER ann/1 ann 12.00 teapot @gift
+    seller < #2 OFFER ann/2 ann 10.00 jug @gift
+    seller > BEST
+    seller < OK best 12.00 ann/1
+    seller > ACCEPT ann/1
+    seller < OK
+    seller < #3 DEAL ann/1 12.00 teapot @gift
+    seller < #4 ENDED ann/2 chose ann/1
+    ann    < #3 DEAL ann/1 12.00 teapot @gift
+    ann    < #4 ENDED ann/2 chose ann/1
+    ann    < REMAINS clock cups jug
+    ann    > OFFER 9 jug @gift
+    ann    < ERR late DEAL ann/1 12.00 teapot @gift
+
 ## The protocol
 
 The first line is `HELLO key [seen]`. The relay then sends all the news after number `seen`, or from
@@ -70,11 +93,11 @@ the start, so a client that reconnects misses nothing. Each later line gets one 
 | Anyone may send | To |
 |-|-|
 | `SAY text` | Chat. The seller names the buyer first, as in `SAY ann text`. |
-| `OFFER price item...` | Offer one price for a bundle, and get the offer's id. The seller names the buyer first. It replaces the sender's earlier offer in that chat for the same bundle. |
-| `COUNTER offer price [item...]` | End the other side's offer and make a new one, for the same items unless others are given. |
+| `OFFER price item... [@choice]` | Offer one price for a bundle, and get the offer's id. The seller names the buyer first. It replaces the sender's earlier offer in that chat for the same bundle. |
+| `COUNTER offer price [item...] [@choice]` | End the other side's offer and make a new one, for the same items unless others are given. |
 | `WITHDRAW offer` | End your own offer. |
 | `DECLINE offer` | End the other side's offer. |
-| `ACCEPT offer...` | Close a deal on each of the other side's offers that's named, or else on none. |
+| `ACCEPT offer...` | Close a deal on each of the other side's offers that's named, or else on none. If two share an item or a choice, the reply is `ERR overlap` and their ids. |
 | `ITEMS`, `OFFERS`, `DEALS` | List the unsold items, or the standing offers or the deals in your own chats. |
 
 | Only the seller may send | To |
@@ -82,13 +105,20 @@ the start, so a client that reconnects misses nothing. Each later line gets one 
 | `STOCK item [description]` | Put an item up for sale. |
 | `INVITE buyer` | Get a key to give to a new buyer. |
 | `REKEY buyer` | Replace a buyer's key. The old one stops working at once. |
-| `BEST` | Get `OK best total offer...`, the buyers' offers that together pay the most. Pass the ids to `ACCEPT`. |
+| `BEST` | Get `OK best total offer...`, the buyers' offers that together pay the most, with no item or choice twice. Pass the ids to `ACCEPT`. |
 
 An offer's id is its chat and a number, as in `ann/2`, which Ann may shorten to `2`.
 
-With more than about a hundred offers that overlap each other, `BEST` may give up its search. It then
-replies `OK good total at-most ceiling offer...`, and no combination pays more than that ceiling. The
-limit is on its work and not on the clock: searches that used it up have taken as long as 15 seconds.
+A choice belongs to one chat, and both sides share it. An offer's choice never changes. Without a mark,
+an offer takes the choice of the first of these that has one: the offer that it counters, the one that
+it replaces, the one that it crosses. A deal settles its choice for good: the choice's other offers
+end, and a new one that names it gets `ERR late` and the deal. Use a new name to buy again. An offer
+that ends in any other way leaves its choice open.
+
+With more than about a hundred offers that share items or choices, `BEST` may give up its search. It
+then replies `OK good total at-most ceiling offer...`, and no combination pays more than that
+ceiling. The limit is on its work and not on the clock: searches that used it up have taken as long
+as 15 seconds.
 
 The connection that asked carries on during a search. Its news keeps coming, and its later lines take
 effect as they arrive. Replies keep the order of their lines, so theirs wait behind that of `BEST`.
@@ -101,10 +131,10 @@ has their own numbers.
 | News | Means |
 |-|-|
 | `#n SAID from to text` | A line of chat. |
-| `#n OFFER offer maker price item...` | This offer now stands. |
+| `#n OFFER offer maker price item... [@choice]` | This offer now stands. |
 | `#n CROSSED offer offer` | Each side has an offer for the same bundle. Both stand until one is answered. |
-| `#n ENDED offer how` | It was `withdrawn`, `declined`, `countered by offer` or `replaced by offer`. Or a deal took some of its items, and `how` is `sold item,... [left item,...]`. |
-| `#n DEAL offer price item...` | This offer was accepted. |
+| `#n ENDED offer how` | It was `withdrawn`, `declined`, `countered by offer` or `replaced by offer`. Or a deal took some of its items, and `how` is `sold item,... [left item,...]`. Or a deal settled its choice, and `how` is `chose offer`, unless that `ACCEPT` also sold any of its items. |
+| `#n DEAL offer price item... [@choice]` | This offer was accepted. |
 | `REMAINS item...` | All that's unsold now. A buyer gets this after a deal has ended one of the offers in their chat, and from then on whenever they sign in. |
 
 When two requests cross, the one that reaches the relay first wins. The other gets `ERR late` and the
@@ -113,12 +143,12 @@ news that ended its offer. Other refusals begin with `unknown`, `usage`, `bad`, 
 change nothing. `ERR unsaved` means that the request couldn't be saved. After `ERR unsure`, or no
 reply, it may have been, and the news will show. `BYE reason` means that the relay is hanging up.
 
-**Limits.** A name is 1 to 32 of `a-z`, `0-9` and `-`. A price is from 0.01 to 1000000000, with at
-most two digits after its dot, so `1.500` gets `ERR bad price`. Text is up to 1,000 bytes, and a
-bundle has up to 20 items. A market has up to 1,000 items and 200 buyers. Each side of a chat may have
-20 offers standing, and may send 2,000 offers and lines of chat in all. A buyer may have 16
-connections open at once. Once a connection is owed 32 replies, counting that of `BEST`, its further
-lines are left unread until some have gone out.
+**Limits.** The name of an item, a buyer or a choice is 1 to 32 of `a-z`, `0-9` and `-`. A price is
+from 0.01 to 1000000000, with at most two digits after its dot, so `1.500` gets `ERR bad price`. Text
+is up to 1,000 bytes, and a bundle has up to 20 items. A market has up to 1,000 items and 200 buyers.
+Each side of a chat may have 20 offers standing, and may send 2,000 offers and lines of chat in all.
+A buyer may have 16 connections open at once. Once a connection is owed 32 replies, counting that of
+`BEST`, its further lines are left unread until some have gone out.
 
 ## How sure it is
 
@@ -126,9 +156,10 @@ The proofs take the store at its word, are about calls that don't panic, and sup
 began empty and was only changed by this program.
 
 **Proved of every change that's saved:**
-- No item is in two deals, and a deal is never changed or removed.
+- No item or choice is in two deals, and a deal is never changed or removed.
 - Each new deal is an offer that stood until then, on the very same terms.
-- Every standing offer is for items that are unsold. An item only goes off sale by a deal.
+- Every standing offer is for items that are unsold, and is in no choice that a deal has settled. An
+  item only goes off sale by a deal.
 - An offer's terms never change, and once it has ended, nothing stands under its id again.
 
 **Proved of a price:** No word with more than two digits after its dot is read as one. That `OFFER`
@@ -137,13 +168,15 @@ and `COUNTER` read their prices that way, and what the other spellings are worth
 **Proved of every command,** from the point where its line has been parsed:
 - Only `ACCEPT` makes a deal. When it succeeds, it closes every offer that it names and no other, and
   each of them stood and was made to its sender. It's only refused if one of them isn't such an offer,
-  the news says that one has ended, or two of them overlap.
+  the news says that one has ended, or two of them share an item or a choice.
 - A new offer is in its sender's name, and on the terms that they sent. A counteroffer that names no
-  items has those of the offer that it answers.
+  items has those of the offer that it answers. An offer without a mark takes its choice in the order
+  given above, or has none.
 - An offer ends just when its maker withdraws or replaces it, its receiver declines or counters it, or
-  a deal takes one of its items.
+  a deal takes one of its items or settles its choice.
 - Each new offer, deal and ending is added to the news, and a lapse says just which of its items are
-  sold and which are left. No offer, deal or ending is added that didn't happen.
+  sold and which are left. If none is sold, it names the deal that settled its choice. No offer, deal or
+  ending is added that didn't happen.
 
 **Proved of the market:** It takes an item or an offer exactly when that's allowed and within the
 limits. Its lists of items, offers and deals have all that the asker may see, and nothing else.
@@ -159,25 +192,29 @@ nothing checks how long a reply takes.
   one. The rest of signing in is only tested.
 - Each request runs as whoever signed in, and only on a state in which their key is still good. Their
   news is looked up in their name.
-- When a buyer has been sent news with a lapse anywhere in it, what remains is worked out for them,
-  unless their key has been replaced. That it's worked out again at each sign-in, and that those lines
-  are written to the socket, is only tested.
+- When a buyer has been sent news with a `sold` or `chose` ending anywhere in it, what remains is
+  worked out for them, unless their key has been replaced. That it's worked out again at each
+  sign-in, and that those lines are written to the socket, is only tested.
 
-**Checked at run time:** A suggestion is checked for overlapping bundles on every call, and is never
-shown with one. (That check is proved, and so is that the suggestion has only buyers' offers from
-those it was given, and their true total.) Every change is checked to leave earlier news as it was.
+**Checked at run time:** A suggestion is checked on every call for two offers that share an item or a
+choice, and is never shown with them. (That check is proved, and so is that the suggestion has only
+buyers' offers from those it was given, and their true total.) Every change is checked to leave
+earlier news as it was.
 
 **Only tested:**
 - That what `BEST` calls the best is, and that its ceiling is honest. It's compared with trying every
   combination, at budgets that make it give up too, and with a simpler method on a long shelf of items.
-- That it doesn't give up on fewer than a hundred offers, which is tried on many shapes of market.
-- Parsing and wording, that valid commands other than `ACCEPT` are carried out, and that the news has
-  the right reason for each ending. Random haggles are compared with a separate model.
+- That it doesn't give up on fewer than a hundred offers, which is tried on many shapes of market,
+  with and without choices.
+- Parsing and wording, marks included, that valid commands other than `ACCEPT` are carried out, and
+  that the news has the right reason for each ending. Random haggles are compared with a separate
+  model.
 - That a line of chat is shown in its sender's name.
 - That a refused command changes nothing, which rests on the store discarding its draft.
 - That each piece of news reaches both sides of its chat, in order, and again after a reconnect.
 - That every byte a buyer is sent is the same whether the other chats are busy or silent.
 - Requests that race, and that a deal that anyone heard of survives a crash or a power failure.
+- That a market saved before there were choices opens as it was.
 - That a search delays neither news nor other requests, and that each line gets one reply, in order.
   Random haggles during searches are compared with a model, and test/searching.stet has real searches.
 - That one buyer can't shut the others out by opening connections.
@@ -190,5 +227,6 @@ those it was given, and their true total.) Every change is checked to leave earl
 - **commands** and **queries** carry out requests on the **state**.
 - **market** has the rules for items, offers and deals, and **chats** stores the **events**.
 - **suggestions** answers `BEST`. It splits the offers into **tangles**, which **packing** searches,
-  with help from **branching**. **searcher** runs that on a helper thread.
+  with help from **branching**, and as a last resort from **relaxing** and its **simplex**.
+  **searcher** runs that on a helper thread.
 - **privacy**, **market_views** and **command_terms** are only for the proofs.
