@@ -1,7 +1,10 @@
 # Notes
 
 ## Open questions about the spec
-None.
+- **What should `UNSTOCK` do to the offers that stand for its item?** The ticket doesn't say. She may
+  take an item off at any point, and they could no longer be honored, so we end them as
+  `ENDED offer unstocked item`, and tell those buyers what remains. So mending a description ends the
+  item's offers too, and nobody is bound to a price that they named for the old one.
 
 ## Rules that must always hold
 1. No item ends up in two deals, and nor does any choice, however requests cross, and across a crash.
@@ -17,6 +20,10 @@ None.
 9. A search never delays the seller's news. Nor does it delay the moment at which her other requests
    take effect, until their connection is owed 32 replies.
 10. Each line gets one reply, in the order that the lines were sent.
+11. An item that the seller has taken off isn't shown as for sale until she stocks it again, even
+    after a crash.
+12. Only the seller can take an item off, and only the one that she names.
+13. Taking an item off ends every offer that has it, and no other. Stocking it again revives none.
 
 ## Other rules
 - Only a line's first word makes it an offer or an answer. Chat binds nobody.
@@ -49,10 +56,13 @@ None.
 - An offer in another buyer's chat is refused in the same way whether or not it exists.
 - Nobody is told who bought an item, or for how much, apart from the two sides of the deal.
 - A price has only digits and at most one dot, so `.5`, `12.` and `007` are prices, and `1,50` isn't.
-- Each item is one of a kind. It can't be renamed or taken off sale, and its name is never used again.
-- Buyers aren't told of new stock until they ask, or are sent what remains.
-- `REMAINS` has no number, and follows the batch of news that has the `sold` or `chose` ending. At
-  sign-in it follows the news that was missed.
+- Each item is one of a kind. Taking it off frees its name, and its place among the 1,000.
+- A sold item keeps its name and its place for good, so `UNSTOCK` of it gets `ERR unavailable`.
+- Buyers aren't told of new stock until they ask, or are sent what remains. The same goes for an item
+  that's taken off, unless an offer in their chat had it.
+- Old news is sent again as it was, so it may name an item that has since been taken off.
+- `REMAINS` has no number, and follows the batch of news that has the `sold`, `chose` or `unstocked`
+  ending. At sign-in it follows the news that was missed.
 - A connection whose key is replaced may still get the news from before that, but nothing later.
 - A side that has used up its messages can still accept, decline and withdraw.
 - Text with a control character, or a mark that changes its direction, is refused.
