@@ -121,12 +121,12 @@ spec fn Market.follows(self, earlier: Market) -> Bool {
     @deals.row(id) == earlier.deals.row(id) or @deals.row(id) == earlier.standing.row(id)
   }
 
-  // No item goes missing.
-  items_are_kept = every name: Name {
-    earlier.items.row(name) is none or @items.row(name) is not none
+  // No sold item goes missing, so its name is never free again.
+  sales_are_kept = every name: Name {
+    if earlier.items.row(name)?.deal is some(id) { is_sold_in(@items, name, id) }
   }
 
-  deals_are_kept and ids_are_kept and deals_had_stood and items_are_kept
+  deals_are_kept and ids_are_kept and deals_had_stood and sales_are_kept
 }
 
 pub spec fn is_sound_change(before: Market, after: Market) -> Bool {
@@ -168,6 +168,31 @@ pub fn Market.stock(edit self, item: Name, description: Remark) {
   if @items.has(item) { fail Refusal.name_taken(item) }
   if @items.size() >= max_items { fail Refusal.too_many_items }
   @items.insert(item, Item { description })
+}
+
+// Takes an item off the stall, and returns the ids of the offers that this ends.
+pub fn Market.unstock(edit self, item: Name) -> List<OfferId> {
+  claim succeeds == is_unsold(old @items, item)
+  claim if succeeds {
+    @items.row(item) is none and @items.differs_only_at(old @items, item)
+  }
+
+  // An offer goes on standing unless it has the item, and each one that doesn't is reported.
+  claim if succeeds {
+    every id: OfferId {
+      result.has(id) == has_any(old @standing, id, [item])
+        and @standing.row(id) == if result.has(id) { none } else { (old @standing).row(id) }
+    }
+  }
+
+  claim identical(self, Market { ..old self, items: @items, standing: @standing })
+  claim is_sound_change(old self, self)
+
+  if not @is_for_sale(item) { fail Refusal.not_for_sale(item) }
+  @items.remove(item)
+  ids = @standing.all_with_key(it => it.item, item).keys()
+  remove_all(edit @standing, ids)
+  ids
 }
 
 // ## Looking

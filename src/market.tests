@@ -57,3 +57,26 @@ test "an item that's sold can't be offered or stocked again" {
   expect market.propose(:seller, "bob", 99, ["teapot"]) fails :not_for_sale("teapot")
   expect market.stock("teapot", "") fails :name_taken(_)
 }
+
+test "taking an item off ends the offers that have it, and leaves the rest" {
+  var market = stocked()
+  set = market.propose(bob, "bob", 15, ["cups", "teapot"])
+  ask = market.propose(:seller, "ann", 20, ["teapot"], "gift")
+  cups = market.propose(ann, "ann", 5, ["cups"], "gift")
+
+  expect market.unstock("teapot") == [ask.id, set.id]
+  expect market.unsold().map(((name, _)) => name) == ["cups", "vase"]
+  expect market.offers_for(:seller) == [cups]
+  expect market.unstock("teapot") fails :not_for_sale("teapot")
+
+  market.stock("teapot", "Glued")
+  expect market.accept(ann, ask.id) fails :no_offer(_)
+}
+
+test "an item that's sold can't be taken off, which would free it to be sold again" {
+  var market = stocked()
+  id = market.propose(ann, "ann", 10, ["teapot"]).id
+  _ = market.accept(:seller, id)
+  expect market.unstock("teapot") fails :not_for_sale("teapot")
+  expect market.stock("teapot", "") fails :name_taken(_)
+}
