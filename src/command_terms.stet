@@ -69,6 +69,7 @@ spec fn ends(party: Party, command: Command, market: Market, offer: Offer) -> Bo
     :withdraw(id) => id == offer.id and is_maker(party, offer)
     :decline(id) => id == offer.id and is_receiver(party, offer)
     :accept(ids) => competes_with_any(market, ids, offer)
+    :unstock(item) => offer.items.has(item)
     else => false
   }
 }

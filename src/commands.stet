@@ -107,6 +107,11 @@ pub fn run(edit state: State, party: Party, command: Command) -> Text {
       state.market.stock(item, description)
       "OK"
     }
+    :unstock(item) => {
+      party.check_is_seller()
+      for id in state.market.unstock(item) { state.chats.post(:ended(id, :unstocked(item))) }
+      "OK"
+    }
     :say(buyer, text) => {
       begin_message(edit state, party, buyer)
       state.chats.post(:said(buyer, party.side(), text))

@@ -168,6 +168,8 @@ test "a refused request is told why" {
     ("bob", "ACCEPT ann/1", "unknown offer ann/1"),
     ("ann", "SAY", "usage SAY text"),
     ("ann", "ITEMS all", "usage ITEMS"),
+    ("seller", "INVITE", "usage INVITE buyer"),
+    ("seller", "REKEY ann bob", "usage REKEY buyer"),
   ] {
     expect send(edit state, sender, line) == "ERR {reason}"
   }
@@ -340,4 +342,122 @@ test "a settled choice is the last reason to refuse an offer, which then replace
   expect send(edit state, "ann", "OFFERS") == offers
   for _ in 21..2_000 { _ = run(edit state, :buyer("ann"), :say("ann", "Well?")) }
   expect send(edit state, "ann", "OFFER 9 0 @gift") == "ERR limit messages"
+}
+
+// ## Taking an item off
+
+test "an item that's taken off isn't listed and can't be offered, and that makes no news" {
+  var state = gift_stall()
+  expect send(edit state, "seller", "UNSTOCK jug") == "OK"
+  for reader in ["seller", "ann"] {
+    expect send(edit state, reader, "ITEMS") == "OK 3\nITEM clock\nITEM cups\nITEM teapot"
+  }
+
+  for (sender, line) in [
+    ("ann", "OFFER 5 jug"),
+    ("ann", "OFFER 9 cups jug @gift"),
+    ("seller", "OFFER bob 6 jug"),
+    ("seller", "UNSTOCK jug"),
+  ] {
+    expect send(edit state, sender, line) == "ERR unavailable jug"
+  }
+
+  for reader in ["seller", "ann", "bob"] { expect news(state, reader).is_empty() }
+}
+
+test "a description is mended by taking the item off and stocking it again" {
+  var state = gift_stall()
+  for line in ["STOCK vase Perfect", "UNSTOCK vase", "STOCK vase Cracked at the rim"] {
+    expect send(edit state, "seller", line) == "OK"
+  }
+
+  expect send(edit state, "seller", "ITEMS")
+    == "OK 5\nITEM clock\nITEM cups\nITEM jug\nITEM teapot\nITEM vase Cracked at the rim"
+  expect send(edit state, "seller", "STOCK vase") == "ERR exists vase"
+  expect send(edit state, "ann", "OFFER 2 vase") == "OK ann/1"
+  expect send(edit state, "seller", "ACCEPT ann/1") == "OK"
+  expect news(state, "ann") == ["OFFER ann/1 ann 2.00 vase", "DEAL ann/1 2.00 vase"]
+}
+
+test "the offers for other items carry on, and what remains leaves out the one that's off" {
+  var state = gift_stall()
+  expect send(edit state, "ann", "OFFER 12 teapot") == "OK ann/1"
+  expect send(edit state, "bob", "OFFER 15 cups teapot") == "OK bob/1"
+  expect send(edit state, "seller", "UNSTOCK jug") == "OK"
+  expect send(edit state, "seller", "BEST") == "OK best 15.00 bob/1"
+  expect send(edit state, "seller", "COUNTER ann/1 13 jug") == "ERR unavailable jug"
+  expect send(edit state, "seller", "ACCEPT ann/1") == "OK"
+  expect news(state, "bob")[1..] == ["ENDED bob/1 sold teapot left cups"]
+  expect queries.remains(state) == "REMAINS clock cups"
+}
+
+test "only the seller takes an item off, and she names just one that's for sale" {
+  var state = gift_stall()
+  for (sender, line, reason) in [
+    ("seller", "UNSTOCK", "usage UNSTOCK item"),
+    ("seller", "UNSTOCK jug cups", "usage UNSTOCK item"),
+    ("seller", "UNSTOCK Jug", "bad name"),
+    ("seller", "UNSTOCK vase", "unavailable vase"),
+    ("ann", "UNSTOCK jug", "seller only"),
+    ("ann", "UNSTOCK vase", "seller only"),
+  ] {
+    expect send(edit state, sender, line) == "ERR {reason}"
+  }
+
+  expect send(edit state, "seller", "ITEMS") == "OK 4\nITEM clock\nITEM cups\nITEM jug\nITEM teapot"
+  expect send(edit state, "seller", "unstock jug") == "OK"
+}
+
+test "an item that's taken off makes room for one more" {
+  var state = gift_stall()
+  for item in 0..996 { _ = run(edit state, :seller, :stock("{item}", "")) }
+  expect send(edit state, "seller", "STOCK vase") == "ERR limit items"
+  expect send(edit state, "seller", "UNSTOCK jug") == "OK"
+  expect send(edit state, "seller", "STOCK vase") == "OK"
+  expect send(edit state, "seller", "STOCK jug") == "ERR limit items"
+}
+
+test "each side's offers for an item end when it's taken off, and stay ended if it comes back" {
+  var state = gift_stall()
+  expect send(edit state, "ann", "OFFER 30 cups jug") == "OK ann/1"
+  expect send(edit state, "ann", "OFFER 4 cups") == "OK ann/2"
+  expect send(edit state, "seller", "OFFER bob 25 jug") == "OK bob/1"
+  expect send(edit state, "seller", "UNSTOCK jug") == "OK"
+  if each(false, true) { expect send(edit state, "seller", "STOCK jug Glued") == "OK" }
+
+  anns_ending = "ENDED ann/1 unstocked jug"
+  bobs_ending = "ENDED bob/1 unstocked jug"
+  expect news(state, "seller")[3..] == [anns_ending, bobs_ending]
+  expect news(state, "ann")[2..] == [anns_ending] and news(state, "bob")[1..] == [bobs_ending]
+  expect send(edit state, "seller", "OFFERS") == "OK 1\nOFFER ann/2 ann 4.00 cups"
+  expect send(edit state, "seller", "BEST") == "OK best 4.00 ann/2"
+  expect send(edit state, "seller", "ACCEPT ann/1") == "ERR late {anns_ending}"
+  expect send(edit state, "bob", each("ACCEPT 1", "COUNTER 1 20")) == "ERR late {bobs_ending}"
+}
+
+test "an offer that loses its item leaves its choice open, and a choice's name isn't an item" {
+  var state = gift_stall()
+  expect send(edit state, "ann", "OFFER 10 jug @jug") == "OK ann/1"
+  expect send(edit state, "ann", "OFFER 12 teapot @jug") == "OK ann/2"
+  expect send(edit state, "seller", "UNSTOCK jug") == "OK"
+  expect send(edit state, "ann", "OFFER 3 cups @jug") == "OK ann/3"
+  expect send(edit state, "seller", "ACCEPT ann/2") == "OK"
+}
+
+test "a sold item can't be taken off and stocked again, and its deal stays" {
+  var state = gift_stall()
+  expect send(edit state, "ann", "OFFER 10 jug") == "OK ann/1"
+  expect send(edit state, "seller", "ACCEPT ann/1") == "OK"
+  expect send(edit state, "seller", "UNSTOCK jug") == "ERR unavailable jug"
+  expect send(edit state, "seller", "STOCK jug") == "ERR exists jug"
+  expect send(edit state, "ann", "DEALS") == "OK 1\nDEAL ann/1 10.00 jug"
+}
+
+test "a seller who has used up her messages in a chat can still take its item off" {
+  var state = gift_stall()
+  expect send(edit state, "seller", "OFFER ann 10 jug") == "OK ann/1"
+  for _ in 1..2_000 { _ = run(edit state, :seller, :say("ann", "Well?")) }
+  expect send(edit state, "seller", "SAY ann It broke") == "ERR limit messages"
+  expect send(edit state, "seller", "UNSTOCK jug") == "OK"
+  expect news(state, "ann").last() == "ENDED ann/1 unstocked jug"
 }

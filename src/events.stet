@@ -15,6 +15,7 @@ pub type Ending =
   | replaced(by: OfferId)
   | lapsed(sold: List<Name>, left: List<Name>)  // The two parts of its bundle, after a deal.
   | chose(deal: OfferId)  // A deal settled its choice, and took none of its items.
+  | unstocked(item: Name)  // The seller took one of its items off the stall.
 
 // The buyer whose chat this belongs in.
 pub fn Event.buyer(self) -> Name {
@@ -63,5 +64,6 @@ fn Ending.words(self) -> Text {
     :replaced(by) => "replaced by {by}"
     :lapsed(sold, left) => "sold {sold.join(",")} left {left.join(",")}".trim_suffix(" left ")
     :chose(deal) => "chose {deal}"
+    :unstocked(item) => "unstocked {item}"
   }
 }

@@ -10,6 +10,7 @@ pub type Command =
   | invite(buyer: Name)
   | rekey(buyer: Name)
   | stock(item: Name, description: Remark)
+  | unstock(item: Name)
   | say(buyer: Name, text: Remark)
   | offer(buyer: Name, price: Price, items: Bundle, mark: Name?)
   // No items means the same ones.
@@ -38,9 +39,10 @@ pub fn parse(party: Party, line: [u8]) -> Request {
     "OFFERS" => parse_query(:offers, "OFFERS", rest)
     "DEALS" => parse_query(:deals, "DEALS", rest)
     "BEST" => parse_query(:best, "BEST", rest)
-    "INVITE" => :command(:invite(parse_only_buyer("INVITE", rest)))
-    "REKEY" => :command(:rekey(parse_only_buyer("REKEY", rest)))
+    "INVITE" => :command(:invite(parse_only_name("INVITE buyer", rest)))
+    "REKEY" => :command(:rekey(parse_only_name("REKEY buyer", rest)))
     "STOCK" => :command(parse_stock(rest))
+    "UNSTOCK" => :command(:unstock(parse_only_name("UNSTOCK item", rest)))
     "SAY" => :command(parse_say(party, rest))
     "OFFER" => :command(parse_offer(party, rest))
     "COUNTER" => :command(parse_counter(party, rest))
@@ -62,9 +64,9 @@ fn parse_query(query: Query, form: Str, rest: Str) -> Request {
   :query(query)
 }
 
-fn parse_only_buyer(verb: Str, text: Str) -> Name {
-  [buyer] = text.words().list() else fail Refusal.usage("{verb} buyer")
-  parse_name(buyer)
+fn parse_only_name(form: Str, text: Str) -> Name {
+  [name] = text.words().list() else fail Refusal.usage(form)
+  parse_name(name)
 }
 
 fn parse_stock(text: Str) -> Command {
