@@ -569,6 +569,25 @@ test "a market that was saved before there were choices opens as it was, and can
   })
 }
 
+// ## Taking an item off
+
+test "a buyer whose offer loses its item hears what remains, and the others hear nothing" {
+  with_server(() => {
+    (anns_key, _) = set_up_gift()
+    _ = send("bob", "OFFER 3 cups")
+    _ = receive("seller")
+    expect send("seller", "UNSTOCK jug") == "OK"
+    expect receive("ann") == "" and receive("bob") == ""
+
+    expect send("seller", "UNSTOCK teapot") == "OK\n#3 ENDED ann/1 unstocked teapot"
+    expect receive("ann") == "#2 ENDED ann/1 unstocked teapot\nREMAINS clock cups"
+    expect receive("bob") == ""
+
+    _ = send("seller", "UNSTOCK clock\nSTOCK jug")
+    expect send("phone", "HELLO {anns_key} 2") == "OK ann\nREMAINS cups jug"
+  })
+}
+
 // ## During a search
 
 const search_may_end = tasks.Notify.new()

@@ -195,7 +195,7 @@ fn send_news(
     event =
       database.state().chats.event_for(session.party, number) else panic("news is never removed")
     if number > seen { connection.send("#{number} {event.line()}\n") }
-    if event is :ended(_, :lapsed(_, _) | :chose(_)) { has_lapsed = true }
+    if event is :ended(_, :lapsed(_, _) | :chose(_) | :unstocked(_)) { has_lapsed = true }
   }
 
   // This isn't saved with the news, so a buyer who was away hears what remains now.
@@ -206,7 +206,7 @@ fn send_news(
 
 spec fn was_lapse_read() -> Bool {
   any Chats.event_for(_, _, _) returned found {
-    found is some(:ended(_, :lapsed(_, _) | :chose(_)))
+    found is some(:ended(_, :lapsed(_, _) | :chose(_) | :unstocked(_)))
   }
 }
 
