@@ -588,6 +588,112 @@ test "a buyer whose offer loses its item hears what remains, and the others hear
   })
 }
 
+test "what's taken off stays off after a crash, and what's stocked again stays on" {
+  with_server(() => {
+    _ = send("seller", "STOCK clock\nSTOCK cups\nSTOCK jug\nSTOCK teapot")
+    expect send("seller", "UNSTOCK jug\nUNSTOCK clock\nSTOCK clock Now keeps time") == "OK\nOK\nOK"
+
+    if each(false, true) { power_loss() } else { kill() }
+    start([])
+    expect ask_afresh("ITEMS") == "OK 3\nITEM clock Now keeps time\nITEM cups\nITEM teapot"
+    expect ask_afresh("STOCK jug") == "OK"
+  })
+}
+
+test "when an acceptance crosses with taking its item off, just one of them works" {
+  with_server(() => {
+    set_up_haggle()
+    replies = race([("bob", "ACCEPT 1"), ("seller", "UNSTOCK teapot")])
+    if replies[0] == "OK" {
+      expect replies[1] == "ERR unavailable teapot"
+      expect ask_afresh("DEALS") == "OK 1\nDEAL bob/1 20.00 teapot"
+    } else {
+      expect replies == ["ERR late ENDED bob/1 unstocked teapot", "OK"]
+      expect ask_afresh("DEALS") == "OK 0"
+    }
+  })
+}
+
+test "an offer that crosses with taking its item off is ended or refused, and never stands" {
+  with_server(() => {
+    _ = set_up_gift()
+    replies = race([("seller", "UNSTOCK jug"), ("bob", "OFFER 10 jug")])
+    expect replies[0] == "OK"
+    expect ask_afresh("ACCEPT bob/1") == match replies[1] {
+      "OK bob/1" => "ERR late ENDED bob/1 unstocked jug"
+      "ERR unavailable jug" => "ERR unknown offer bob/1"
+      else => panic("it was neither made nor refused")
+    }
+  })
+}
+
+test "whatever fails, an item goes with all its offers or not at all, and stays off if anyone heard" {
+  with_server(() => {
+    set_up_haggle()
+    heard = simulate(() => [send("seller", "UNSTOCK teapot"), receive("ann"), receive("bob")])
+      .map(text => "{text.trim_suffix("BYE shutting down").trim_end()}")
+    power_loss()
+    start([])
+
+    replay = send("replay", "HELLO {seller_key} 4")
+    if replay == "OK seller" {
+      expect heard.all(text => text is "" | "ERR unsaved" | "ERR unsure")
+      expect ask_afresh("ITEMS") == "OK 1\nITEM teapot"
+      expect ask_afresh("OFFERS").starts_with("OK 3\n")
+    } else {
+      expect replay.lines()[1..] == [
+        "#5 ENDED ann/1 unstocked teapot",
+        "#6 ENDED ann/2 unstocked teapot",
+        "#7 ENDED bob/1 unstocked teapot",
+      ]
+      expect heard[0] != "ERR unsaved"
+      expect ask_afresh("ITEMS") == "OK 0" and ask_afresh("OFFERS") == "OK 0"
+    }
+  })
+}
+
+// The relay left this file when it was killed, in the last version that had no UNSTOCK.
+const store_before_unstock: [u8] = embed "../test/data/before-unstock.store"
+
+test "a market that was saved before there was UNSTOCK opens as it was, and can lose an item" {
+  settings: List<Text> = ["--listen", "127.0.0.1:8090", "SELLER_KEY={seller_key}", "DATA=data"]
+  scenarios.run(main, autostart: false, settings: settings, () => {
+    write_file("data/state.1", store_before_unstock)
+    start([])
+    expect send("ann", "HELLO 4504f8488f958d2ad94927812bfcc449").lines() == [
+      "OK ann",
+      "#1 OFFER ann/1 ann 12.00 teapot @gift",
+      "#2 OFFER ann/2 ann 10.00 clock @gift",
+      "#3 OFFER ann/3 ann 8.00 cups jug @spare",
+      "#4 DEAL ann/1 12.00 teapot @gift",
+      "#5 ENDED ann/2 chose ann/1",
+      "REMAINS clock cups jug",
+    ]
+    expect ask_afresh("ITEMS") == "OK 3\nITEM clock Runs slow\nITEM cups\nITEM jug"
+    expect ask_afresh("OFFERS") == "OK 1\nOFFER ann/3 ann 8.00 cups jug @spare"
+    expect ask_afresh("UNSTOCK teapot") == "ERR unavailable teapot"
+    expect ask_afresh("UNSTOCK jug") == "OK\n#6 ENDED ann/3 unstocked jug"
+
+    power_loss()
+    start([])
+    expect ask_afresh("ITEMS") == "OK 2\nITEM clock Runs slow\nITEM cups"
+    expect ask_afresh("ACCEPT ann/3") == "ERR late ENDED ann/3 unstocked jug"
+  })
+}
+
+test "an item can be taken off during a search, whose suggestion is then refused whole"
+    with Searcher = HeldSearcher {} {
+  with_server(() => {
+    _ = set_up_gift()
+    _ = send("bob", "OFFER 3 cups")
+    _ = receive("seller")
+    expect send("seller", "BEST\nUNSTOCK cups") == "#3 ENDED bob/1 unstocked cups"
+    expect end_search() == "OK best 15.00 ann/1 bob/1\nOK"
+    expect send("seller", "ACCEPT ann/1 bob/1") == "ERR late ENDED bob/1 unstocked cups"
+    expect send("seller", "DEALS") == "OK 0"
+  })
+}
+
 // ## During a search
 
 const search_may_end = tasks.Notify.new()
