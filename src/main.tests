@@ -942,7 +942,7 @@ fn heard_by_ann(seed: u64?) -> Text {
           "ACCEPT {id}\nDECLINE {id}\nWITHDRAW {id}\nCOUNTER {id} 20\nACCEPT 99 {id}\n"
         })
         .join("")
-      + "ACCEPT cy/1\nITEMS\nOFFERS\nDEALS\nBEST\nINVITE bob\nREKEY bob"
+      + "ACCEPT cy/1\nITEMS\nOFFERS\nDEALS\nBEST\nINVITE bob\nREKEY bob\nUNSTOCK cups"
 
     for turn, (sender, line) in [
       ("ann", "OFFER 10 teapot\nOFFER 30 cups vase"),
@@ -950,6 +950,7 @@ fn heard_by_ann(seed: u64?) -> Text {
       ("ann", "OFFER 5 vase\nCOUNTER 3 20\nSAY Any other takers?"),
       ("seller", "ACCEPT ann/5"),
       ("ann", "OFFER 3 cups @gift"),
+      ("seller", "UNSTOCK cups"),
     ] {
       if seed is not none {
         for _ in 0..4 { haggle_with_bob(edit rng) }

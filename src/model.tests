@@ -71,6 +71,21 @@ fn Step.line(self) -> Text {
   }
 }
 
+// Takes an item off or stocks it, whether or not that's allowed.
+data StockChange { sender: Text, is_unstock: Bool, item: Text }
+
+fn random_stock_change(edit rng: random.Rng) -> StockChange {
+  StockChange {
+    sender: if rng.below(5) == 0 { buyers[rng.below(3)] } else { "seller" },
+    is_unstock: rng.below(3) == 0,
+    item: wares[rng.below(5)],
+  }
+}
+
+fn StockChange.line(self) -> Text {
+  if @is_unstock { "UNSTOCK {@item}" } else { "STOCK {@item}" }
+}
+
 fn stall_with_wares() -> State {
   var stall = open_stall()
   for item in ["jug", "lamp"] { expect send(edit stall, "seller", "STOCK {item}") == "OK" }
@@ -91,12 +106,13 @@ data Model {
   made: List<Note> = [],
   ended: Set<Text> = Set(),
   deals: List<Note> = [],
+  taken_off: Set<Text> = Set(),
   // Each has a buyer, and an ENDED or CROSSED line in their chat.
   endings: List<(Text, Text)> = [],
 }
 
 fn Model.is_available(self, items: [Text]) -> Bool {
-  not @deals.any(deal => deal.items.any(item => items.has(item)))
+  not items.any(item => @taken_off.has(item) or @deals.any(deal => deal.items.has(item)))
 }
 
 fn Model.is_settled(self, buyer: Text, mark: Text) -> Bool {
@@ -126,6 +142,25 @@ fn Model.play(edit self, step: Step) -> Bool {
 
   @end(named, if step.verb is :withdraw { "withdrawn" } else { "declined" })
   true
+}
+
+// Returns the reply.
+fn Model.change_stock(edit self, change: StockChange) -> Text {
+  item = change.item
+  if change.sender != "seller" { return "ERR seller only" }
+  if not change.is_unstock {
+    if not @taken_off.has(item) { return "ERR exists {item}" }
+    @taken_off.swap_remove(item)
+    return "OK"
+  }
+
+  if not @is_available([item]) { return "ERR unavailable {item}" }
+  for note in @standing() {
+    if note.items.has(item) { @end(note, "unstocked {item}") }
+  }
+
+  @taken_off.add(item)
+  "OK"
 }
 
 fn Model.end(edit self, note: Note, how: Str) {
@@ -210,7 +245,10 @@ fn standing_by_news(lines: [Text]) -> List<Text> {
 }
 
 fn expect_agreement(edit stall: State, model: Model) {
+  items = wares.filter(item => model.is_available([item])).map(item => "ITEM {item}")
   for reader in buyers + ["seller"] {
+    expect send(edit stall, reader, "ITEMS") == listing(items)
+
     offers = model.standing()
       .filter(note => reader == note.from or reader == note.to)
       .map(note => "OFFER {note.id} {note.from} {note.terms()}")
@@ -237,8 +275,14 @@ fn expect_agreement(edit stall: State, model: Model) {
 test "every reply, listing and piece of news agrees with the model" (seed: u64) {
   is_aimed = each(false, true)  // Aimed steps reach more cases, but sell out sooner.
   has_marks = each(false, true)
+  changes_stock = each(false, true)
   var rng = random.new(seed), stall = stall_with_wares(), model = Model {}
   for turn in 1..=40 {
+    if changes_stock and rng.below(2) == 0 {
+      change = random_stock_change(edit rng)
+      expect send(edit stall, change.sender, change.line()) == model.change_stock(change)
+    }
+
     var step = if is_aimed { aimed_step(edit rng, model.standing()) } else { random_step(edit rng) }
     if has_marks { step.mark = random_mark(edit rng) }
     expect send(edit stall, step.sender, step.line()).starts_with("OK") == model.play(step)
