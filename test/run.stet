@@ -1,5 +1,6 @@
 // Runs the built server at its largest sizes, on real sockets, and kills it after the deals close.
-// Then times its longest kind of search, and has one buyer try to take every connection.
+// Then times its longest kind of search, takes off an item that's in every offer, and has one buyer
+// try to take every connection.
 import exec
 import net
 import random
@@ -16,12 +17,24 @@ fn ask_listing(edit client: Connection, request: Str) -> List<Text> {
   List.filled_by(count, _ => read_line(edit client))
 }
 
+const last_item: Text = 999.zero_pad(32)
+
 // Returns a price and 20 items.
-fn random_terms(edit rng: random.Rng) -> Text {
-  "{900_000_000 + rng.below(100_000_001)} {random_bundle(edit rng, 20, 1_000)}"
+fn random_terms(edit rng: random.Rng, needs_last_item: Bool) -> Text {
+  price = 900_000_000 + rng.below(100_000_001)
+  if needs_last_item {
+    return "{price} {random_bundle(edit rng, 19, 999)} {last_item}"
+  }
+
+  "{price} {random_bundle(edit rng, 20, 1_000)}"
 }
 
-fn fill_stall(edit seller: Connection, port: net.Port, has_marks: Bool) {
+fn fill_stall(
+  edit seller: Connection,
+  port: net.Port,
+  has_marks: Bool,
+  all_need_last_item: Bool = false,
+) {
   for item in 0..1_000 {
     _ = ask_ok(edit seller, "STOCK {item.zero_pad(32)} {"x".repeat(1_000)}")
   }
@@ -35,8 +48,8 @@ fn fill_stall(edit seller: Connection, port: net.Port, has_marks: Bool) {
     var buyer = sign_in(socket, ask_ok(edit seller, "INVITE {name}"))
     for turn in 0..20 {
       mark = mark_for(turn, has_marks)
-      _ = ask_ok(edit buyer, "OFFER {random_terms(edit rng)}{mark}")
-      _ = ask_ok(edit seller, "OFFER {name} {random_terms(edit rng)}{mark}")
+      _ = ask_ok(edit buyer, "OFFER {random_terms(edit rng, all_need_last_item)}{mark}")
+      _ = ask_ok(edit seller, "OFFER {name} {random_terms(edit rng, all_need_last_item)}{mark}")
     }
   }
 
@@ -78,6 +91,27 @@ fn run_largest_market(port: net.Port, has_marks: Bool) {
   seller = sign_in(second_socket, seller_key)
   check(ask_listing(edit seller, "DEALS") == deals, "the deals after a kill")
   check(exec.stop(second_server, :term, 10s) is :exited(0), "the exit code after SIGTERM")
+}
+
+fn run_largest_unstock(port: net.Port) {
+  first_server = start_server(port, "unstocked")
+  first_socket = net.connect("127.0.0.1", port)
+  var seller = sign_in(first_socket, seller_key)
+  fill_stall(edit seller, port, has_marks: true, all_need_last_item: true)
+  _ = ask_ok(edit seller, "UNSTOCK {last_item}")
+  for _ in 0..8_000 {
+    check(read_line(edit seller).ends_with(" unstocked {last_item}"), "the news of each offer")
+  }
+
+  _ = exec.stop(first_server, :kill, 10s)
+
+  second_server = start_server(port, "unstocked")
+  second_socket = net.connect("127.0.0.1", port)
+  seller = sign_in(second_socket, seller_key)
+  check(ask_listing(edit seller, "ITEMS").size == 999, "the items after a kill")
+  check(ask(edit seller, "OFFERS") == "OK 0", "the offers after a kill")
+  _ = ask_ok(edit seller, "STOCK one-more")
+  _ = exec.stop(second_server, :kill, 10s)
 }
 
 fn run_longest_search(port: net.Port, has_marks: Bool) {
@@ -133,5 +167,6 @@ fn main() {
     run_longest_search(port, has_marks)
   }
 
+  run_largest_unstock(port)
   run_greedy_buyer(port)
 }
