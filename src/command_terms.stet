@@ -1,6 +1,17 @@
 // The terms that the claims in commands.stet are written in. None of this runs.
 part of commands
 
+// ## Stocking
+
+// What the command should leave under this name, which is none if the name is to be free.
+spec fn description_after(command: Command, market: Market, item: Name) -> Remark? {
+  match command {
+    :stock(named, description) if named == item => description
+    :unstock(named) if named == item => none
+    else => market.description(item)
+  }
+}
+
 // ## Making and ending offers
 
 // Why an offer of these items, in this choice, would be refused.

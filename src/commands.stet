@@ -7,7 +7,7 @@ import ./market { Closing, Market, is_maker, is_receiver, is_sound_change, objec
 import ./protocol { Command }
 import ./refusal { Refusal }
 import ./state { State }
-import ./terms { Bundle, ChoiceId, Name, Offer, OfferId, Party, Price, Side, compete }
+import ./terms { Bundle, ChoiceId, Name, Offer, OfferId, Party, Price, Remark, Side, compete }
 
 // Returns the reply.
 pub fn run(edit state: State, party: Party, command: Command) -> Text {
@@ -47,6 +47,34 @@ pub fn run(edit state: State, party: Party, command: Command) -> Text {
     }
   }
 
+  // **Only the seller stocks an item or takes one off,** and only the one that she names.
+  claim if succeeds and command is :stock(_, _) | :unstock(_) { party is :seller }
+  claim if is_done {
+    every item: Name {
+      state.market.description(item) == description_after(command, before, item)
+    }
+  }
+
+  claim if command is :unstock(item) { succeeds == (party is :seller and before.is_for_sale(item)) }
+
+  // **What's off sale stays off** until it's stocked.
+  claim if is_done {
+    every item: Name {
+      if state.market.is_for_sale(item) {
+        before.is_for_sale(item) or (command is :stock(stocked, _) and stocked == item)
+      }
+    }
+  }
+
+  // **An item is never removed or changed under an offer** that could still bind someone.
+  claim if is_done {
+    every id: OfferId {
+      if before.offer(id) is not none and state.market.offer(id) is some(offer) {
+        every item in offer.items { state.market.description(item) == before.description(item) }
+      }
+    }
+  }
+
   // **The news is complete.** Each new offer and deal is posted, and so is the end of each offer.
   claim if is_done {
     every id: OfferId {
@@ -61,6 +89,8 @@ pub fn run(edit state: State, party: Party, command: Command) -> Text {
       if before.offer(id) is some(offer) and state.market.offer(id) is none {
         if command is :accept(ids) {
           is_announced(state.chats, before, state.market, ids, offer)
+        } else if command is :unstock(item) {
+          state.chats.has(:ended(id, :unstocked(item)))
         } else {
           any ending: Ending { state.chats.has(:ended(id, ending)) }
         }
@@ -109,7 +139,7 @@ pub fn run(edit state: State, party: Party, command: Command) -> Text {
     }
     :unstock(item) => {
       party.check_is_seller()
-      for id in state.market.unstock(item) { state.chats.post(:ended(id, :unstocked(item))) }
+      announce_unstocking(edit state.chats, item, state.market.unstock(item))
       "OK"
     }
     :say(buyer, text) => {
@@ -137,6 +167,15 @@ pub fn run(edit state: State, party: Party, command: Command) -> Text {
       "OK"
     }
   }
+}
+
+fn announce_unstocking(edit chats: Chats, item: Name, ended: [OfferId]) {
+  claim every event: Event {
+    chats.has(event)
+      == ((old chats).has(event) or any id in ended { event == :ended(id, :unstocked(item)) })
+  }
+
+  for id in ended { chats.post(:ended(id, :unstocked(item))) }
 }
 
 // Checks that this party may add a message to that buyer's chat, and counts it. Ending an offer
@@ -208,6 +247,7 @@ fn make_offer(
 ) -> OfferId {
   spec before = old state.market
   claim if succeeds { is_sound_change(before, state.market) }
+  claim if succeeds { state.market.has_same_stock(before) }
   claim if succeeds and before.is_valid() {
     before.offer(result) is none
       and state.market.offer(result) is some(made)
@@ -243,6 +283,7 @@ fn make_offer(
 
   claim if succeeds and before.is_valid() {
     offers_truly(old state.chats, state.chats, state.market)
+      and ends_truly(old state.chats, state.chats, before, state.market)
   }
 
   claim if before.is_valid() and fails refusal {
@@ -420,6 +461,7 @@ fn announce_lapses(edit chats: Chats, market: Market, closing: Closing) {
 
 fn close_deals(edit market: Market, party: Party, ids: [OfferId]) -> List<Closing> {
   claim if succeeds { is_sound_change(old market, market) }
+  claim if succeeds { market.has_same_stock(old market) }
   claim if succeeds and (old market).is_valid() {
     has_accepted(old market, market, party, ids) and reports(result, old market, market, ids)
   }
@@ -432,6 +474,7 @@ fn close_deals(edit market: Market, party: Party, ids: [OfferId]) -> List<Closin
   var closings = List<Closing>()
   for done, id in ids {
     invariant is_sound_change(old market, market)
+    invariant market.has_same_stock(old market)
     invariant if (old market).is_valid() { has_accepted(old market, market, party, ids[..done]) }
     invariant if (old market).is_valid() { reports(closings, old market, market, ids[..done]) }
 

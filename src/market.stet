@@ -416,6 +416,7 @@ pub fn Market.accept(edit self, party: Party, id: OfferId) -> Closing {
   }
 
   claim if fails { identical(self, old self) }
+  claim @has_same_stock(old self)
   claim is_sound_change(old self, self)
 
   // Just its items are sold.
@@ -469,6 +470,10 @@ fn mark_sold(edit items: store.Table<Name, Item>, names: [Name], id: OfferId) {
     }
   }
 
+  claim every name: Name {
+    items.row(name)?.description == (old items).row(name)?.description
+  }
+
   for name in names {
     item = items.get(name) else panic("an offer's items are in stock")
     items.put(name, Item { ..item, deal: id })
@@ -509,6 +514,14 @@ fn remove_all(edit offers: Offers, ids: [OfferId]) {
 // ## Terms for the claims
 
 pub spec fn Market.offer(self, id: OfferId) -> Offer? { @standing.row(id) }
+
+// This is none if no item has the name, whether sold or unsold.
+pub spec fn Market.description(self, item: Name) -> Remark? { @items.row(item)?.description }
+
+// The two have the same items, though they may differ in which are sold.
+pub spec fn Market.has_same_stock(self, other: Market) -> Bool {
+  every item: Name { @description(item) == other.description(item) }
+}
 
 pub spec fn Market.unsold_entries(self) -> [(Name, Item)] {
   @items.entries().filter(((_, item)) => item.deal is none)
