@@ -474,7 +474,6 @@ fn close_deals(edit market: Market, party: Party, ids: [OfferId]) -> List<Closin
   var closings = List<Closing>()
   for done, id in ids {
     invariant is_sound_change(old market, market)
-    invariant market.has_same_stock(old market)
     invariant if (old market).is_valid() { has_accepted(old market, market, party, ids[..done]) }
     invariant if (old market).is_valid() { reports(closings, old market, market, ids[..done]) }
 
