@@ -103,6 +103,7 @@ the start, so a client that reconnects misses nothing. Each later line gets one 
 | Only the seller may send | To |
 |-|-|
 | `STOCK item [description]` | Put an item up for sale. |
+| `UNSTOCK item` | Take an unsold item off the stall, and end every offer that has it. Its name is then free, so stock it again to mend its description or put it back. Those offers stay ended. |
 | `INVITE buyer` | Get a key to give to a new buyer. |
 | `REKEY buyer` | Replace a buyer's key. The old one stops working at once. |
 | `BEST` | Get `OK best total offer...`, the buyers' offers that together pay the most, with no item or choice twice. Pass the ids to `ACCEPT`. |
@@ -133,9 +134,9 @@ has their own numbers.
 | `#n SAID from to text` | A line of chat. |
 | `#n OFFER offer maker price item... [@choice]` | This offer now stands. |
 | `#n CROSSED offer offer` | Each side has an offer for the same bundle. Both stand until one is answered. |
-| `#n ENDED offer how` | It was `withdrawn`, `declined`, `countered by offer` or `replaced by offer`. Or a deal took some of its items, and `how` is `sold item,... [left item,...]`. Or a deal settled its choice, and `how` is `chose offer`, unless that `ACCEPT` also sold any of its items. |
+| `#n ENDED offer how` | It was `withdrawn`, `declined`, `countered by offer` or `replaced by offer`. Or a deal took some of its items, and `how` is `sold item,... [left item,...]`. Or a deal settled its choice, and `how` is `chose offer`, unless that `ACCEPT` also sold any of its items. Or the seller took one of its items off, and `how` is `unstocked item`. |
 | `#n DEAL offer price item... [@choice]` | This offer was accepted. |
-| `REMAINS item...` | All that's unsold now. A buyer gets this after a deal has ended one of the offers in their chat, and from then on whenever they sign in. |
+| `REMAINS item...` | All that's unsold now. A buyer gets this after a deal or an `UNSTOCK` has ended one of the offers in their chat, and from then on whenever they sign in. |
 
 When two requests cross, the one that reaches the relay first wins. The other gets `ERR late` and the
 news that ended its offer. Other refusals begin with `unknown`, `usage`, `bad`, `exists`,
@@ -145,10 +146,11 @@ reply, it may have been, and the news will show. `BYE reason` means that the rel
 
 **Limits.** The name of an item, a buyer or a choice is 1 to 32 of `a-z`, `0-9` and `-`. A price is
 from 0.01 to 1000000000, with at most two digits after its dot, so `1.500` gets `ERR bad price`. Text
-is up to 1,000 bytes, and a bundle has up to 20 items. A market has up to 1,000 items and 200 buyers.
-Each side of a chat may have 20 offers standing, and may send 2,000 offers and lines of chat in all.
-A buyer may have 16 connections open at once. Once a connection is owed 32 replies, counting that of
-`BEST`, its further lines are left unread until some have gone out.
+is up to 1,000 bytes, and a bundle has up to 20 items. A market has up to 200 buyers and 1,000 items,
+counting those that are sold but not those that were taken off. Each side of a chat may have 20 offers
+standing, and may send 2,000 offers and lines of chat in all. A buyer may have 16 connections open at
+once. Once a connection is owed 32 replies, counting that of `BEST`, its further lines are left unread
+until some have gone out.
 
 ## How sure it is
 
@@ -158,8 +160,8 @@ began empty and was only changed by this program.
 **Proved of every change that's saved:**
 - No item or choice is in two deals, and a deal is never changed or removed.
 - Each new deal is an offer that stood until then, on the very same terms.
-- Every standing offer is for items that are unsold, and is in no choice that a deal has settled. An
-  item only goes off sale by a deal.
+- Every standing offer is for items that are on the stall and unsold, and is in no choice that a deal
+  has settled. A sold item is never taken off, so its name is never free again.
 - An offer's terms never change, and once it has ended, nothing stands under its id again.
 
 **Proved of a price:** No word with more than two digits after its dot is read as one. That `OFFER`
@@ -172,11 +174,14 @@ and `COUNTER` read their prices that way, and what the other spellings are worth
 - A new offer is in its sender's name, and on the terms that they sent. A counteroffer that names no
   items has those of the offer that it answers. An offer without a mark takes its choice in the order
   given above, or has none.
-- An offer ends just when its maker withdraws or replaces it, its receiver declines or counters it, or
-  a deal takes one of its items or settles its choice.
+- An item only goes off sale by a deal, or by an `UNSTOCK` that names it. That succeeds just when it's
+  the seller's and the item is for sale. The item then isn't for sale until her `STOCK` names it.
+- No item's description changes under a standing offer.
+- An offer ends just when its maker withdraws or replaces it, its receiver declines or counters it, a
+  deal takes one of its items or settles its choice, or the seller takes one of its items off.
 - Each new offer, deal and ending is added to the news, and a lapse says just which of its items are
-  sold and which are left. If none is sold, it names the deal that settled its choice. No offer, deal or
-  ending is added that didn't happen.
+  sold and which are left. If none is sold, it names the deal that settled its choice. An ending by
+  `UNSTOCK` names the item. No offer, deal or ending is added that didn't happen.
 
 **Proved of the market:** It takes an item or an offer exactly when that's allowed and within the
 limits. Its lists of items, offers and deals have all that the asker may see, and nothing else.
@@ -192,9 +197,9 @@ nothing checks how long a reply takes.
   one. The rest of signing in is only tested.
 - Each request runs as whoever signed in, and only on a state in which their key is still good. Their
   news is looked up in their name.
-- When a buyer has been sent news with a `sold` or `chose` ending anywhere in it, what remains is
-  worked out for them, unless their key has been replaced. That it's worked out again at each
-  sign-in, and that those lines are written to the socket, is only tested.
+- When a buyer has been sent news with a `sold`, `chose` or `unstocked` ending anywhere in it, what
+  remains is worked out for them, unless their key has been replaced. That it's worked out again at
+  each sign-in, and that those lines are written to the socket, is only tested.
 
 **Checked at run time:** A suggestion is checked on every call for two offers that share an item or a
 choice, and is never shown with them. (That check is proved, and so is that the suggestion has only
@@ -206,19 +211,21 @@ earlier news as it was.
   combination, at budgets that make it give up too, and with a simpler method on a long shelf of items.
 - That it doesn't give up on fewer than a hundred offers, which is tried on many shapes of market,
   with and without choices.
-- Parsing and wording, marks included, that valid commands other than `ACCEPT` are carried out, and
-  that the news has the right reason for each ending. Random haggles are compared with a separate
-  model.
+- Parsing and wording, marks included, that valid commands other than `ACCEPT` and `UNSTOCK` are
+  carried out, and that the news has the right reason for each ending. Random haggles are compared
+  with a separate model.
 - That a line of chat is shown in its sender's name.
 - That a refused command changes nothing, which rests on the store discarding its draft.
 - That each piece of news reaches both sides of its chat, in order, and again after a reconnect.
 - That every byte a buyer is sent is the same whether the other chats are busy or silent.
-- Requests that race, and that a deal that anyone heard of survives a crash or a power failure.
-- That a market saved before there were choices opens as it was.
+- Requests that race, and that a deal or an `UNSTOCK` that anyone heard of survives a crash or a power
+  failure.
+- That a market saved before there were choices, or before `UNSTOCK`, opens as it was.
 - That a search delays neither news nor other requests, and that each line gets one reply, in order.
   Random haggles during searches are compared with a model, and test/searching.stet has real searches.
 - That one buyer can't shut the others out by opening connections.
-- The largest market and a search that uses up its budget, on real sockets (test/run.stet).
+- The largest market, an `UNSTOCK` that ends all of its offers, and a search that uses up its budget,
+  on real sockets (test/run.stet).
 
 ## The code
 
