@@ -154,8 +154,9 @@ until some have gone out.
 
 ## How sure it is
 
-The proofs take the store at its word, are about calls that don't panic, and suppose that the market
-began empty and was only changed by this program.
+The proofs suppose that Stet's store works as it says, that the market began empty, and that only this
+program has changed it. They say nothing of a request that panics. Apart from one rule about prices,
+they begin once a line has been parsed, and end before a reply or a piece of news is worded and sent.
 
 **Proved of every change that's saved:**
 - No item or choice is in two deals, and a deal is never changed or removed.
@@ -164,56 +165,62 @@ began empty and was only changed by this program.
   has settled. A sold item is never taken off, so its name is never free again.
 - An offer's terms never change, and once it has ended, nothing stands under its id again.
 
-**Proved of a price:** No word with more than two digits after its dot is read as one. That `OFFER`
-and `COUNTER` read their prices that way, and what the other spellings are worth, is only tested.
-
-**Proved of every command,** from the point where its line has been parsed:
+**Proved of every command:**
 - Only `ACCEPT` makes a deal. When it succeeds, it closes every offer that it names and no other, and
-  each of them stood and was made to its sender. It's only refused if one of them isn't such an offer,
-  the news says that one has ended, or two of them share an item or a choice.
+  each of them stood and was made to its sender. If they're all such offers, it's only turned down if
+  two share an item or a choice, or the news says that one has ended.
 - A new offer is in its sender's name, and on the terms that they sent. A counteroffer that names no
   items has those of the offer that it answers. An offer without a mark takes its choice in the order
   given above, or has none.
-- An item only goes off sale by a deal, or by an `UNSTOCK` that names it. That succeeds just when it's
-  the seller's and the item is for sale. The item then isn't for sale until her `STOCK` names it.
-- No item's description changes under a standing offer.
-- An offer ends just when its maker withdraws or replaces it, its receiver declines or counters it, a
-  deal takes one of its items or settles its choice, or the seller takes one of its items off.
-- Each new offer, deal and ending is added to the news, and a lapse says just which of its items are
-  sold and which are left. If none is sold, it names the deal that settled its choice. An ending by
-  `UNSTOCK` names the item. No offer, deal or ending is added that didn't happen.
+- An item only goes off sale by a deal, or by an `UNSTOCK` that names it. `UNSTOCK` works exactly when
+  the seller sends it and the item is for sale. The item then stays off until she stocks it again.
+- No item's description changes under a standing offer. But an offer that arrives after the item was
+  stocked again is for the new description, even if its maker only saw the old one.
+- An offer ends exactly when its maker withdraws or replaces it, its receiver declines or counters it,
+  a deal takes one of its items or settles its choice, or the seller takes one of its items off.
+- Each new offer, deal and ending is added to the news, and none that didn't happen. When a deal ends
+  another offer, the news has which of its items are sold and which are left, or if none is sold, the
+  deal that settled its choice. When `UNSTOCK` ends one, the news has the item.
 
-**Proved of the market:** It takes an item or an offer exactly when that's allowed and within the
-limits. Its lists of items, offers and deals have all that the asker may see, and nothing else.
+**Proved of a price:** A word with more than two digits after its dot is never read as a price. That
+`OFFER` and `COUNTER` read their prices that way is only tested.
 
-**Proved of privacy:** Take any two states with the same items for sale, and the same chat, offers and
-deals for one buyer. That buyer gets the same reply or refusal to any request, the same news under the
-same numbers, and the same `REMAINS`. Storing another chat's new offer, or its news, changes none of
-what those depend on. That a whole haggle in other chats shows only in what's sold is only tested, and
-nothing checks how long a reply takes.
+**Proved of the market:** It takes an item or an offer exactly when that's allowed, up to 1,000 items
+and 20 standing offers from each side of a chat. That `STOCK`, `OFFER` and `COUNTER` pass it every
+valid request is only tested.
+
+**Proved of the lists:** The items, offers and deals that are looked up for someone are all those that
+they may see, and no others. That `ITEMS`, `OFFERS`, `DEALS` and `REMAINS` then show just those is only
+tested.
+
+**Proved of privacy:** A buyer's replies, their news and its numbers, and `REMAINS` depend only on
+what's for sale and on their own chat, with its offers and deals. Saving an offer or a piece of news in
+another chat changes none of that. It's only tested that a whole haggle in another chat shows in
+nothing but what's sold, and nothing checks how long a reply takes.
 
 **Proved of a connection:**
-- A key's hash is taken for the seller only if it's hers, and for a buyer only if it's their current
-  one. The rest of signing in is only tested.
-- Each request runs as whoever signed in, and only on a state in which their key is still good. Their
-  news is looked up in their name.
-- When a buyer has been sent news with a `sold`, `chose` or `unstocked` ending anywhere in it, what
-  remains is worked out for them, unless their key has been replaced. That it's worked out again at
-  each sign-in, and that those lines are written to the socket, is only tested.
+- Only the seller's key is taken for hers, and only a buyer's current key for theirs. Keys are compared
+  by their hashes. The rest of signing in is only tested.
+- Each request runs as whoever signed in, and only while their key is still good. Their news is looked
+  up in their name. That news stops when a key is replaced is only tested.
+- After a buyer is sent news with a `sold`, `chose` or `unstocked` ending, the relay looks up what
+  remains, unless their key has been replaced. That they get it, then and at each later sign-in, is
+  only tested.
 
-**Checked at run time:** A suggestion is checked on every call for two offers that share an item or a
-choice, and is never shown with them. (That check is proved, and so is that the suggestion has only
-buyers' offers from those it was given, and their true total.) Every change is checked to leave
-earlier news as it was.
+**Checked at run time:**
+- Every suggestion is checked for two offers that share an item or a choice, and is never shown with
+  them. That check is proved. So is that a suggestion has only buyers' offers, and their true total.
+- Every change is checked to leave earlier news as it was.
 
 **Only tested:**
-- That what `BEST` calls the best is, and that its ceiling is honest. It's compared with trying every
-  combination, at budgets that make it give up too, and with a simpler method on a long shelf of items.
-- That it doesn't give up on fewer than a hundred offers, which is tried on many shapes of market,
-  with and without choices.
-- Parsing and wording, marks included, that valid commands other than `ACCEPT` and `UNSTOCK` are
-  carried out, and that the news has the right reason for each ending. Random haggles are compared
-  with a separate model.
+- That `BEST` searches all of the buyers' standing offers, that what it calls the best is, and that its
+  ceiling is honest. It's compared with trying every combination, at budgets that make it give up too,
+  and with a simpler method on a long shelf of items.
+- That it doesn't give up when the buyers have fewer than a hundred offers in all, which is tried on
+  many shapes of market, with and without choices.
+- Parsing and wording, including prices and marks. That valid commands other than `ACCEPT` and
+  `UNSTOCK` are carried out. That the news has the right reason for an ending that isn't by a deal or
+  by `UNSTOCK`. Random haggles are compared with a separate model.
 - That a line of chat is shown in its sender's name.
 - That a refused command changes nothing, which rests on the store discarding its draft.
 - That each piece of news reaches both sides of its chat, in order, and again after a reconnect.
