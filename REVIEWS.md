@@ -65,3 +65,66 @@ I don't count these as bugs, but each could hurt a user. I saw all but the last 
   read megabytes of replies slowly was reset at the shutdown's deadline.
 - A file size limit, a deleted data folder, and a second relay through a link, which were each refused.
   So was a journal that was emptied, deleted or had a byte changed.
+
+## 2027-01-09, at b71466f
+
+One new bug. The code hasn't changed since the review above, so I looked where that one didn't.
+
+### Bugs
+
+**1. `BEST` gives up on a market of 86 offers, and misses money.** One offer is for a piece from each
+of several sets of five, and the others are for neighboring pairs within a set. Five buyers send these
+lines in order, 20 each until they run out, with their items in stock (Python 3.11):
+
+    def offers(seed, sets):
+        r = random.Random(seed)
+        lot = "OFFER 10 " + " ".join(f"s{s}-0" for s in range(sets))
+        return [lot] + [f"OFFER 10.{r.randrange(100):02} s{s}-{i} s{s}-{(i + 1) % 5}"
+                        for s in range(sets) for i in range(5)]
+
+| Input | Offers in all | The right answer | What it said, after 5 to 6 s |
+|-|-|-|-|
+| `offers(4, 17)` | 86 | `best 367.11` | `good 361.28 at-most 444.16` |
+| `offers(4, 19)` | 96 | `best 409.88` | `good 403.84 at-most 497.02` |
+
+The right answer is the two best pairs of each set, tried with the lot and without it, and accepting
+that combination did bring in those totals. README.md says that `BEST` "doesn't give up when the buyers
+have fewer than a hundred offers in all". It gave up and missed money on all 8 seeds that I tried at
+each of 17, 18 and 19 sets, and was right on all 8 at 15 and 16. Unlike bug 1 above, this needs no
+unrelated offers, and the market stays under 100. It never called a worse answer the best.
+
+### For the owner to decide
+
+I don't count these as bugs, but each could hurt a user, and I saw each happen.
+
+- **A `good` suggestion can be worse than picking by hand.** Of 201 that I got, 13 paid less than taking
+  the offers that fit in order of price, or of price for their size. The worst, among 1,000 offers in
+  choices, was 7929.82 against 8717.83. Some gained by swapping in one offer. Should it do that well?
+- **The seller can move a buyer out of her choice.** Ann has `OFFER 12 teapot @gift` and
+  `OFFER 10 jug @gift`. The seller sends `COUNTER ann/1 14 @x`, and Ann answers `COUNTER 3 13`. `BEST`
+  then suggests both, and she's sold both. Her news does show `@x`, but a slip such as `@gifts` is easy
+  to miss. Should a counteroffer be able to change the other side's mark?
+- **`REKEY` doesn't undo what a thief did.** With Ann's key I offered 900.00 and used up her 2,000
+  messages. After `REKEY ann`, her `SAY not me` got `ERR limit messages`, and the seller's `ACCEPT`
+  bound her. Should `REKEY` end her offers, or README.md tell the seller to decline them?
+- **Timing shows when another chat is busy.** Ann's refused `WITHDRAW` took under 0.1 ms in a quiet
+  market, and 0.3 ms just after each of Bob's offers. It was the same for his lowest and highest prices.
+- **A weak seller's key isn't protected behind a tunnel,** as README.md warns. One local client made
+  over 25,000 guesses a second. Should the relay make her key itself?
+
+### Tried, with nothing found
+
+- `BEST` on 400 random markets of 99 offers at close prices, from 100 up to the highest, and it never
+  gave up. On 440 more of up to 4,000 offers, no `best` lost to a greedy pick or to swapping in one offer.
+- Thirty searches at once, on four cores and on one, and hanging up on queued searches. Chat never
+  waited much over 0.1 s. A search that was slowed to 40 s still got its reply.
+- All 200 buyers sending their 2,000 longest lines of chat, and then a kill. It restarted in 2 s with
+  460 MB of memory, and sent the seller all 400,000 in 2 s. Neither key that I looked for was on disk.
+- A kill while the journal was being rewritten, a file size limit that was reached and then lifted, and
+  running short of memory. The first two lost nothing that had been confirmed. In the last two,
+  `WITHDRAW` and `REKEY` still worked.
+- Syncs that took 3 s. Neither `DEALS` nor a rival's `ERR late` told of a sale before it was on disk.
+- One buyer's 16 connections flooding it with `ITEMS`, blank lines or 64 KB lines, or never reading.
+  And 400 strangers who never signed in, with few descriptors. Nobody else was held up or shut out.
+- Half a line while news kept coming, a restart with a new seller's key, the relay's own lines sent back
+  to it, items called `left`, `sold` and `12`, joined emoji, tabs, and the largest ids.
