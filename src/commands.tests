@@ -230,6 +230,15 @@ test "a mark has a good name, comes last, and stands in for nothing else" {
   }
 }
 
+test "an @ inside an earlier word doesn't hide a bad mark" {
+  var state = gift_stall()
+  expect send(edit state, "ann", "OFFER 5@ jug @Bad") == "ERR bad name"
+  expect send(edit state, "ann", "OFFER 5@2 @g jug") == "ERR bad name"
+  expect send(edit state, "seller", "OFFER a@b @Bad") == "ERR bad name"
+  expect send(edit state, "ann", "OFFER 5@ jug @gift") == "ERR bad price"
+  expect send(edit state, "ann", "OFFER 5@ jug") == "ERR bad price"
+}
+
 test "a mark doesn't count towards a bundle's 20 items" {
   var state = gift_stall()
   items = List.filled_by(20, at => "{at}")
