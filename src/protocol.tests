@@ -28,3 +28,36 @@ test "a price is read exactly with up to two digits after its dot, and refused w
     }
   }
 }
+
+// Returns the refusal, or "OK" and the mark that was read.
+fn verdict_on(sender: Party, words: [Text], gap: Str) -> Text {
+  request = parse(sender, "{words[0]} {words[1..].join(gap)}") catch e { return e.words() }
+  match request {
+    :command(:offer(_, _, _, mark)) | :command(:counter(_, _, _, mark)) => "OK {mark else ""}"
+    else => panic("it isn't an offer")
+  }
+}
+
+const good_mark = "@gift"
+const some_words: List<Text> = ["ann", "ann/1", "5", "jug", "5@", "a@b", "@", "@Bad", good_mark]
+
+// Returns every list of this many of those words.
+fn word_runs(size: Int) -> List<List<Text>> {
+  if size == 0 { return [[]] }
+  word_runs(size - 1).flat_map(run => some_words.map(word => run + [word]))
+}
+
+test "a bad or misplaced mark is refused first, and a good one changes no other refusal" {
+  sender = each(Party.seller, Party.buyer("ann"))
+  (verb, gap) = (each("OFFER", "COUNTER"), each(" ", " \t"))
+  for words in word_runs(each(1..=4)) {
+    first_mark = words.find_where(word => word.starts_with("@")) else continue
+    verdict = verdict_on(sender, [Text(verb)] + words, gap)
+    if words[first_mark..] == [good_mark] {
+      unmarked = verdict_on(sender, [Text(verb)] + words[..first_mark], gap)
+      expect verdict == if unmarked == "OK " { "OK gift" } else { unmarked }
+    } else {
+      expect verdict == "bad name"
+    }
+  }
+}
