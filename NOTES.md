@@ -51,7 +51,8 @@
 - Naming a settled choice gets `ERR late` and its deal, but only if nothing else refuses the request.
 - For which pair `ERR overlap` names, a choice counts as the last item of each of its bundles.
 - In `OFFER` and `COUNTER`, any word that begins with `@` is a mark. One that's bad or isn't last gets
-  `ERR bad name`, whatever else is wrong with the line.
+  `ERR bad name`, whatever else is wrong with the line. A line that isn't UTF-8 has no words, and gets
+  `ERR bad text`.
 - A counteroffer to an offer that has ended is refused, and doesn't become a new offer.
 - An offer in another buyer's chat is refused in the same way whether or not it exists.
 - Nobody is told who bought an item, or for how much, apart from the two sides of the deal.

@@ -101,9 +101,13 @@ fn parse_counter(party: Party, text: Str) -> Command {
 // Returns the text before a mark such as "@gift", and the mark's name. The name runs to the end of
 // the line, so it's a bad one unless the mark is the last word.
 fn split_mark(text: Str) -> (Str, Name?) {
-  (terms, some(name)) = text.cut('@') else return (text, none)
-  if terms.bytes.last() is some(c) and not c.is_space() { return (text, none) }
-  (terms.trim(), parse_name(name))
+  for at, c in text.bytes {
+    if c == '@' and (at == 0 or text[at - 1].is_space()) {
+      return (text[..at].trim(), parse_name(text[at + 1..]))
+    }
+  }
+
+  (text, none)
 }
 
 fn parse_accept(party: Party, text: Str) -> Command {
