@@ -295,6 +295,42 @@ test "of its own mark and those three offers, the first that has a choice gives 
   expect news(state, "ann").has("OFFER ann/4 ann 6.00 jug{mark}")
 }
 
+test "an OFFER keeps the choice of its sender's last one for the bundle, unless they withdrew it" {
+  var state = gift_stall()
+  for line in ["OFFER 12 teapot @gift", "OFFER 10 jug @gift"] { _ = send(edit state, "ann", line) }
+  expect send(edit state, "seller", "DECLINE ann/1") == "OK"
+  expect send(edit state, "ann", "OFFER 13 teapot") == "OK ann/3"
+  expect send(edit state, "seller", "BEST") == "OK best 13.00 ann/3"
+  expect send(edit state, "seller", "COUNTER ann/3 16 @x") == "OK ann/4"
+  expect send(edit state, "ann", "OFFER 14 teapot") == "OK ann/5"
+  expect send(edit state, "ann", "WITHDRAW 2") == "OK"
+  expect send(edit state, "ann", "OFFER 9 jug") == "OK ann/6"
+  expect news(state, "ann")[3..] == [
+    "OFFER ann/3 ann 13.00 teapot @gift",
+    "OFFER ann/4 seller 16.00 teapot @x",
+    "ENDED ann/3 countered by ann/4",
+    "OFFER ann/5 ann 14.00 teapot @gift",
+    "CROSSED ann/4 ann/5",
+    "ENDED ann/2 withdrawn",
+    "OFFER ann/6 ann 9.00 jug",
+  ]
+}
+
+test "the seller's late OFFER is refused too, but not the other side's, or her COUNTER" {
+  var state = gift_stall()
+  expect send(edit state, "seller", "OFFER bob 20 clock @pick") == "OK bob/1"
+  expect send(edit state, "seller", "OFFER bob 8 jug @pick") == "OK bob/2"
+  expect send(edit state, "bob", "ACCEPT 2") == "OK"
+  expect send(edit state, "seller", "OFFER bob 18 clock") == "ERR late DEAL bob/2 8.00 jug @pick"
+  expect send(edit state, "bob", "OFFER 15 clock") == "OK bob/3"
+  expect send(edit state, "seller", "COUNTER bob/3 17") == "OK bob/4"
+  expect news(state, "bob")[4..] == [
+    "OFFER bob/3 bob 15.00 clock",
+    "OFFER bob/4 seller 17.00 clock",
+    "ENDED bob/3 countered by bob/4",
+  ]
+}
+
 test "a deal ends the rest of its choice, whichever side made them, and a lapse doesn't" {
   var state = gift_stall()
   expect send(edit state, "seller", "OFFER bob 20 clock @pick") == "OK bob/1"

@@ -518,6 +518,32 @@ test "an offer that crosses with the deal in its choice is ended or refused, and
   })
 }
 
+test "a raise that arrives after the deal in its choice is refused, even across a crash" {
+  with_server(() => {
+    (anns_key, bobs_key) = set_up_gift()
+    _ = send("ann", "OFFER 10 jug @gift")
+    _ = send("seller", "ACCEPT ann/2")
+    _ = receive("ann")
+    late = "ERR late DEAL ann/2 10.00 jug @gift"
+    expect send("ann", "OFFER 13 teapot") == late
+    expect receive("seller") == ""
+
+    if each(false, true) { power_loss() } else { kill() }
+    start([])
+    expect send("ann again", "HELLO {anns_key} 4") == "OK ann\nREMAINS clock cups teapot"
+    expect send("ann again", "OFFER 13 teapot") == late
+    expect send("ann again", "OFFER 13 jug") == "ERR unavailable jug"
+    _ = send("ann again", "OFFER 15 cups teapot\nOFFER 13 teapot @more\nOFFER 14 teapot")
+    _ = send("bob again", "HELLO {bobs_key}\nOFFER 8 teapot")
+    expect ask_afresh("OFFERS").lines() == [
+      "OK 3",
+      "OFFER ann/3 ann 15.00 cups teapot",
+      "OFFER ann/5 ann 14.00 teapot @more",
+      "OFFER bob/1 bob 8.00 teapot",
+    ]
+  })
+}
+
 test "whatever fails, a choice ends up in one deal, which is the one that anyone heard of" {
   with_server(() => {
     (anns_key, _) = set_up_gift()
