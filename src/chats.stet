@@ -3,7 +3,7 @@
 import server/store
 import ./events { Event }
 import ./refusal { Refusal }
-import ./terms { Name, OfferId, Party, Side }
+import ./terms { Bundle, Name, Offer, OfferId, Party, Side }
 
 const max_messages = 2_000  // From each side of a chat.
 
@@ -99,6 +99,35 @@ pub fn Chats.ending_for(self, reader: Party, id: OfferId) -> Event? {
   if not reader.is_in_chat(id.buyer) { return none }
   (_, entry) = try @entries.find(it => it.ending, (id.buyer, id.number))
   entry.event
+}
+
+// ## Raises
+
+// Whether an OFFER of the same bundle from the same sender is taken to name this offer's choice.
+pub spec fn Chats.still_chooses(self, offer: Offer) -> Bool {
+  offer.choice is not none and @is_last(offer) and not @has(:ended(offer.id, :withdrawn))
+}
+
+// Whether the offer is the news with this number in its buyer's chat.
+spec fn Chats.has_offer_at(self, number: Int, offer: Offer) -> Bool {
+  any row: Int {
+    @entries.row(row) == Entry { buyers_number: number, event: :offered(offer) }
+  }
+}
+
+// Whether this is the last offer that its maker made for its bundle, in its chat.
+spec fn Chats.is_last(self, offer: Offer) -> Bool {
+  any number: Int {
+    @has_offer_at(number, offer) and @has_none_after(number, offer.id.buyer, offer.by, offer.items)
+  }
+}
+
+spec fn Chats.has_none_after(self, number: Int, buyer: Name, side: Side, items: Bundle) -> Bool {
+  every row: Int {
+    if @entries.row(row) is some(entry) and entry.event is :offered(offer) and offer.is_for(buyer, side, items) {
+      entry.buyers_number <= number
+    }
+  }
 }
 
 // ## What a buyer may know

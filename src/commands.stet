@@ -38,6 +38,20 @@ pub fn run(edit state: State, party: Party, command: Command) -> Text {
     }
   }
 
+  // **A raise never leaves its choice,** however the offer that it raises has ended, unless its
+  // maker withdrew it.
+  claim if is_done and command is :offer(buyer, _, items, none) {
+    every raised: Offer {
+      if raised.is_for(buyer, party.side(), items) and (old state.chats).still_chooses(raised) {
+        every id: OfferId {
+          if state.market.offer(id) is some(offer) and before.offer(id) != offer {
+            offer.choice == raised.choice
+          }
+        }
+      }
+    }
+  }
+
   // **An offer ends just when it should.**
   claim if is_done {
     every id: OfferId {

@@ -105,6 +105,7 @@ fn Note.terms(self) -> Text { "{@price}.00 {@items.join(" ")}{@mark}" }
 data Model {
   made: List<Note> = [],
   ended: Set<Text> = Set(),
+  withdrawn: Set<Text> = Set(),
   deals: List<Note> = [],
   taken_off: Set<Text> = Set(),
   // Each has a buyer, and an ENDED or CROSSED line in their chat.
@@ -125,7 +126,10 @@ fn Model.standing(self) -> List<Note> {
 
 // Returns whether the step is allowed.
 fn Model.play(edit self, step: Step) -> Bool {
-  if step.verb is :offer { return @add_offer(step, step.buyer) }
+  if step.verb is :offer {
+    mark = if step.mark.is_empty() { @last_mark(step) } else { step.mark }
+    return @add_offer(Step { ..step, mark }, step.buyer)
+  }
 
   if step.verb is :accept { return @accept(step.sender, [step.id] + step.more_ids) }
 
@@ -140,8 +144,17 @@ fn Model.play(edit self, step: Step) -> Bool {
     return @add_offer(Step { ..step, items, mark }, named.buyer)
   }
 
+  if step.verb is :withdraw { @withdrawn.add(named.id) }
   @end(named, if step.verb is :withdraw { "withdrawn" } else { "declined" })
   true
+}
+
+// The mark of the sender's last offer in that chat for the same bundle, unless they withdrew it.
+fn Model.last_mark(self, step: Step) -> Text {
+  last = @made.last_where(
+    note => (note.buyer, note.from, note.items) == (step.buyer, step.sender, step.items)
+  ) else return ""
+  if @withdrawn.has(last.id) { "" } else { last.mark }
 }
 
 // Returns the reply.
@@ -294,6 +307,49 @@ test "every reply, listing and piece of news agrees with the model" (seed: u64) 
   ids = suggestion.words().list()[3..].join(" ")
   if not ids.is_empty() { expect send(edit stall, "seller", "ACCEPT {ids}") == "OK" }
   expect send(edit stall, "seller", "BEST") == "OK best 0.00"
+}
+
+// ## Raises
+
+// Everyone but the offer's maker carries on while the raise is on its way.
+fn overtake(edit stall: State, edit model: Model, edit rng: random.Rng, maker: Str) {
+  for _ in 0..rng.below(12) {
+    if maker != "seller" and rng.below(6) == 0 {
+      change = StockChange { ..random_stock_change(edit rng), sender: "seller" }
+      expect send(edit stall, change.sender, change.line()) == model.change_stock(change)
+    }
+
+    step = Step { ..aimed_step(edit rng, model.standing()), mark: random_mark(edit rng) }
+    if step.sender == maker { continue }
+    expect send(edit stall, step.sender, step.line()).starts_with("OK") == model.play(step)
+  }
+}
+
+// The model only picks the steps here. What's expected owes nothing to the rule for choices.
+test "a raise stays in its choice or is refused, whatever the others did first" (seed: u64) {
+  var rng = random.new(seed), stall = stall_with_wares(), model = Model {}
+  for _ in 0..12 {
+    step = Step { ..random_step(edit rng), verb: :offer, mark: random_mark(edit rng) }
+    expect send(edit stall, step.sender, step.line()).starts_with("OK") == model.play(step)
+  }
+
+  for raised in model.standing().filter(note => not note.mark.is_empty()) {
+    var later = copy stall, later_model = copy model
+    overtake(edit later, edit later_model, edit rng, raised.from)
+    raise = Step {
+      sender: raised.from,
+      verb: :offer,
+      buyer: raised.buyer,
+      id: "",
+      price: 99,
+      items: raised.items,
+    }
+
+    if send(edit later, raise.sender, raise.line()).strip_prefix("OK ") is some(id) {
+      expect news(later, raised.buyer)
+        .has("OFFER {id} {raised.from} 99.00 {raised.items.join(" ")}{raised.mark}")
+    }
+  }
 }
 
 // ## Privacy

@@ -34,6 +34,11 @@ pub type ChoiceId = (Name, Name)
 
 pub fn Offer.choice_id(self) -> ChoiceId? { (@id.buyer, try @choice) }
 
+// Whether it's this side's offer for just these items, in that buyer's chat.
+pub spec fn Offer.is_for(self, buyer: Name, side: Side, items: Bundle) -> Bool {
+  @id.buyer == buyer and @by == side and @items == items
+}
+
 pub spec fn share_a_choice(one: Offer, other: Offer) -> Bool {
   one.choice is not none and one.choice == other.choice and one.id.buyer == other.id.buyer
 }
