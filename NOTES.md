@@ -24,6 +24,8 @@
     after a crash.
 12. Only the seller can take an item off, and only the one that she names.
 13. Taking an item off ends every offer that has it, and no other. Stocking it again revives none.
+14. An `OFFER` without a mark that raises its sender's offer in a choice stays in that choice or is
+    refused, whatever the other side did first.
 
 ## Other rules
 - Only a line's first word makes it an offer or an answer. Chat binds nobody.
@@ -44,8 +46,10 @@
 - Several of one buyer's offers may be suggested and accepted together, unless they share an item or
   a choice.
 - A choice belongs to one chat, and both sides share it. An offer's choice never changes.
-- An offer without a mark takes the choice of the first of these that has one: the offer that it
-  counters, the one that it replaces, the one that it crosses. Those still go by the bundle alone.
+- The sender's last offer for a bundle may be a counteroffer, or from before an item was stocked again.
+  If it had no choice or was withdrawn, their earlier ones don't count. A `WITHDRAW` that got
+  `ERR late` withdrew nothing.
+- Which offer a new one replaces or crosses goes by the bundle alone, whatever their choices.
 - A deal settles its choice for good. The choice's other offers end as `chose`, or as `sold` if that
   `ACCEPT` sold any of their items. An offer that ends without a deal leaves its choice open.
 - Naming a settled choice gets `ERR late` and its deal, but only if nothing else refuses the request.

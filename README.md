@@ -110,11 +110,16 @@ the start, so a client that reconnects misses nothing. Each later line gets one 
 
 An offer's id is its chat and a number, as in `ann/2`, which Ann may shorten to `2`.
 
-A choice belongs to one chat, and both sides share it. An offer's choice never changes. Without a mark,
-an offer takes the choice of the first of these that has one: the offer that it counters, the one that
-it replaces, the one that it crosses. A deal settles its choice for good: the choice's other offers
-end, and a new one that names it gets `ERR late` and the deal. Use a new name to buy again. An offer
-that ends in any other way leaves its choice open.
+A choice belongs to one chat, and both sides share it. An offer's choice never changes. A deal settles
+its choice for good: the choice's other offers end, and a new one that names it gets `ERR late` and the
+deal. An offer that ends in any other way leaves its choice open.
+
+An `OFFER` without a mark is treated as naming the choice of its sender's last offer in that chat for
+the same bundle, standing or not, unless they withdrew that offer. So a raise that arrives after its
+choice was settled gets `ERR late` too. If that gives no choice, or it's a `COUNTER`, an offer without
+a mark takes the choice of the first of these that has one: the offer that it counters, the one that it
+replaces, the one that it crosses. **Only repeating the mark is always safe.** To buy again, use a new
+mark.
 
 With more than about a hundred offers that share items or choices, `BEST` may give up its search. It
 then replies `OK good total at-most ceiling offer...`, and no combination pays more than that
@@ -172,6 +177,9 @@ they begin once a line has been parsed, and end before a reply or a piece of new
 - A new offer is in its sender's name, and on the terms that they sent. A counteroffer that names no
   items has those of the offer that it answers. An offer without a mark takes its choice in the order
   given above, or has none.
+- An `OFFER` without a mark is refused or is in the choice of its sender's last offer for that bundle,
+  if the news has one with a choice, and doesn't say that it was withdrawn. That nothing the other side
+  does changes which offer that is, or shows it as withdrawn, is only tested.
 - An item only goes off sale by a deal, or by an `UNSTOCK` that names it. `UNSTOCK` works exactly when
   the seller sends it and the item is for sale. The item then stays off until she stocks it again.
 - No item's description changes under a standing offer. But an offer that arrives after the item was
@@ -227,7 +235,7 @@ nothing but what's sold, and nothing checks how long a reply takes.
 - That every byte a buyer is sent is the same whether the other chats are busy or silent.
 - Requests that race, and that a deal or an `UNSTOCK` that anyone heard of survives a crash or a power
   failure.
-- That a market saved before there were choices, or before `UNSTOCK`, opens as it was.
+- That a market saved by an earlier version opens as it was.
 - That a search delays neither news nor other requests, and that each line gets one reply, in order.
   Random haggles during searches are compared with a model, and test/searching.stet has real searches.
 - That one buyer can't shut the others out by opening connections.

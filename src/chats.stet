@@ -1,5 +1,6 @@
 // The private chats. Every event is saved once, under the buyer that it's about. The seller reads
 // all of them, and a buyer reads just their own.
+import crc
 import server/store
 import ./events { Event }
 import ./refusal { Refusal }
@@ -8,12 +9,23 @@ import ./terms { Bundle, Name, Offer, OfferId, Party, Side }
 const max_messages = 2_000  // From each side of a chat.
 
 data Entry { buyers_number: Int, event: Event }
-data EntryIndexes { chat: store.Index<(Name, Int)>, ending: store.Index<(Name, Int)> }
+
+data EntryIndexes {
+  chat: store.Index<(Name, Int)>,
+  ending: store.Index<(Name, Int)>,
+  offer: store.Index<(Name, Bool, u32)>,  // Its chat, whether it's the seller's, and its checksum.
+}
+
+// A bundle itself would make a key of several hundred bytes.
+fn checksum(items: Bundle) -> u32 { crc.crc32(0, items.join(" ")) }
 
 EntryIndexes is store.Indexes<Int, Entry> {
   fn add_keys(edit self, _sellers_number: Int, entry: Entry) {
     @chat.add_unique((entry.event.buyer(), entry.buyers_number))
     if entry.event.ended_offer() is some(id) { @ending.add_unique((id.buyer, id.number)) }
+    if entry.event is :offered(offer) {
+      @offer.add((offer.id.buyer, offer.by is :seller, checksum(offer.items)))
+    }
   }
 }
 
@@ -124,10 +136,77 @@ spec fn Chats.is_last(self, offer: Offer) -> Bool {
 
 spec fn Chats.has_none_after(self, number: Int, buyer: Name, side: Side, items: Bundle) -> Bool {
   every row: Int {
-    if @entries.row(row) is some(entry) and entry.event is :offered(offer) and offer.is_for(buyer, side, items) {
+    if @entries.row(row) is some(entry)
+        and entry.event is :offered(offer)
+        and offer.is_for(buyer, side, items) {
       entry.buyers_number <= number
     }
   }
+}
+
+// Returns the choice of this side's last offer for the bundle, unless they withdrew it. That offer
+// may have ended in any other way, since its maker may not have heard of that yet.
+pub fn Chats.last_choice(self, buyer: Name, side: Side, items: Bundle) -> Name? {
+  claim every offer: Offer {
+    if offer.is_for(buyer, side, items) and @still_chooses(offer) { result == offer.choice }
+  }
+
+  claim result is none
+    or any offer: Offer { offer.is_for(buyer, side, items) and @still_chooses(offer) }
+
+  last = try @last_offer(buyer, side, items)
+  if @ending_for(:buyer(buyer), last.id) == :ended(last.id, :withdrawn) {
+    none
+  } else {
+    last.choice
+  }
+}
+
+fn Chats.last_offer(self, buyer: Name, side: Side, items: Bundle) -> Offer? {
+  claim every offer: Offer {
+    (result == offer) == (@is_last(offer) and offer.is_for(buyer, side, items))
+  }
+
+  var last: Int? = none
+  rows = @entries.all_with_key(it => it.offer, (buyer, side is :seller, checksum(items))).keys()
+  prove every row: Int {
+    if @entries.row(row) is some(entry) and entry.is_offer_for(buyer, side, items) { rows.has(row) }
+  }
+
+  for done, row in rows {
+    invariant last is none or any at: Int {
+      @entries.row(at) is some(entry)
+        and entry.is_offer_for(buyer, side, items)
+        and entry.buyers_number == last
+    }
+
+    invariant every at in rows[..done] {
+      if @entries.row(at) is some(entry) and entry.is_offer_for(buyer, side, items) {
+        last is some(number) and entry.buyers_number <= number
+      }
+    }
+
+    (is_match, number) = @entries.read(
+      row,
+      entry => (entry.is_offer_for(buyer, side, items), entry.buyers_number),
+    ) else panic("it was just found")
+    if is_match { last = max(last else number, number) }
+  }
+
+  number = try last
+  prove @has_none_after(number, buyer, side, items)
+  event = @event_for(:buyer(buyer), number)
+  prove every offer: Offer {
+    if offer.is_for(buyer, side, items) {
+      @has_offer_at(number, offer) == (event == :offered(offer))
+    }
+  }
+
+  if event is some(:offered(offer)) { offer } else { none }
+}
+
+fn Entry.is_offer_for(self, buyer: Name, side: Side, items: Bundle) -> Bool {
+  @event is :offered(offer) and (offer.id.buyer, offer.by) == (buyer, side) and offer.items == items
 }
 
 // ## What a buyer may know
@@ -152,4 +231,30 @@ pub proof fn news_is_alike(one: Chats, other: Chats, buyer: Name, number: Int) {
   require one.looks_like(other, buyer)
   claim one.latest_number(:buyer(buyer)) == other.latest_number(:buyer(buyer))
   claim one.event_for(:buyer(buyer), number) == other.event_for(:buyer(buyer), number)
+}
+
+pub proof fn last_choices_agree(one: Chats, other: Chats, buyer: Name, items: Bundle) {
+  require one.looks_like(other, buyer)
+  claim one.last_choice(buyer, :buyer, items) == other.last_choice(buyer, :buyer, items)
+
+  prove every event: Event { event.buyer() != buyer or one.has(event) == other.has(event) }
+  prove every number: Int {
+    one.has_none_after(number, buyer, :buyer, items)
+      == other.has_none_after(number, buyer, :buyer, items)
+  }
+
+  prove every number: Int {
+    every offer: Offer {
+      offer.id.buyer != buyer
+        or one.has_offer_at(number, offer) == other.has_offer_at(number, offer)
+    }
+  }
+
+  prove every offer: Offer {
+    if offer.is_for(buyer, :buyer, items) { one.is_last(offer) == other.is_last(offer) }
+  }
+
+  prove every offer: Offer {
+    if offer.is_for(buyer, :buyer, items) { one.still_chooses(offer) == other.still_chooses(offer) }
+  }
 }

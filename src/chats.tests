@@ -9,3 +9,15 @@ test "adding news extends the chats, and rewriting it doesn't" {
   _ = after.entries.update(1, entry => { entry.event = :said("ann", :seller, "Yours for twenty") })
   expect not after.extends(before)
 }
+
+test "a bundle doesn't take the choice of another that has the same checksum" {
+  expect checksum(["plumless"]) == checksum(["buckeroo"])
+  var chats = Chats.new()
+  for at, (item, choice) in [("plumless", "gift"), ("buckeroo", "spare")] {
+    id = OfferId { buyer: "ann", number: at + 1 }
+    chats.post(:offered(Offer { id, by: :buyer, price: 5, items: [item], choice }))
+  }
+
+  expect chats.last_choice("ann", :buyer, ["plumless"]) == "gift"
+  expect chats.last_choice("ann", :buyer, ["buckeroo"]) == "spare"
+}

@@ -51,10 +51,12 @@ spec fn choice_met(market: Market, id: OfferId, new: Offer) -> Name? {
 }
 
 // Whether the command asks for an offer on these terms.
-spec fn makes(command: Command, market: Market, offer: Offer) -> Bool {
+spec fn makes(command: Command, chats: Chats, market: Market, offer: Offer) -> Bool {
   match command {
-    :offer(buyer, price, items, mark) =>
-      has_terms(offer, buyer, price, items) and has_choice(offer, mark, market)
+    :offer(buyer, price, items, mark) => {
+      has_terms(offer, buyer, price, items)
+        and has_choice(offer, mark else chats.last_choice(buyer, offer.by, items), market)
+    }
     :counter(id, price, items, mark) => {
       market.offer(id) is some(answered)
         and has_terms(offer, id.buyer, price, items else answered.items)

@@ -33,7 +33,7 @@ pub fn run(edit state: State, party: Party, command: Command) -> Text {
   claim if is_done {
     every id: OfferId {
       if state.market.offer(id) is some(offer) and before.offer(id) != offer {
-        is_maker(party, offer) and makes(command, before, offer)
+        is_maker(party, offer) and makes(command, old state.chats, before, offer)
       }
     }
   }
@@ -161,8 +161,10 @@ pub fn run(edit state: State, party: Party, command: Command) -> Text {
       state.chats.post(:said(buyer, party.side(), text))
       "OK"
     }
-    :offer(buyer, price, items, mark) =>
-      "OK {make_offer(edit state, party, buyer, price, items, mark)}"
+    :offer(buyer, price, items, mark) => {
+      choice = mark else state.chats.last_choice(buyer, party.side(), items)
+      "OK {make_offer(edit state, party, buyer, price, items, choice)}"
+    }
     :counter(id, price, items, mark) => "OK {counter(edit state, party, id, price, items, mark)}"
     :withdraw(id) => {
       check_not_late(state, party, id)

@@ -518,6 +518,19 @@ test "an offer that crosses with the deal in its choice is ended or refused, and
   })
 }
 
+test "a raise that crosses with the deal in its choice is ended or refused, and never stands" {
+  with_server(() => {
+    _ = set_up_gift()
+    _ = send("ann", "OFFER 10 jug @gift")
+    replies = race([("seller", "ACCEPT ann/2"), ("ann", "OFFER 13 teapot")])
+    expect replies[0] == "OK"
+    expect (replies[1], ask_afresh("ACCEPT ann/3")) is (
+      "OK ann/3",
+      "ERR late ENDED ann/3 chose ann/2",
+    ) | ("ERR late DEAL ann/2 10.00 jug @gift", "ERR unknown offer ann/3")
+  })
+}
+
 test "a raise that arrives after the deal in its choice is refused, even across a crash" {
   with_server(() => {
     (anns_key, bobs_key) = set_up_gift()
@@ -592,6 +605,29 @@ test "a market that was saved before there were choices opens as it was, and can
     power_loss()
     start([])
     expect ask_afresh("OFFERS") == "OK 1\nOFFER ann/5 ann 6.00 jug @gift"
+  })
+}
+
+// The relay left this file when it was killed, in the last version that let a late raise stand in
+// no choice, as ann/4 does.
+const store_before_raises: [u8] = embed "../test/data/before-raises.store"
+
+test "a market that was saved with a late raise opens as it was, and its ended offers count" {
+  settings: List<Text> = ["--listen", "127.0.0.1:8090", "SELLER_KEY={seller_key}", "DATA=data"]
+  scenarios.run(main, autostart: false, settings: settings, () => {
+    write_file("data/state.1", store_before_raises)
+    start([])
+    expect send("ann", "HELLO 965b8301f738667ae40ae4ef6087e4b2 3").lines() == [
+      "OK ann",
+      "#4 DEAL ann/2 10.00 jug @gift",
+      "#5 ENDED ann/1 chose ann/2",
+      "#6 ENDED ann/3 chose ann/2",
+      "#7 OFFER ann/4 ann 13.00 teapot",
+      "REMAINS clock cups teapot",
+    ]
+    expect ask_afresh("OFFERS") == "OK 1\nOFFER ann/4 ann 13.00 teapot"
+    expect send("ann", "OFFER 9 clock") == "ERR late DEAL ann/2 10.00 jug @gift"
+    expect send("ann", "OFFER 14 teapot").starts_with("OK ann/5\n#8 OFFER ann/5 ann 14.00 teapot\n")
   })
 }
 

@@ -2,6 +2,7 @@
 //
 // Each proof takes any two States that look alike to the buyer, makes the same request of both, and
 // compares the whole replies, or the refusals. chats.news_is_alike does the same for their news.
+import ./chats
 import ./commands
 import ./market
 import ./protocol { Command, Query }
@@ -47,30 +48,55 @@ pub fn commands_keep_secrets(
 ) -> ProofOnly<Bool> fails nothing {
   claim result
 
-  if command is :accept(_) { return proof_only(true) }  // That's the next proof.
+  // The prover needs a long search if it takes these along with the others, so their proofs follow.
+  if command is :offer(_, _, _, _) | :counter(_, _, _, _) | :accept(_) { return proof_only(true) }
   spec is_alike = looks_like(one, other, buyer)
-  proof if is_alike and command is :offer(_, _, items, mark) {
-    market.objections_agree(one.market, other.market, :buyer(buyer), buyer, items, mark)
+  replies_agree = send(edit one, buyer, command) == send(edit other, buyer, command)
+  proof_only(if is_alike { replies_agree })
+}
+
+pub fn offers_keep_secrets(
+  edit one: State,
+  edit other: State,
+  buyer: Name,
+  command: Command,
+) -> ProofOnly<Bool> fails nothing {
+  claim result
+
+  :offer(_, _, items, mark) = command else return proof_only(true)
+  spec is_alike = looks_like(one, other, buyer)
+  choice = mark else one.chats.last_choice(buyer, :buyer, items)
+  proof if is_alike {
+    chats.last_choices_agree(one.chats, other.chats, buyer, items)
+    market.objections_agree(one.market, other.market, :buyer(buyer), buyer, items, choice)
   }
 
-  proof if is_alike
-      and command is :counter(id, _, items, mark)
-      and one.market.offer(id) is some(answered) {
+  replies_agree = send(edit one, buyer, command) == send(edit other, buyer, command)
+  proof_only(if is_alike { replies_agree })
+}
+
+pub fn counteroffers_keep_secrets(
+  edit one: State,
+  edit other: State,
+  buyer: Name,
+  command: Command,
+) -> ProofOnly<Bool> fails nothing {
+  claim result
+
+  :counter(id, _, items, mark) = command else return proof_only(true)
+  spec is_alike = looks_like(one, other, buyer)
+  proof if is_alike and one.market.offer(id) is some(answered) {
     market.objections_agree(
       one.market,
       other.market,
       :buyer(buyer),
       buyer,
       items else answered.items,
-      mark,
+      mark else answered.choice,
     )
   }
 
   replies_agree = send(edit one, buyer, command) == send(edit other, buyer, command)
-
-  // The prover needs a long search if it takes these along with the other commands.
-  prove if is_alike and command is :offer(_, _, _, _) { replies_agree }
-  prove if is_alike and command is :counter(_, _, _, _) { replies_agree }
   proof_only(if is_alike { replies_agree })
 }
 
