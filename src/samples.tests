@@ -64,3 +64,52 @@ pub fn most_by_brute_force(offers: [Offer]) -> Int {
     )
   max(most_by_brute_force(offers[1..]), first.price.units + most_by_brute_force(compatible))
 }
+
+// ## Markets that BEST once got wrong
+// Their draws are those of the reports, so that they come out the same.
+
+type Draws { x: Int }
+
+fn Draws.below(edit self, n: Int) -> Int {
+  @x = @x * 48_271 % 2_147_483_647
+  @x % n
+}
+
+fn Draws.close_price(edit self) -> Int { 1_000 + @below(100) }
+
+// One offer is for an item from each set of five, and the others are for neighbors within a set.
+pub fn linked_sets(start: Int, set_count: Size) -> List<Offer> {
+  var draws = Draws { x: start }
+  var offers: List<Offer> = [offer(1, 1_000, List.filled_by(set_count, set => set * 5))]
+  for set in 0..set_count {
+    for at in 0..5 {
+      offers.push(offer(offers.size + 1, draws.close_price(), [
+        set * 5 + at,
+        set * 5 + (at + 1) % 5,
+      ]))
+    }
+  }
+
+  offers
+}
+
+// Each of 23 cups has four offers, each with one of 21 jugs.
+pub fn cups_and_jugs(start: Int) -> List<Offer> {
+  var draws = Draws { x: start }, offers = List<Offer>()
+  for cup in 0..23 {
+    var jugs = Set<Int>()
+    while jugs.size < 4 {
+      jug = draws.below(21)
+      if jugs.add(jug) {
+        offers.push(offer(offers.size + 1, draws.close_price(), [cup, 23 + jug]))
+      }
+    }
+  }
+
+  offers
+}
+
+// Offers of 1.00, each for an item that no other offer has.
+pub fn books(count: Size) -> List<Offer> {
+  List.filled_by(count, at => offer(10_000 + at, 100, [10_000 + at]))
+}

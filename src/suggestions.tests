@@ -1,5 +1,8 @@
 import random
-import ./samples { close_offers, in_choices, most_by_brute_force, offer, random_offers }
+import ./samples {
+  books, close_offers, cups_and_jugs, in_choices, linked_sets, most_by_brute_force, offer,
+  random_offers,
+}
 import ./terms { Bundle, Name }
 
 test "the check rejects offers that share an item" {
@@ -140,4 +143,14 @@ test "it's found too if an item that five offers share stands in for each choice
   }))
 
   expect suggestion.total == suggestion.ceiling
+}
+
+test "one lot that links 17 sets of items doesn't hide the best of 86 offers" {
+  set_time_limit(120s)
+  expect suggest(linked_sets(1, 17)).words().starts_with("best 370.04 ")
+}
+
+test "books that nobody else wants just add their price to the best" {
+  (count, total) = each((7, "230.58"), (8, "231.58"), (900, "1123.58"))
+  expect suggest(cups_and_jugs(42) + books(count)).words().starts_with("best {total} ")
 }
