@@ -154,3 +154,29 @@ test "books that nobody else wants just add their price to the best" {
   (count, total) = each((7, "230.58"), (8, "231.58"), (900, "1123.58"))
   expect suggest(cups_and_jugs(42) + books(count)).words().starts_with("best {total} ")
 }
+
+// No budget is enough for every shape of market, so being right mustn't depend on one.
+test "whenever under a hundred offers compete, the best is found, whatever the budget" (seed: u64) {
+  var rng = random.new(seed)
+  start = 1 + rng.below(1_000_000)
+  competing = match rng.below(5) {
+    0 => linked_sets(start, 2 + rng.below(18))
+    1 => cups_and_jugs(start).first_items(60).map(bid => copy bid)
+    2 => in_choices(close_offers(seed, 50, 100, 3, 1 + rng.below(100)), 1 + rng.below(5))
+    3 => close_offers(seed, 99, 200, 1, 100)
+    else => random_offers(seed, 99, 100, 20)
+  }
+
+  var offers = competing + books(rng.below(200))
+  rng.shuffle(edit offers)
+  suggestion = suggest(offers, steps: 1)
+  expect suggestion.total == suggestion.ceiling
+}
+
+test "however many compete, offers that share nothing just add their price" (seed: u64) {
+  var rng = random.new(seed)
+  offers = in_choices(close_offers(seed, 120, 80, 3, 100), 1 + rng.below(2))
+  alone = suggest(offers, steps: 5_000)
+  with_books = suggest(offers + books(200), steps: 5_000)
+  expect (with_books.total, with_books.ceiling) == (alone.total + 200, alone.ceiling + 200)
+}
