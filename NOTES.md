@@ -26,6 +26,8 @@
 13. Taking an item off ends every offer that has it, and no other. Stocking it again revives none.
 14. An `OFFER` without a mark that raises its sender's offer in a choice stays in that choice or is
     refused, whatever the other side did first.
+15. `BEST` finds the best whenever fewer than a hundred of the buyers' offers share an item or a choice
+    with another, however many share nothing.
 
 ## Other rules
 - Only a line's first word makes it an offer or an answer. Chat binds nobody.

@@ -121,10 +121,10 @@ a mark takes the choice of the first of these that has one: the offer that it co
 replaces, the one that it crosses. **Only repeating the mark is always safe.** To buy again, use a new
 mark.
 
-With more than about a hundred offers that share items or choices, `BEST` may give up its search. It
-then replies `OK good total at-most ceiling offer...`, and no combination pays more than that
-ceiling. The limit is on its work and not on the clock: searches that used it up have taken as long
-as 15 seconds.
+`BEST` always finds the best if fewer than a hundred of the buyers' offers share an item or a choice
+with another, however many share nothing. With more, it may give up its search. It then replies
+`OK good total at-most ceiling offer...`, and no combination pays more than that ceiling. No limit is
+on the clock, and a hard search may take as long as 15 seconds.
 
 The connection that asked carries on during a search. Its news keeps coming, and its later lines take
 effect as they arrive. Replies keep the order of their lines, so theirs wait behind that of `BEST`.
@@ -224,8 +224,9 @@ nothing but what's sold, and nothing checks how long a reply takes.
 - That `BEST` searches all of the buyers' standing offers, that what it calls the best is, and that its
   ceiling is honest. It's compared with trying every combination, at budgets that make it give up too,
   and with a simpler method on a long shelf of items.
-- That it doesn't give up when the buyers have fewer than a hundred offers in all, which is tried on
-  many shapes of market, with and without choices.
+- That it finds the best when fewer than a hundred offers compete. That search has no budget to run
+  out of, so what's only tried, on many shapes of market, is that it ends in seconds.
+- That offers which share nothing only add their price, however many others compete.
 - Parsing and wording, including prices and marks. That valid commands other than `ACCEPT` and
   `UNSTOCK` are carried out. That the news has the right reason for an ending that isn't by a deal or
   by `UNSTOCK`. Random haggles are compared with a separate model.
@@ -249,6 +250,6 @@ nothing but what's sold, and nothing checks how long a reply takes.
 - **commands** and **queries** carry out requests on the **state**.
 - **market** has the rules for items, offers and deals, and **chats** stores the **events**.
 - **suggestions** answers `BEST`. It splits the offers into **tangles**, which **packing** searches,
-  with help from **branching**, and as a last resort from **relaxing** and its **simplex**.
-  **searcher** runs that on a helper thread.
+  with help from **branching**, and then from **relaxing** and its **simplex**. In a small market,
+  **dividing** finishes what they leave unsure. **searcher** runs that on a helper thread.
 - **privacy**, **market_views** and **command_terms** are only for the proofs.

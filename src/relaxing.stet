@@ -1,8 +1,9 @@
 // Finds the bids in a tangle that pay the most, by branching as `branching` does, but with the much
 // closer bounds that come of letting any share of a bid be accepted (the linear relaxation).
 //
-// Each branch takes far longer, so it's the last resort. Choices call for it: when many offers at
-// much the same price are in choices, the other searches can't rule out the countless near misses.
+// Each branch takes far longer, so it comes after the sweeps. Choices call for it: when many offers
+// at much the same price are in choices, the other searches can't rule out the countless near
+// misses.
 import bitset { BitSet }
 import ./branching { max_bids, rivals_of }
 import ./packing { Packing }

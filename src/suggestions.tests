@@ -44,12 +44,24 @@ fn expect_honest(suggestion: Suggestion, most: Int) -> Bool {
   }
 }
 
+// A search only keeps to its budget if a hundred offers compete. So this adds that many offers of a
+// cent for one more item, and takes the one that's suggested out again.
+fn suggest_in_crowd(offers: [Offer], steps: Size) -> Suggestion {
+  crowd = List.filled_by(100, at => offer(20_000 + at, 1, [20_000]))
+  suggestion = suggest(offers + crowd, steps)
+  Suggestion {
+    offers: suggestion.offers.filter(chosen => not crowd.has(chosen)),
+    total: suggestion.total - 0.01,
+    ceiling: suggestion.ceiling - 0.01,
+  }
+}
+
 test "a search that gives up short of the most money doesn't say that it has the best" {
   var shortfalls = 0
   for seed in 1..=20 {
     offers = random_offers(u64(seed), 14, 9, 4)
     most = most_by_brute_force(offers)
-    suggestion = suggest(offers, steps: 1)
+    suggestion = suggest_in_crowd(offers, steps: 1)
     _ = expect_honest(suggestion, most)
     if suggestion.total.units < most { shortfalls += 1 }
   }
@@ -62,7 +74,8 @@ test "whatever its budget, the seller is told the truth" (seed: u64) {
   for (item_count, max_bundle) in [(9, 4), (30, 3), (300, 20)] {
     offers = random_offers(seed, 12, item_count, max_bundle)
     most = most_by_brute_force(offers)
-    for steps in [1, 100, 1_000] { _ = expect_honest(suggest(offers, steps), most) }
+    for steps in [1, 500, 5_000] { _ = expect_honest(suggest_in_crowd(offers, steps), most) }
+    expect expect_honest(suggest(offers, steps: 1), most)
     expect expect_honest(suggest(offers), most)
   }
 }
@@ -75,7 +88,8 @@ test "with choices too, the seller is told the truth" (seed: u64) {
     offers.truncate(14)
     for edit unmarked in offers[..rng.below(5)] { unmarked.choice = none }
     most = most_by_brute_force(offers)
-    for steps in [1, 100, 1_000] { _ = expect_honest(suggest(offers, steps), most) }
+    for steps in [1, 500, 5_000] { _ = expect_honest(suggest_in_crowd(offers, steps), most) }
+    expect expect_honest(suggest(offers, steps: 1), most)
     expect expect_honest(suggest(offers), most)
   }
 }
@@ -121,7 +135,7 @@ test "with under a hundred offers in choices, the best is found for certain" {
   expect suggestion.total == suggestion.ceiling
 }
 
-// Without `relaxing`, the search gives up on each of these.
+// The sweeps and `branching` give up on each of these.
 test "the best is found for certain even if those offers are at much the same price" {
   set_time_limit(120s)
   offers = each(
