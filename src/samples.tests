@@ -113,3 +113,16 @@ pub fn cups_and_jugs(start: Int) -> List<Offer> {
 pub fn books(count: Size) -> List<Offer> {
   List.filled_by(count, at => offer(10_000 + at, 100, [10_000 + at]))
 }
+
+// A thousand offers in choices of five, each for 3 of 300 items at 60% to 100% of their worth.
+pub fn bargains(start: Int) -> List<Offer> {
+  var draws = Draws { x: start }, offers = List<Offer>()
+  for number in 1..=1_000 {
+    var items = Set<Int>()
+    while items.size < 3 { items.add(draws.below(300)) }
+    worth = items.keys().sum(item => [2, 5, 8, 15, 40, 120][item % 6])
+    offers.push(offer(number, worth * (60 + draws.below(41)), items.keys()))
+  }
+
+  in_choices(offers, 5)
+}

@@ -1,6 +1,6 @@
 import random
 import ./samples {
-  books, close_offers, cups_and_jugs, in_choices, linked_sets, most_by_brute_force, offer,
+  bargains, books, close_offers, cups_and_jugs, in_choices, linked_sets, most_by_brute_force, offer,
   random_offers,
 }
 import ./terms { Bundle, Name }
@@ -193,4 +193,24 @@ test "however many compete, offers that share nothing just add their price" (see
   alone = suggest(offers, steps: 5_000)
   with_books = suggest(offers + books(200), steps: 5_000)
   expect (with_books.total, with_books.ceiling) == (alone.total + 200, alone.ceiling + 200)
+}
+
+// ## Doing as well as the seller could by hand
+
+// The most that she gains by adding one offer, and dropping the suggested ones that it overlaps.
+fn best_swap(offers: [Offer], suggestion: Suggestion) -> Money {
+  gains = offers.map(added => {
+    added.price - suggestion.offers.filter(chosen => chosen.overlaps(added)).sum(lost => lost.price)
+  })
+
+  gains.max() else 0
+}
+
+test "a suggestion for a thousand offers pays as much as going down them by price" {
+  set_time_limit(120s)
+  offers = bargains(6)
+  expect offers[0].price == 14.63 and offers[999].price == 9.30
+  suggestion = suggest(offers)
+  expect suggestion.total >= 8_005.50
+  expect best_swap(offers, suggestion) == 0
 }
