@@ -3,7 +3,7 @@ import ./samples {
   bargains, books, close_offers, cups_and_jugs, in_choices, linked_sets, most_by_brute_force, offer,
   random_offers,
 }
-import ./terms { Bundle, Name }
+import ./terms { Bundle, Name, Price }
 
 test "the check rejects offers that share an item" {
   expect are_apart([offer(1, 5, [1, 2]), offer(2, 5, [3])])
@@ -213,4 +213,39 @@ test "a suggestion for a thousand offers pays as much as going down them by pric
   suggestion = suggest(offers)
   expect suggestion.total >= 8_005.50
   expect best_swap(offers, suggestion) == 0
+}
+
+// What she gets by going down these offers, and taking each that fits.
+fn total_by_hand(in_order: [Offer]) -> Money {
+  var taken = List<Offer>()
+  for next in in_order {
+    if not taken.any(chosen => chosen.overlaps(next)) { taken.push(next) }
+  }
+
+  taken.sum(chosen => chosen.price)
+}
+
+// Each of these has over a hundred offers that compete. The last two are full of ties.
+fn large_market(edit rng: random.Rng) -> List<Offer> {
+  seed = u64(rng.below(1_000_000))
+  var offers = match rng.below(4) {
+    0 => random_offers(seed, 130, 60 + rng.below(300), 2 + rng.below(12))
+    1 => bargains(1 + Int(seed))[..150].map(bid => copy bid)
+    2 => close_offers(seed, 130, 60, 2 + rng.below(2), 1 + rng.below(3))
+    else => random_offers(seed, 130, 80, 4)
+      .map(bid => Offer { ..bid, price: Price(Money.units(100 * bid.items.size)) })
+  }
+
+  in_choices(offers, 1 + rng.below(5))
+}
+
+test "whatever its budget, no suggestion is beaten by picking by hand or by one swap" (seed: u64) {
+  var rng = random.new(seed)
+  offers = large_market(edit rng)
+  suggestion = suggest(offers, steps: each(1, 3_000))
+  expect suggestion.total >= total_by_hand(offers.sorted_by(bid => -bid.price.units))
+  expect suggestion.total
+    >= total_by_hand(offers.sorted_by(bid => -F64(bid.price.units) / F64(bid.items.size)))
+  expect best_swap(offers, suggestion) == 0
+  expect suggestion.total <= suggestion.ceiling
 }
