@@ -28,6 +28,8 @@
     refused, whatever the other side did first.
 15. `BEST` finds the best whenever fewer than a hundred of the buyers' offers share an item or a choice
     with another, however many share nothing.
+16. No suggestion pays less than going down the offers by price, or by price per item, and taking each
+    that fits. Nor does one gain by adding an offer and dropping those that it overlaps.
 
 ## Other rules
 - Only a line's first word makes it an offer or an answer. Chat binds nobody.
@@ -74,6 +76,7 @@
 - A side that has used up its messages can still accept, decline and withdraw.
 - Text with a control character, or a mark that changes its direction, is refused.
 - Listings are in order of item name, or of buyer and then offer number.
+- A price per item doesn't count a choice as an item.
 - If several combinations pay the same, `BEST` may give any of them.
 - A connection is closed if it takes a minute to sign in or to finish a line, or sends one over 64 KB.
 - One connection's searches run one at a time.

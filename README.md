@@ -126,6 +126,10 @@ with another, however many share nothing. With more, it may give up its search. 
 `OK good total at-most ceiling offer...`, and no combination pays more than that ceiling. No limit is
 on the clock, and a hard search may take as long as 15 seconds.
 
+A `good` total is at least what the seller would get by going down the buyers' offers from the highest
+price, or the highest price per item, with ties in the order of `OFFERS`, and taking each that fits.
+Nor can she gain by adding one of them and dropping those that share an item or a choice with it.
+
 The connection that asked carries on during a search. Its news keeps coming, and its later lines take
 effect as they arrive. Replies keep the order of their lines, so theirs wait behind that of `BEST`.
 Each reply tells of the market as it was when its line was taken up, so news that came ahead of it may
@@ -227,6 +231,7 @@ nothing but what's sold, and nothing checks how long a reply takes.
 - That it finds the best when fewer than a hundred offers compete. That search has no budget to run
   out of, so what's only tried, on many shapes of market, is that it ends in seconds.
 - That offers which share nothing only add their price, however many others compete.
+- That no suggestion loses to picking by hand or to one swap, on random markets where it gives up.
 - Parsing and wording, including prices and marks. That valid commands other than `ACCEPT` and
   `UNSTOCK` are carried out. That the news has the right reason for an ending that isn't by a deal or
   by `UNSTOCK`. Random haggles are compared with a separate model.
@@ -250,6 +255,7 @@ nothing but what's sold, and nothing checks how long a reply takes.
 - **commands** and **queries** carry out requests on the **state**.
 - **market** has the rules for items, offers and deals, and **chats** stores the **events**.
 - **suggestions** answers `BEST`. It splits the offers into **tangles**, which **packing** searches,
-  with help from **branching**, and then from **relaxing** and its **simplex**. In a small market,
-  **dividing** finishes what they leave unsure. **searcher** runs that on a helper thread.
+  with help from **branching**, and then from **relaxing** and its **simplex**. If they give up,
+  **picking** does what the seller could by hand, and in a small market **dividing** finishes the
+  search. **searcher** runs all that on a helper thread.
 - **privacy**, **market_views** and **command_terms** are only for the proofs.

@@ -15,6 +15,7 @@ pub data Bid {
   position: Size,  // Where the offer is in the list that was split.
   cents: Int,
   items: List<Size>,  // The tangle's numbers for its items, in order.
+  bundle_size: Size,  // How many of those are real items, and not its choice.
 }
 
 // Bids that are linked by the items that they share. Items are numbered breadth first, so those in
@@ -50,8 +51,9 @@ fn gather(
     for position in bidders.get(items[next]) else panic("each item came from an offer") {
       if replace(edit is_placed[position], true) { continue }
 
-      var bid = Bid { position, cents: offers[position].price.units, items: [] }
-      for item in stakes_of(offers[position]) {
+      offer = offers[position]
+      var bid = Bid { position, cents: offer.price.units, items: [], bundle_size: offer.items.size }
+      for item in stakes_of(offer) {
         // A choice of one bid rules nothing out, and would only use up the search's budget.
         if item is :choice(_) and bidders.get(item)?.size == 1 { continue }
 
