@@ -1,10 +1,7 @@
 # Notes
 
 ## Open questions about the spec
-- **What should `UNSTOCK` do to the offers that stand for its item?** The ticket doesn't say. She may
-  take an item off at any point, and they could no longer be honored, so we end them as
-  `ENDED offer unstocked item`, and tell those buyers what remains. So mending a description ends the
-  item's offers too, and nobody is bound to a price that they named for the old one.
+None.
 
 ## Rules that must always hold
 1. No item ends up in two deals, and nor does any choice, however requests cross, and across a crash.
@@ -61,10 +58,13 @@
 - In `OFFER` and `COUNTER`, any word that begins with `@` is a mark. One that's bad or isn't last gets
   `ERR bad name`, whatever else is wrong with the line. A line that isn't UTF-8 has no words, and gets
   `ERR bad text`.
+- A counteroffer may name another choice, as it may name other items.
 - A counteroffer to an offer that has ended is refused, and doesn't become a new offer.
 - An offer in another buyer's chat is refused in the same way whether or not it exists.
 - Nobody is told who bought an item, or for how much, apart from the two sides of the deal.
 - A price has only digits and at most one dot, so `.5`, `12.` and `007` are prices, and `1,50` isn't.
+- An offer is for its items as they're described when it arrives, even if its maker only saw an
+  earlier description.
 - Each item is one of a kind. Taking it off frees its name, and its place among the 1,000.
 - A sold item keeps its name and its place for good, so `UNSTOCK` of it gets `ERR unavailable`.
 - Buyers aren't told of new stock until they ask, or are sent what remains. The same goes for an item

@@ -16,6 +16,9 @@ Connect with any line client, such as `nc 127.0.0.1 9000`. Everything is saved i
 this machine put it behind a TLS proxy or an SSH tunnel. Nothing slows down guesses that come that way,
 so the seller's key has to be random.
 
+Copy or move the data folder only once the relay has been stopped cleanly, with Ctrl-C or SIGTERM.
+Otherwise the copy may lack deals that were confirmed, and nothing will say so.
+
 Here's a sale. Each person has a connection of their own, `>` is what they type, and `<` is what they
 get. Your keys will differ.
 
@@ -103,9 +106,9 @@ the start, so a client that reconnects misses nothing. Each later line gets one 
 | Only the seller may send | To |
 |-|-|
 | `STOCK item [description]` | Put an item up for sale. |
-| `UNSTOCK item` | Take an unsold item off the stall, and end every offer that has it. Its name is then free, so stock it again to mend its description or put it back. Those offers stay ended. |
+| `UNSTOCK item` | Take an unsold item off the stall, and end every offer that has it. Its name is then free, so stock it again to mend its description or put it back. Those offers stay ended. But a later offer is for the new description, even if its maker only saw the old one, so use a new name when the change matters. |
 | `INVITE buyer` | Get a key to give to a new buyer. |
-| `REKEY buyer` | Replace a buyer's key. The old one stops working at once. |
+| `REKEY buyer` | Replace a buyer's key. The old one stops working at once. Their offers go on standing and their messages stay used, so if the key was stolen, `DECLINE` the thief's offers. |
 | `BEST` | Get `OK best total offer...`, the buyers' offers that together pay the most, with no item or choice twice. Pass the ids to `ACCEPT`. |
 
 An offer's id is its chat and a number, as in `ann/2`, which Ann may shorten to `2`.
