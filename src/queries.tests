@@ -1,3 +1,4 @@
+import ./samples { bargains, books, cups_and_jugs, linked_sets }
 import ./stall { gift_stall, news, open_stall, send }
 
 test "the best combination follows the standing offers, and isn't just the highest one" {
@@ -52,4 +53,20 @@ test "a choice has nothing to do with an item of the same name" {
   expect send(edit state, "ann", "OFFER 6 jug") == "OK ann/2"
   expect send(edit state, "seller", "BEST") == "OK best 11.00 ann/1 ann/2"
   expect send(edit state, "seller", "ACCEPT ann/1 ann/2") == "OK"
+}
+
+test "the suggestions for the markets that BEST once got wrong can be accepted" {
+  set_time_limit(120s)
+  var state = State.new()
+  for at, bid in each(linked_sets(1, 17), bargains(6), cups_and_jugs(42) + books(900)) {
+    if at % 20 == 0 { _ = send(edit state, "seller", "INVITE b{at / 20}") }
+    for item in bid.items { _ = send(edit state, "seller", "STOCK {item}") }
+    mark: Text = if bid.choice is some(choice) { " @{choice}" } else { "" }
+    line = "OFFER {bid.price} {bid.items.join(" ")}{mark}"
+    expect send(edit state, "b{at / 20}", line).starts_with("OK ")
+  }
+
+  ids = send(edit state, "seller", "BEST").words().filter(word => word.has('/')).join(" ")
+  expect send(edit state, "seller", "ACCEPT {ids}") == "OK"
+  expect send(edit state, "seller", "BEST") == "OK best 0.00"
 }

@@ -1,6 +1,6 @@
 // Runs the built server at its largest sizes, on real sockets, and kills it after the deals close.
-// Then times its longest kind of search, takes off an item that's in every offer, and has one buyer
-// try to take every connection.
+// Then times its longest kinds of search, takes off an item that's in every offer, and has one
+// buyer try to take every connection.
 import exec
 import net
 import random
@@ -138,6 +138,39 @@ fn run_longest_search(port: net.Port, has_marks: Bool) {
   _ = exec.stop(server, :kill, 10s)
 }
 
+// These 99 offers are in a ring, and each shares an item with eight others. Few of those compete
+// with each other, so no search has close bounds. The other 604 offers share nothing.
+fn run_hardest_small_market(port: net.Port) {
+  server = start_server(port, "ring")
+  sellers_socket = net.connect("127.0.0.1", port)
+  var seller = sign_in(sellers_socket, seller_key)
+  for item in 0..1_000 { _ = ask_ok(edit seller, "STOCK {item}") }
+
+  var rng = random.new(1)
+  ring = List.filled_by(99, at => {
+    var terms = "10.{rng.below(100).zero_pad(2)}"
+    for link, gap in [1, 10, 26, 43] {
+      terms.add(" {link * 99 + at} {link * 99 + (at + gap) % 99}")
+    }
+
+    terms
+  })
+
+  offers = ring + List.filled_by(604, at => "1 {396 + at}")
+  for first in 0..offers.size by 20 {
+    socket = net.connect("127.0.0.1", port)
+    var buyer = sign_in(socket, ask_ok(edit seller, "INVITE buyer-{first}"))
+    for terms in offers[first..].first_items(20) { _ = ask_ok(edit buyer, "OFFER {terms}") }
+  }
+
+  started = Clock.monotonic()
+  reply = ask(edit seller, "BEST")
+  search_time = Clock.monotonic() - started
+  check(reply.starts_with("OK best "), "a search that mustn't give up: {reply.first_bytes(40)}")
+  check(search_time < 30s, "the time of a search: {search_time}")
+  _ = exec.stop(server, :kill, 10s)
+}
+
 // With so few descriptors, the server has room for well under 200 connections.
 fn run_greedy_buyer(port: net.Port) {
   server =
@@ -167,6 +200,7 @@ fn main() {
     run_longest_search(port, has_marks)
   }
 
+  run_hardest_small_market(port)
   run_largest_unstock(port)
   run_greedy_buyer(port)
 }
