@@ -249,12 +249,4 @@ pub proof fn last_choices_agree(one: Chats, other: Chats, buyer: Name, items: Bu
         or one.has_offer_at(number, offer) == other.has_offer_at(number, offer)
     }
   }
-
-  prove every offer: Offer {
-    if offer.is_for(buyer, :buyer, items) { one.is_last(offer) == other.is_last(offer) }
-  }
-
-  prove every offer: Offer {
-    if offer.is_for(buyer, :buyer, items) { one.still_chooses(offer) == other.still_chooses(offer) }
-  }
 }
