@@ -126,8 +126,8 @@ mark.
 
 `BEST` always finds the best if fewer than a hundred of the buyers' offers share an item or a choice
 with another, however many share nothing. With more, it may give up its search. It then replies
-`OK good total at-most ceiling offer...`, and no combination pays more than that ceiling. No limit is
-on the clock, and a hard search may take as long as 15 seconds.
+`OK good total at-most ceiling offer...`, and no combination pays more than that ceiling. The limit is
+on its work and not on the clock, and a hard search may take as long as 15 seconds.
 
 A `good` total is at least what the seller would get by going down the buyers' offers from the highest
 price, or the highest price per item, with ties in the order of `OFFERS`, and taking each that fits.
@@ -184,9 +184,9 @@ they begin once a line has been parsed, and end before a reply or a piece of new
 - A new offer is in its sender's name, and on the terms that they sent. A counteroffer that names no
   items has those of the offer that it answers. An offer without a mark takes its choice in the order
   given above, or has none.
-- An `OFFER` without a mark is refused or is in the choice of its sender's last offer for that bundle,
-  if the news has one with a choice, and doesn't say that it was withdrawn. That nothing the other side
-  does changes which offer that is, or shows it as withdrawn, is only tested.
+- If the news shows that someone's last offer for a bundle had a choice, and not that it was withdrawn,
+  their `OFFER` of it without a mark is in that choice or is refused. That the other side can't change
+  what the news shows of that is only tested.
 - An item only goes off sale by a deal, or by an `UNSTOCK` that names it. `UNSTOCK` works exactly when
   the seller sends it and the item is for sale. The item then stays off until she stocks it again.
 - No item's description changes under a standing offer. But an offer that arrives after the item was
@@ -232,7 +232,7 @@ nothing but what's sold, and nothing checks how long a reply takes.
   ceiling is honest. It's compared with trying every combination, at budgets that make it give up too,
   and with a simpler method on a long shelf of items.
 - That it finds the best when fewer than a hundred offers compete. That search has no budget to run
-  out of, so what's only tried, on many shapes of market, is that it ends in seconds.
+  out of, so nothing bounds its time. On each shape of market that was tried, it ended in seconds.
 - That offers which share nothing only add their price, however many others compete.
 - That no suggestion loses to picking by hand or to one swap, on random markets where it gives up.
 - Parsing and wording, including prices and marks. That valid commands other than `ACCEPT` and
