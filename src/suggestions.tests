@@ -149,6 +149,12 @@ test "the best is found for certain even if those offers are at much the same pr
   expect suggestion.total == suggestion.ceiling
 }
 
+// With a hundred offers `dividing` has no turn, so this rests on `relaxing`.
+test "it's found for those offers in a larger market too" {
+  suggestion = suggest_in_crowd(in_choices(close_offers(1, 99, 33, 1, 1), 5), max_steps)
+  expect suggestion.total == suggestion.ceiling
+}
+
 test "it's found too if an item that five offers share stands in for each choice" {
   offers = close_offers(1, 99, 33, 1, 1)
   suggestion = suggest(List.filled_by(99, at => {
