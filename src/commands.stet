@@ -163,7 +163,14 @@ pub fn run(edit state: State, party: Party, command: Command) -> Text {
     }
     :offer(buyer, price, items, mark) => {
       choice = mark else state.chats.last_choice(buyer, party.side(), items)
-      "OK {make_offer(edit state, party, buyer, price, items, choice)}"
+      id = make_offer(edit state, party, buyer, price, items, choice)
+
+      // This steadies the proof that nobody is given an offer that they didn't make.
+      prove if before.is_valid() {
+        state.market.offer(id) is some(made) and makes(command, old state.chats, before, made)
+      }
+
+      "OK {id}"
     }
     :counter(id, price, items, mark) => "OK {counter(edit state, party, id, price, items, mark)}"
     :withdraw(id) => {
