@@ -175,6 +175,14 @@ test "a refused request is told why" {
   }
 }
 
+test "a seller's request of the wrong form is told the right one" {
+  var state = gift_stall()
+  expect send(edit state, "seller", "STOCK") == "ERR usage STOCK item [description]"
+  expect send(edit state, "seller", "SAY ann") == "ERR usage SAY buyer text"
+  expect send(edit state, "seller", "DECLINE") == "ERR usage DECLINE offer"
+  expect send(edit state, "seller", "BEST now") == "ERR usage BEST"
+}
+
 test "a buyer who has used up their messages can still withdraw, and be spoken to" {
   var state = open_stall()
   expect send(edit state, "ann", "OFFER 10 teapot") == "OK ann/1"
@@ -314,6 +322,30 @@ test "an OFFER keeps the choice of its sender's last one for the bundle, unless 
     "ENDED ann/2 withdrawn",
     "OFFER ann/6 ann 9.00 jug",
   ]
+}
+
+test "an OFFER keeps its choice after a late WITHDRAW, and after its item is stocked again" {
+  var state = gift_stall()
+  expect send(edit state, "ann", "OFFER 12 teapot @gift") == "OK ann/1"
+  expect send(edit state, "seller", "DECLINE ann/1") == "OK"
+  expect send(edit state, "ann", "WITHDRAW 1") == "ERR late ENDED ann/1 declined"
+  expect send(edit state, "ann", "OFFER 13 teapot") == "OK ann/2"
+  expect send(edit state, "seller", "UNSTOCK teapot") == "OK"
+  expect send(edit state, "seller", "STOCK teapot Glued") == "OK"
+  expect send(edit state, "ann", "OFFER 6 teapot") == "OK ann/3"
+  expect send(edit state, "ann", "OFFERS") == "OK 1\nOFFER ann/3 ann 6.00 teapot @gift"
+}
+
+test "a counteroffer counts as its sender's last offer, and a withdrawal hides the earlier ones" {
+  var state = gift_stall()
+  expect send(edit state, "seller", "OFFER ann 20 clock @pick") == "OK ann/1"
+  expect send(edit state, "ann", "COUNTER 1 15") == "OK ann/2"
+  expect send(edit state, "seller", "DECLINE ann/2") == "OK"
+  expect send(edit state, "ann", "OFFER 16 clock") == "OK ann/3"
+  expect send(edit state, "ann", "OFFERS") == "OK 1\nOFFER ann/3 ann 16.00 clock @pick"
+  expect send(edit state, "ann", "WITHDRAW 3") == "OK"
+  expect send(edit state, "ann", "OFFER 17 clock") == "OK ann/4"
+  expect send(edit state, "ann", "OFFERS") == "OK 1\nOFFER ann/4 ann 17.00 clock"
 }
 
 test "the seller's late OFFER is refused too, but not the other side's, or her COUNTER" {

@@ -27,8 +27,8 @@ fn send(connection: Str, line: Str) -> Text { exchange(connection, "{line}\n") }
 
 fn receive(connection: Str) -> Text { exchange(connection, "") }
 
-fn exchange(connection: Str, text: Str) -> Text {
-  write_bytes(connection, text, 2s).bytes().utf8_lossy().trim_end()
+fn exchange(connection: Str, bytes: [u8]) -> Text {
+  write_bytes(connection, bytes, 2s).bytes().utf8_lossy().trim_end()
 }
 
 // Invites a buyer, signs them in on a connection of the same name, and returns their key.
@@ -36,6 +36,13 @@ fn welcome(buyer: Str) -> Text {
   key: Text = send("seller", "INVITE {buyer}").strip_prefix("OK ") else panic("no key")
   expect send(buyer, "HELLO {key}") == "OK {buyer}"
   key
+}
+
+// Stocks a clock, cups, a jug and a teapot, and welcomes Ann and Bob. Returns her key and his.
+fn set_up_stall() -> (Text, Text) {
+  keys = (welcome("ann"), welcome("bob"))
+  _ = send("seller", "STOCK clock\nSTOCK cups\nSTOCK jug\nSTOCK teapot")
+  keys
 }
 
 test "a buyer can look, but can't stock or invite" {
@@ -79,6 +86,30 @@ test "a request that's overtaken by a new key is refused" {
       },
     )
     expect reply == "ERR signed out\nBYE key replaced"
+  })
+}
+
+test "a restart with another key for the seller locks out her old one, and no buyer's" {
+  with_server(() => {
+    (anns_key, _) = set_up_stall()
+    _ = send("ann", "OFFER 12 teapot")
+    send_sigterm()
+    start(["SELLER_KEY=the-sellers-next-key"])
+
+    expect send("thief", "HELLO {seller_key}") == "BYE wrong key"
+    expect send("ann again", "HELLO {anns_key} 1") == "OK ann"
+    expect send("seller again", "HELLO the-sellers-next-key 1") == "OK seller"
+    expect send("seller again", "BEST") == "OK best 12.00 ann/1"
+  })
+}
+
+test "the seller may have more connections than a buyer, and each gets her news" {
+  with_server(() => {
+    _ = set_up_stall()
+    connections = List.filled_by(20, at => "seller {at}")
+    for connection in connections { expect send(connection, "HELLO {seller_key}") == "OK seller" }
+    _ = send("ann", "SAY Hello")
+    for connection in connections { expect receive(connection) == "#1 SAID ann seller Hello" }
   })
 }
 
@@ -168,6 +199,29 @@ test "each chat reaches just its two sides, however long they've been silent" {
     expect receive("bob") == ""
     expect send("seller", "SAY cy Hello") == "ERR unknown buyer cy"
     expect send("bob", "SAY x\r#2 SAID seller bob Free!") == "ERR bad text"
+  })
+}
+
+test "text is up to 1,000 bytes of UTF-8, with nothing that changes its direction" {
+  with_server(() => {
+    _ = set_up_stall()
+    longest = "é".repeat(500)
+    expect send("ann", "SAY {longest}") == "OK\n#1 SAID ann seller {longest}"
+    expect send("ann", "SAY {longest}x") == "ERR bad text"
+    expect send("ann", "SAY a\u{202E}b") == "ERR bad text"
+    expect exchange("ann", concat(["OFFER 5 jug", [0xFF], " @Bad\n"])) == "ERR bad text"
+    expect receive("seller") == "#1 SAID ann seller {longest}"
+  })
+}
+
+test "a line may end with a carriage return, and the lowest and highest prices add up exactly" {
+  with_server(() => {
+    _ = set_up_stall()
+    expect exchange("ann", "OFFER 0.01 cups\r\n") == "OK ann/1\n#1 OFFER ann/1 ann 0.01 cups"
+    expect send("bob", "OFFER 1000000000 clock")
+      == "OK bob/1\n#1 OFFER bob/1 bob 1000000000.00 clock"
+    _ = receive("seller")
+    expect send("seller", "BEST") == "OK best 1000000000.01 ann/1 bob/1"
   })
 }
 
@@ -457,8 +511,7 @@ test "a shutdown doesn't wait for an idle client" {
 
 // Ann would pay 12 for the teapot, as a gift. Returns her key and Bob's.
 fn set_up_gift() -> (Text, Text) {
-  keys = (welcome("ann"), welcome("bob"))
-  _ = send("seller", "STOCK clock\nSTOCK cups\nSTOCK jug\nSTOCK teapot")
+  keys = set_up_stall()
   expect send("ann", "OFFER 12 teapot @gift") == "OK ann/1\n#1 OFFER ann/1 ann 12.00 teapot @gift"
   keys
 }
