@@ -1,31 +1,26 @@
-import ./samples { most_by_brute_force, offer, random_offers }
+import ./samples { Small, SmallBid, most_by_brute_force, offer, random_offers, small_offers }
 import ./terms { Offer }
+import ./trials { Trial, search_all }
 
-// Packs every tangle, and checks that the bids are apart, leave room for no other, and pay what's
-// said.
-fn pack_all(offers: [Offer], max_width: Size) -> (Int, Int) {
-  packings = tangles.split(offers).map(tangle => pack(tangle, max_width))
-  chosen = packings.flat_map(packing => packing.positions).map(position => offers[position])
-  items = chosen.flat_map(each_offer => each_offer.items)
-  expect Set.of(items).size == items.size
+// Also checks that the chosen offers leave room for no other.
+fn pack_within(offers: [Offer], max_width: Size) -> Trial {
+  trial = search_all(offers, (tangle, best) => { best = pack(tangle, max_width) })
+  items = trial.chosen.flat_map(chosen => chosen.items)
   expect offers.all(other => other.items.any(item => items.has(item)))
-
-  cents = packings.sum(packing => packing.cents)
-  expect cents == chosen.sum(each_offer => each_offer.price.units)
-  (cents, packings.sum(packing => packing.ceiling))
+  trial
 }
 
 test "with room for its drafts, it finds the best and knows it" (seed: u64) {
   offers = random_offers(seed, 14, 9, 4)
   most = most_by_brute_force(offers)
-  expect pack_all(offers, 512) == (most, most)
+  expect pack_within(offers, 512).is_sure_of(most)
 }
 
 test "without room, it still finds some bids, and its ceiling is honest" (seed: u64) {
   offers = random_offers(seed, 14, 9, 4)
   for width in 1..=3 {
-    (cents, ceiling) = pack_all(offers, width)
-    expect 0 < cents <= most_by_brute_force(offers) <= ceiling
+    trial = pack_within(offers, width)
+    expect 0 < trial.cents <= most_by_brute_force(offers) <= trial.ceiling
   }
 }
 
@@ -44,17 +39,15 @@ test "a sweep by itself has an honest ceiling, and with room it finds the best" 
   }
 }
 
-type Small = Int where 1 <= it <= 5
-
-test "ties and prices of a few cents don't fool it" (bids: [(Small, [Small; 2])], width: Small) {
-  offers = bids.first_items(10).map(((cents, items)) => offer(1, cents, [items[0], items[1]]))
+test "ties and prices of a few cents don't fool it" (bids: [SmallBid], width: Small) {
+  offers = small_offers(bids)
   most = most_by_brute_force(offers)
-  expect pack_all(offers, 32) == (most, most)
-  (cents, ceiling) = pack_all(offers, width)
-  expect min(most, 1) <= cents <= most <= ceiling
+  expect pack_within(offers, 32).is_sure_of(most)
+  trial = pack_within(offers, width)
+  expect min(most, 1) <= trial.cents <= most <= trial.ceiling
 }
 
 test "a long ring of equal offers is no trouble" {
   offers = List.filled_by(301, at => offer(at, 1_000, [at, (at + 1) % 301]))
-  expect pack_all(offers, 8) == (150_000, 150_000)
+  expect pack_within(offers, 8).is_sure_of(150_000)
 }

@@ -1,22 +1,12 @@
-import ./samples { close_offers, in_choices, most_by_brute_force, offer, random_offers }
+import ./samples {
+  SmallBid, close_offers, in_choices, most_by_brute_force, random_offers, small_offers,
+}
 import ./tangles
 import ./terms { Offer }
+import ./trials { Trial, search_all }
 
-// Searches every tangle, and checks that the bids are apart and pay what's said. Returns what they
-// pay, and whether every search ended.
-fn search_all(offers: [Offer], steps: Int) -> (Int, Bool) {
-  var chosen = List<Offer>(), cents = 0, is_sure = true
-  for tangle in tangles.split(offers) {
-    var best = Packing { positions: [], cents: 0, ceiling: Int.max_value() }
-    improve(tangle, steps, edit best)
-    chosen.extend(best.positions.map(position => offers[position]))
-    cents += best.cents
-    if best.ceiling != best.cents { is_sure = false }
-  }
-
-  expect chosen.all(one => chosen.count(other => other.overlaps(one)) == 1)
-  expect cents == chosen.sum(each_offer => each_offer.price.units)
-  (cents, is_sure)
+fn relax(offers: [Offer], steps: Int) -> Trial {
+  search_all(offers, (tangle, best) => improve(tangle, steps, edit best))
 }
 
 // The last kind has more bids than fit in one word of bits.
@@ -30,21 +20,17 @@ test "with enough steps it finds the best, and with fewer it's only sure if it h
   ] {
     offers = in_choices(unmarked, 1 + Int(seed % 4))
     most = most_by_brute_force(offers)
-    expect search_all(offers, 1_000_000_000) == (most, true)
+    expect relax(offers, 1_000_000_000).is_sure_of(most)
     for steps in [1, 10_000, 30_000] {
-      (cents, is_sure) = search_all(offers, steps)
-      expect cents == most or not is_sure
+      trial = relax(offers, steps)
+      expect trial.cents == most or not trial.is_sure()
     }
   }
 }
 
-type Small = Int where 1 <= it <= 5
-
-test "it isn't a cent out, at the lowest prices or the highest" (bids: [(Small, [Small; 2])]) {
-  base = each(0, 100_000_000_000 - 5)
-  unmarked = bids.first_items(10).map(((cents, items)) => offer(1, base + cents, items))
-  offers = in_choices(unmarked, 2)
-  expect search_all(offers, 1_000_000_000) == (most_by_brute_force(offers), true)
+test "it isn't a cent out, at the lowest prices or the highest" (bids: [SmallBid]) {
+  offers = in_choices(small_offers(bids, each(0, 100_000_000_000 - 5)), 2)
+  expect relax(offers, 1_000_000_000).is_sure_of(most_by_brute_force(offers))
 }
 
 test "the bound holds whatever worths the floats come to" (seed: u64, worths: [F64; 20]) {

@@ -13,6 +13,17 @@ pub fn offer(number: Int, cents: Int, items: [Int]) -> Offer {
   }
 }
 
+// With so few values to draw from, prices often tie and bundles often overlap.
+pub type Small = Int where 1 <= it <= 5
+
+// The cents of an offer, and its items.
+pub type SmallBid = (Small, [Small; 2])
+
+// Makes offers of the first ten bids, each for `base` cents more than it says.
+pub fn small_offers(bids: [SmallBid], base: Int = 0) -> List<Offer> {
+  bids.first_items(10).map(((cents, items)) => offer(1, base + cents, items))
+}
+
 // Each item has a going rate, and each offer is within 30% of that for a few items at random.
 pub fn random_offers(seed: u64, count: Size, item_count: Size, max_bundle: Size) -> List<Offer> {
   var rng = random.new(seed), offers = List<Offer>()
