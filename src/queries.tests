@@ -55,7 +55,7 @@ test "a choice has nothing to do with an item of the same name" {
   expect send(edit state, "seller", "ACCEPT ann/1 ann/2") == "OK"
 }
 
-test "the suggestions for the markets that BEST once got wrong can be accepted" {
+test "a suggestion can be accepted even where the search is hard, or gives up" {
   set_time_limit(120s)
   var state = State.new()
   for at, bid in each(linked_sets(1, 17), bargains(6), cups_and_jugs(42) + books(900)) {

@@ -54,7 +54,8 @@ pub fn close_offers(
   offers
 }
 
-// Deals the offers out to buyers, 20 each, who put each run of `choice_size` in one choice.
+// Deals the offers out to buyers, 20 each, who put each run of `choice_size` in one choice. The
+// choices are named as `offer` names items, so that a search which mixed the two up would go wrong.
 pub fn in_choices(offers: [Offer], choice_size: Int) -> List<Offer> {
   List.filled_by(offers.size, at => Offer {
     ..offers[at],
@@ -76,9 +77,9 @@ pub fn most_by_brute_force(offers: [Offer]) -> Int {
   max(most_by_brute_force(offers[1..]), first.price.units + most_by_brute_force(compatible))
 }
 
-// ## Markets that BEST once got wrong
-// Their draws are those of the reports, so that they come out the same.
+// ## Markets that are hard to search
 
+// Tests expect exact totals of these markets, so they're drawn by a fixed rule (MINSTD).
 type Draws { x: Int }
 
 fn Draws.below(edit self, n: Int) -> Int {
@@ -89,6 +90,8 @@ fn Draws.below(edit self, n: Int) -> Int {
 fn Draws.close_price(edit self) -> Int { 1_000 + @below(100) }
 
 // One offer is for an item from each set of five, and the others are for neighbors within a set.
+// That one offer makes a single tangle of the sets, so a search that doesn't divide them again
+// tries each set's near ties with those of every other.
 pub fn linked_sets(start: Int, set_count: Size) -> List<Offer> {
   var draws = Draws { x: start }
   var offers: List<Offer> = [offer(1, 1_000, List.filled_by(set_count, set => set * 5))]
@@ -104,7 +107,8 @@ pub fn linked_sets(start: Int, set_count: Size) -> List<Offer> {
   offers
 }
 
-// Each of 23 cups has four offers, each with one of 21 jugs.
+// Each of 23 cups has four offers, each with one of 21 jugs. Their prices are so close that
+// countless ways of pairing them come within a few cents of the best.
 pub fn cups_and_jugs(start: Int) -> List<Offer> {
   var draws = Draws { x: start }, offers = List<Offer>()
   for cup in 0..23 {
@@ -120,12 +124,15 @@ pub fn cups_and_jugs(start: Int) -> List<Offer> {
   offers
 }
 
-// Offers of 1.00, each for an item that no other offer has.
+// Offers of 1.00, each for an item that no other offer has. They need no search, and mustn't use
+// up the budget of those that do.
 pub fn books(count: Size) -> List<Offer> {
   List.filled_by(count, at => offer(10_000 + at, 100, [10_000 + at]))
 }
 
 // A thousand offers in choices of five, each for 3 of 300 items at 60% to 100% of their worth.
+// That's too many to search to the end, and the items' worths are so uneven that a search which
+// stops short can lose to picking by hand.
 pub fn bargains(start: Int) -> List<Offer> {
   var draws = Draws { x: start }, offers = List<Offer>()
   for number in 1..=1_000 {

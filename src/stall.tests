@@ -5,26 +5,18 @@ import ./queries
 import ./state { State }
 import ./terms { Party }
 
-// Has three items and three buyers, and no news yet.
-pub fn open_stall() -> State {
+// Has these items for sale and these buyers invited, and no news yet.
+fn stall_with(items: [Str], buyers: [Str]) -> State {
   var state = State.new()
-  for item in ["teapot", "cups", "vase"] {
-    expect send(edit state, "seller", "STOCK {item}") == "OK"
-  }
-
-  for buyer in ["ann", "bob", "cy"] { _ = send(edit state, "seller", "INVITE {buyer}") }
+  for item in items { expect send(edit state, "seller", "STOCK {item}") == "OK" }
+  for buyer in buyers { _ = send(edit state, "seller", "INVITE {buyer}") }
   state
 }
 
-// Has four items and two buyers, and no news yet.
-pub fn gift_stall() -> State {
-  var state = State.new()
-  for item in ["clock", "cups", "jug", "teapot"] {
-    expect send(edit state, "seller", "STOCK {item}") == "OK"
-  }
+pub fn open_stall() -> State { stall_with(["teapot", "cups", "vase"], ["ann", "bob", "cy"]) }
 
-  for buyer in ["ann", "bob"] { _ = send(edit state, "seller", "INVITE {buyer}") }
-  state
+pub fn gift_stall() -> State {
+  stall_with(["clock", "cups", "jug", "teapot"], ["ann", "bob"])
 }
 
 fn party_named(name: Str) -> Party {
