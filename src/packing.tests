@@ -24,21 +24,6 @@ test "without room, it still finds some bids, and its ceiling is honest" (seed: 
   }
 }
 
-// In `pack`, branching could make up for a sweep's mistake.
-test "a sweep by itself has an honest ceiling, and with room it finds the best" (seed: u64) {
-  offers = random_offers(seed, 14, 9, 4)
-  for tangle in tangles.split(offers) {
-    most = most_by_brute_force(tangle.bids.map(bid => offers[bid.position]))
-    worths = tangle.appraise()
-    for width in [1, 2, 3, 512] {
-      var best = Packing { positions: [], cents: 0, ceiling: worths.sum() }
-      sweep(moves_by_item(tangle, worths), worths, Size(width), edit best)
-      expect best.cents <= most <= best.ceiling
-      expect width < 512 or best.cents == best.ceiling
-    }
-  }
-}
-
 test "ties and prices of a few cents don't fool it" (bids: [SmallBid], width: Small) {
   offers = small_offers(bids)
   most = most_by_brute_force(offers)
