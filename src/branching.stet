@@ -1,17 +1,13 @@
 // Finds the bids in a tangle that pay the most, by trying each bid in and out (branch and bound).
 //
-// It only looks at which bids compete, so large bundles don't slow it as they do packing's sweep.
-// But it can't cope with many bids, as the sweep can.
+// It only looks at which bids compete, so large bundles don't slow it as they do a sweep. But it
+// can't cope with many bids, as a sweep can.
 import bitset { BitSet }
 import ./packing { Packing }
 import ./tangles { Bid, Tangle }
 
-pub const max_bids = 256  // With more, it would seldom finish.
-
 // Improves `best`, and lowers its ceiling to what it pays if the search ends within `steps`.
 pub fn improve(tangle: Tangle, steps: Int, edit best: Packing) {
-  if tangle.bids.size > max_bids { return }
-
   // Putting the bids with the most rivals last has them tried first, which rules out the most.
   counts = rivals_of(tangle.bids).map(rivals => rivals.count())
   order = List.filled_by(tangle.bids.size, at => Size(at)).sorted_by(at => counts[at])
@@ -39,7 +35,7 @@ data Search { bids: List<Bid>, rivals: List<BitSet>, steps_left: Int, chosen: Li
 
 // Tries every way of adding open bids to the chosen ones, which pay `cents`, unless it couldn't
 // beat `best`. Returns false if it ran out of steps.
-// allow(may-not-terminate): each call has fewer open bids, and there are at most `max_bids`
+// allow(may-not-terminate): each call has fewer open bids, and `planning` limits how many
 fn Search.explore(edit self, take open: BitSet, cents: Int, edit best: Packing) -> Bool {
   if cents > best.cents {
     best.positions = @chosen

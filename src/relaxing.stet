@@ -5,7 +5,7 @@
 // at much the same price are in choices, the other searches can't rule out the countless near
 // misses.
 import bitset { BitSet }
-import ./branching { max_bids, rivals_of }
+import ./branching { rivals_of }
 import ./packing { Packing }
 import ./simplex { Group }
 import ./tangles { Bid, Tangle }
@@ -15,8 +15,6 @@ const parts_per_cent = 1_024
 
 // Improves `best`, and lowers its ceiling to what it pays if the search ends within `steps`.
 pub fn improve(tangle: Tangle, steps: Int, edit best: Packing) {
-  if tangle.bids.size > max_bids or steps == 0 { return }
-
   var unit = 0
   for bid in tangle.bids { unit = unit.gcd(bid.cents) }
   rivals = rivals_of(tangle.bids)
@@ -65,7 +63,7 @@ data Search {
 
 // Tries every way of adding open bids to the chosen ones, which pay `cents`, unless it couldn't
 // beat `best`. Returns false if it ran out of steps.
-// allow(may-not-terminate): each call has fewer open bids, and there are at most `max_bids`
+// allow(may-not-terminate): each call has fewer open bids, and `planning` limits how many
 fn Search.explore(edit self, take open: BitSet, cents: Int, edit best: Packing) -> Bool {
   if @steps_left <= 0 { return false }
   var groups = groups_within(@groups, open)

@@ -1,10 +1,14 @@
-import ./samples { Small, SmallBid, most_by_brute_force, offer, random_offers, small_offers }
+import ./samples {
+  Small, SmallBid, in_choices, most_by_brute_force, offer, random_offers, small_offers,
+}
 import ./terms { Offer }
 import ./trials { Trial, search_all }
 
-// Also checks that the chosen offers leave room for no other.
-fn pack_within(offers: [Offer], max_width: Size) -> Trial {
-  trial = search_all(offers, (tangle, best) => { best = pack(tangle, max_width) })
+// Searches without `relaxing` or `dividing`, and also checks that the chosen offers leave room for
+// no other.
+fn pack_within(offers: [Offer], last_width: Size) -> Trial {
+  trial =
+    search_all(offers, (tangle, best) => { best = search_tangle(tangle, Plan { last_width }) })
   items = trial.chosen.flat_map(chosen => chosen.items)
   expect offers.all(other => other.items.any(item => items.has(item)))
   trial
@@ -35,4 +39,18 @@ test "ties and prices of a few cents don't fool it" (bids: [SmallBid], width: Sm
 test "a long ring of equal offers is no trouble" {
   offers = List.filled_by(301, at => offer(at, 1_000, [at, (at + 1) % 301]))
   expect pack_within(offers, 8).is_sure_of(150_000)
+}
+
+// Returns the plan for a tangle of ten offers, in a market where this many compete.
+fn plan_among(bid_count: Size, has_choice: Bool) -> Plan {
+  offers = List.filled_by(10, at => offer(at, 1_000, [1]))
+  [tangle] = tangles.split(in_choices(offers, if has_choice { 2 } else { 1 })) else panic("one")
+  Budget { steps: bid_count * 100, width: 63, bid_count }.plan_for(tangle)
+}
+
+test plan_among {
+  99, false  => Plan { last_width: 63, relaxing_steps: 25_000, must_finish: true }
+  99, true   => Plan { last_width: 32, relaxing_steps: 25_000, must_finish: true }
+  100, false => Plan { last_width: 63, relaxing_steps: none, must_finish: false }
+  100, true  => Plan { last_width: 32, relaxing_steps: 100_000, must_finish: false }
 }
