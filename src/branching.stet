@@ -3,18 +3,18 @@
 // It only looks at which bids compete, so large bundles don't slow it as they do a sweep. But it
 // can't cope with many bids, as a sweep can.
 import bitset { BitSet }
-import ./packing { Packing }
+import ./packing { Finding, Packing }
 import ./tangles { Bid, Tangle }
 
-// Improves `best`, and lowers its ceiling to what it pays if the search ends within `steps`.
-pub fn improve(tangle: Tangle, steps: Int, edit best: Packing) {
+// Improves what's been found, and marks it as sure if the search ends within `steps`.
+pub fn improve(tangle: Tangle, steps: Int, edit found: Finding) {
   // Putting the bids with the most rivals last has them tried first, which rules out the most.
   counts = rivals_of(tangle.bids).map(rivals => rivals.count())
   order = List.filled_by(tangle.bids.size, at => Size(at)).sorted_by(at => counts[at])
   bids = order.map(at => tangle.bids[at])
 
   var search = Search { bids, rivals: rivals_of(bids), steps_left: steps }
-  if search.explore(BitSet.of(order), 0, edit best) { best.ceiling = best.cents }
+  if search.explore(BitSet.of(order), 0, edit found.best) { found.mark_sure() }
 }
 
 // For each bid, the other bids that share an item with it.
@@ -37,10 +37,7 @@ data Search { bids: List<Bid>, rivals: List<BitSet>, steps_left: Int, chosen: Li
 // beat `best`. Returns false if it ran out of steps.
 // allow(may-not-terminate): each call has fewer open bids, and `planning` limits how many
 fn Search.explore(edit self, take open: BitSet, cents: Int, edit best: Packing) -> Bool {
-  if cents > best.cents {
-    best.positions = @chosen
-    best.cents = cents
-  }
+  if cents > best.cents { best = Packing { positions: @chosen, cents } }
 
   ranking = @rank(open)
   for (at, most) in reverse ranking {

@@ -3,7 +3,7 @@ import ./terms { Offer }
 import ./trials { Trial, search_all }
 
 fn branch(offers: [Offer], steps: Int) -> Trial {
-  search_all(offers, (tangle, best) => improve(tangle, steps, edit best))
+  search_all(offers, (tangle, found) => improve(tangle, steps, edit found))
 }
 
 // The last kind has more bids than fit in one word of bits.

@@ -5,27 +5,19 @@
 // them in the tangles that defeat the other searches, where each bid has only a few rivals.
 import bitset { BitSet }
 import ./branching { rivals_of }
-import ./packing { Packing }
+import ./packing { Finding, Packing }
 import ./tangles { Bid, Tangle }
 
 // The work can double with every few bids. With this many, the hardest tangles take seconds.
 pub const max_bids = 99
 
-// Makes `best` the best there is, and lowers its ceiling to what it pays.
-pub fn finish(tangle: Tangle, edit best: Packing) {
+// Finds the best there is, and marks it as sure.
+pub fn finish(tangle: Tangle, edit found: Finding) {
   require tangle.bids.size <= max_bids
 
   search = Search { bids: tangle.bids, rivals: rivals_of(tangle.bids) }
-  var found = Pick { positions: best.positions, cents: best.cents }
-  search.explore(BitSet.new().complement(tangle.bids.size), Pick {}, edit found)
-  best = Packing { positions: found.positions, cents: found.cents, ceiling: found.cents }
-}
-
-// Bids that share no item, and what they pay.
-data Pick { positions: List<Size> = [], cents: Int = 0 }
-
-fn Pick.plus(self, positions: [Size], cents: Int) -> Pick {
-  Pick { positions: @positions + positions, cents: @cents + cents }
+  search.explore(BitSet.new().complement(tangle.bids.size), Packing {}, edit found.best)
+  found.mark_sure()
 }
 
 // Its sets hold indexes into `bids`.
@@ -33,7 +25,7 @@ data Search { bids: List<Bid>, rivals: List<BitSet> }
 
 // Tries every way of adding open bids to the chosen ones, unless it couldn't beat `best`.
 // allow(may-not-terminate): each call has fewer open bids, and there are at most `max_bids`
-fn Search.explore(self, take open: BitSet, chosen: Pick, edit best: Pick) {
+fn Search.explore(self, take open: BitSet, chosen: Packing, edit best: Packing) {
   if chosen.cents > best.cents { best = copy chosen }
   @drop_needless(edit open)
   if not @could_pay_over(copy open, best.cents - chosen.cents) { return }
@@ -44,8 +36,8 @@ fn Search.explore(self, take open: BitSet, chosen: Pick, edit best: Pick) {
   rest.remove_all(part)
   if not rest.is_empty() {
     if part.count() > rest.count() { swap(edit part, edit rest) }
-    var of_part = Pick {}
-    @explore(part, Pick {}, edit of_part)
+    var of_part = Packing {}
+    @explore(part, Packing {}, edit of_part)
     return @explore(rest, chosen.plus(of_part.positions, of_part.cents), edit best)
   }
 

@@ -2,17 +2,36 @@
 import bitset { BitSet }
 import ./tangles { Bid }
 
-// No combination pays more than `ceiling`, so this one is the best if that equals `cents`.
-pub data Packing { positions: List<Size>, cents: Int, ceiling: Int }
+// Bids that share no item, and what they pay.
+pub data Packing { positions: List<Size> = [], cents: Int = 0 }
 
-// Goes down all of a tangle's bids in this order, and adds each that fits.
-pub fn Packing.top_up(edit self, bids: [Bid]) {
+pub fn Packing.plus(self, positions: [Size], cents: Int) -> Packing {
+  Packing { positions: @positions + positions, cents: @cents + cents }
+}
+
+// Goes down the bids at these indexes, and adds each that fits. `bids` is all of the tangle's.
+pub fn Packing.top_up(edit self, bids: [Bid], order: [Size]) {
   chosen = BitSet.of(@positions)
-  var taken = BitSet.of(bids.filter(bid => chosen.has(bid.position)).flat_map(bid => bid.items))
+  var taken = BitSet.new()
   for bid in bids {
+    if not chosen.has(bid.position) { continue }
+    for item in bid.items { taken.add(item) }
+  }
+
+  for at in order {
+    bid = bids[at]
     if bid.items.any(item => taken.has(item)) { continue }
     for item in bid.items { taken.add(item) }
     @positions.push(bid.position)
     @cents += bid.cents
   }
 }
+
+// The best packing so far. No packing pays more than `ceiling`.
+pub data Finding { best: Packing = Packing {}, ceiling: Int }
+
+// Whether no packing could pay more than the best so far.
+pub fn Finding.is_sure(self) -> Bool { @best.cents == @ceiling }
+
+// A search calls this once it has ruled out every better packing.
+pub fn Finding.mark_sure(edit self) { @ceiling = @best.cents }

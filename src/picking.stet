@@ -1,30 +1,36 @@
 // Does what the seller could do by hand, so that a search that gives up never does worse.
 import ./packing { Packing }
-import ./tangles { Bid, Tangle }
+import ./tangles { Tangle }
 
 // Leaves `best` paying at least as much as going down the bids by price, or by price per item, and
 // taking each that fits. No bid then pays more than those in `best` that it competes with.
 pub fn improve(tangle: Tangle, edit best: Packing) {
-  // Ties go to the offer that's listed first, as the sorts are stable.
-  listed = tangle.bids.sorted_by(bid => bid.position)
-  by_price = listed.sorted_by(bid => -bid.cents)
-  var by_price_per_item = listed
-  by_price_per_item.sort_with((a, b) => a.cents * b.bundle_size > b.cents * a.bundle_size)
+  bids = tangle.bids
 
-  swap_in(by_price, tangle.item_count, edit best)
+  // Ties go to the offer that's listed first, as the sorts are stable.
+  listed = tangle.order_by(bid => bid.position)
+  by_price = listed.sorted_by(at => -bids[at].cents)
+  var by_price_per_item = listed
+  by_price_per_item.sort_with(
+    (a, b) => bids[a].cents * bids[b].bundle_size > bids[b].cents * bids[a].bundle_size
+  )
+
+  swap_in(tangle, by_price, edit best)
   for order in [by_price, by_price_per_item] {
-    var picked = Packing { ..best, positions: [], cents: 0 }
-    picked.top_up(order)
-    swap_in(by_price, tangle.item_count, edit picked)
+    var picked = Packing {}
+    picked.top_up(bids, order)
+    swap_in(tangle, by_price, edit picked)
     if picked.cents > best.cents { best = picked }
   }
 }
 
 // Adds any bid that pays more than the chosen ones that it competes with, and drops those, until
-// there's no such bid.
-fn swap_in(bids: [Bid], item_count: Size, edit packing: Packing) {
+// there's no such bid. `order` has the index of every bid.
+fn swap_in(tangle: Tangle, order: [Size], edit packing: Packing) {
+  bids = tangle.bids
+
   // For each item, the index of the chosen bid that has it.
-  var holders = List<Size?>.filled(item_count, none)
+  var holders = List<Size?>.filled(tangle.item_count, none)
   chosen = Set.of(packing.positions)
   for at, bid in bids {
     if not chosen.has(bid.position) { continue }
@@ -34,7 +40,8 @@ fn swap_in(bids: [Bid], item_count: Size, edit packing: Packing) {
   var rivals = List<Size>()
   loop {
     cents_before = packing.cents
-    for at, bid in bids {
+    for at in order {
+      bid = bids[at]
       rivals.clear()
       for item in bid.items {
         if holders[item] is some(holder) { rivals.push_unique(holder) }

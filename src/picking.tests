@@ -5,7 +5,7 @@ import ./terms { Offer }
 // Returns the positions that are picked when no search has found anything.
 fn picked_from(offers: [Offer]) -> List<Size> {
   [tangle] = tangles.split(offers) else panic("one tangle")
-  var best = Packing { positions: [], cents: 0, ceiling: Int.max_value() }
+  var best = Packing {}
   improve(tangle, edit best)
   expect best.cents == best.positions.sum(position => offers[position].price.units)
   best.positions.sorted()

@@ -6,7 +6,7 @@
 // `dividing.max_bids` bids compete with another, and there nothing bounds its time.
 import ./branching
 import ./dividing
-import ./packing { Packing }
+import ./packing { Finding, Packing }
 import ./picking
 import ./relaxing
 import ./sweeping { Sweeper }
@@ -70,14 +70,17 @@ fn Budget.plan_for(self, tangle: Tangle) -> Plan {
 pub fn search(offers: [Offer], steps: Size) -> (List<Size>, Money) {
   groups = tangles.split(offers)
   budget = Budget(groups, steps)
-  packings = groups.map(tangle => match tangle.bids {
-    [bid] => Packing { positions: [bid.position], cents: bid.cents, ceiling: bid.cents }
+  findings = groups.map(tangle => match tangle.bids {
+    [bid] => Finding {
+      best: Packing { positions: [bid.position], cents: bid.cents },
+      ceiling: bid.cents,
+    }
     else => search_tangle(tangle, budget.plan_for(tangle))
   })
 
   (
-    packings.flat_map(found => found.positions).sorted(),
-    Money.units(packings.sum(found => found.ceiling)),
+    findings.flat_map(found => found.best.positions).sorted(),
+    Money.units(findings.sum(found => found.ceiling)),
   )
 }
 
@@ -88,31 +91,31 @@ const width_growth = 8
 // which rules out most drafts early. Large bundles leave a sweep unsure even of a few dozen bids,
 // so `branching` has a turn after each one. If all of that leaves it unsure, `relaxing` may have a
 // turn, `picking` sees that the seller couldn't do better by hand, and `dividing` may finish.
-fn search_tangle(tangle: Tangle, plan: Plan) -> Packing {
+fn search_tangle(tangle: Tangle, plan: Plan) -> Finding {
   bid_count = tangle.bids.size
   sweeper = Sweeper.new(tangle)
-  by_price = tangle.bids.sorted_by(bid => -bid.cents)
-  var best = Packing { positions: [], cents: 0, ceiling: sweeper.total_worth() }
+  by_price = tangle.order_by(bid => -bid.cents)
+  var found = Finding { ceiling: sweeper.total_worth() }
   var width = min(first_width, plan.last_width)
   loop {
-    sweeper.improve(width, edit best)
-    if best.cents < best.ceiling and bid_count <= max_bids_to_branch {
-      branching.improve(tangle, width * bid_count * branching_steps_per_step, edit best)
+    sweeper.improve(width, edit found)
+    if not found.is_sure() and bid_count <= max_bids_to_branch {
+      branching.improve(tangle, width * bid_count * branching_steps_per_step, edit found)
     }
 
     // A narrow sweep can leave items unsold for the sake of a draft that it later drops.
-    best.top_up(by_price)
-    if best.cents == best.ceiling { return best }
+    found.best.top_up(tangle.bids, by_price)
+    if found.is_sure() { return found }
     if width == plan.last_width { break }
     width = min(width * width_growth, plan.last_width)
   }
 
   if plan.relaxing_steps is some(steps) and bid_count <= max_bids_to_relax {
-    relaxing.improve(tangle, steps, edit best)
-    best.top_up(by_price)
+    relaxing.improve(tangle, steps, edit found)
+    found.best.top_up(tangle.bids, by_price)
   }
 
-  picking.improve(tangle, edit best)
-  if plan.must_finish and best.cents < best.ceiling { dividing.finish(tangle, edit best) }
-  best
+  picking.improve(tangle, edit found.best)
+  if plan.must_finish and not found.is_sure() { dividing.finish(tangle, edit found) }
+  found
 }

@@ -8,7 +8,7 @@ import ./trials { Trial, search_all }
 // no other.
 fn pack_within(offers: [Offer], last_width: Size) -> Trial {
   trial =
-    search_all(offers, (tangle, best) => { best = search_tangle(tangle, Plan { last_width }) })
+    search_all(offers, (tangle, found) => { found = search_tangle(tangle, Plan { last_width }) })
   items = trial.chosen.flat_map(chosen => chosen.items)
   expect offers.all(other => other.items.any(item => items.has(item)))
   trial

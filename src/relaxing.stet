@@ -6,15 +6,15 @@
 // misses.
 import bitset { BitSet }
 import ./branching { rivals_of }
-import ./packing { Packing }
+import ./packing { Finding, Packing }
 import ./simplex { Group }
 import ./tangles { Bid, Tangle }
 
 // Worths are rounded up to one of these, which adds well under a cent in all.
 const parts_per_cent = 1_024
 
-// Improves `best`, and lowers its ceiling to what it pays if the search ends within `steps`.
-pub fn improve(tangle: Tangle, steps: Int, edit best: Packing) {
+// Improves what's been found, and marks it as sure if the search ends within `steps`.
+pub fn improve(tangle: Tangle, steps: Int, edit found: Finding) {
   var unit = 0
   for bid in tangle.bids { unit = unit.gcd(bid.cents) }
   rivals = rivals_of(tangle.bids)
@@ -22,7 +22,7 @@ pub fn improve(tangle: Tangle, steps: Int, edit best: Packing) {
   every_bid = BitSet.new().complement(tangle.bids.size)
   max_count = most_that_fit(every_bid, groups)
   var search = Search { bids: tangle.bids, rivals, groups, unit, max_count, steps_left: steps }
-  if search.explore(every_bid, 0, edit best) { best.ceiling = best.cents }
+  if search.explore(every_bid, 0, edit found.best) { found.mark_sure() }
 }
 
 // For each item, its bids and more of the others, such that every two compete.
@@ -72,8 +72,12 @@ fn Search.explore(edit self, take open: BitSet, cents: Int, edit best: Packing) 
   optimum = simplex.solve(prices, groups)
   @steps_left -= optimum.steps + @groups.size * @bids.size
 
+  // Taking the bids with the largest shares first often makes a good combination.
   shares = optimum.shares
-  @try_in_order(open.list().sorted_by(at => -shares[at]), cents, edit best)
+  var rounded = Packing { positions: @chosen, cents }
+  rounded.top_up(@bids, open.list().sorted_by(at => -shares[at]))
+  if rounded.cents > best.cents { best = rounded }
+
   (most, losses) = bound(prices, open, groups, optimum.worths)
   spare = most - (best.cents + @unit - cents) * parts_per_cent
   if spare < 0 { return true }
@@ -104,19 +108,6 @@ fn groups_within(groups: [BitSet], open: BitSet) -> List<Group> {
   }
 
   parts
-}
-
-// Adds each of these bids that fits to the chosen ones, and keeps the combination if it's the best.
-fn Search.try_in_order(self, order: [Size], cents: Int, edit best: Packing) {
-  var trial = Packing { ..best, positions: @chosen, cents }, ruled_out = BitSet.new()
-  for at in order {
-    if ruled_out.has(at) { continue }
-    ruled_out.add_all(@rivals[at])
-    trial.positions.push(@bids[at].position)
-    trial.cents += @bids[at].cents
-  }
-
-  if trial.cents > best.cents { best = trial }
 }
 
 // Returns the most that the open bids could pay together, and for each bid how much less that is

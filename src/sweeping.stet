@@ -4,7 +4,7 @@
 // drops the least promising, and remembers the most that they could have made. So it always ends
 // soon, and it knows whether its answer is the best.
 import bitset { BitSet }
-import ./packing { Packing }
+import ./packing { Finding, Packing }
 import ./tangles { Tangle }
 
 // What every sweep of one tangle needs, whatever its width.
@@ -49,14 +49,14 @@ data Trail { position: Size, earlier: Frozen<Trail>? }
 // rises, and after the last item it's just what they pay.
 data Draft { taken_ahead: BitSet, ceiling: Int, trail: Frozen<Trail>? }
 
-// Improves `best`, in its bids or its ceiling, with at most `width` drafts at each item.
-pub fn Sweeper.improve(self, width: Size, edit best: Packing) {
+// Improves what's been found, in its bids or its ceiling, with at most `width` drafts at each item.
+pub fn Sweeper.improve(self, width: Size, edit found: Finding) {
   var drafts: List<Draft> = [
     Draft { taken_ahead: BitSet.new(), ceiling: @total_worth(), trail: none },
   ]
   var highest_dropped = 0
   for item, moves in @moves {
-    var beam = Beam { width, floor: best.cents }
+    var beam = Beam { width, floor: found.best.cents }
     for draft in take drafts { beam.advance(draft, item, moves) }
     beam.narrow()
     highest_dropped = max(highest_dropped, beam.floor)
@@ -64,11 +64,10 @@ pub fn Sweeper.improve(self, width: Size, edit best: Packing) {
   }
 
   if drafts.first() is some(winner) {
-    best.positions = winner.positions()
-    best.cents = winner.ceiling
+    found.best = Packing { positions: winner.positions(), cents: winner.ceiling }
   }
 
-  best.ceiling = min(best.ceiling, max(best.cents, highest_dropped))
+  found.ceiling = min(found.ceiling, max(found.best.cents, highest_dropped))
 }
 
 fn Draft.positions(self) -> List<Size> {

@@ -7,10 +7,10 @@ test "a sweep by itself has an honest ceiling, and with room it finds the best" 
     most = most_by_brute_force(tangle.bids.map(bid => offers[bid.position]))
     sweeper = Sweeper.new(tangle)
     for width in [1, 2, 3, 512] {
-      var best = Packing { positions: [], cents: 0, ceiling: sweeper.total_worth() }
-      sweeper.improve(Size(width), edit best)
-      expect best.cents <= most <= best.ceiling
-      expect width < 512 or best.cents == best.ceiling
+      var found = Finding { ceiling: sweeper.total_worth() }
+      sweeper.improve(Size(width), edit found)
+      expect found.best.cents <= most <= found.ceiling
+      expect width < 512 or found.best.cents == found.ceiling
     }
   }
 }

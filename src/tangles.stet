@@ -22,6 +22,11 @@ pub data Bid {
 // one bundle tend to be close together.
 pub data Tangle { item_count: Size, bids: List<Bid>, has_choice: Bool }
 
+// Returns the indexes of its bids, from the lowest key to the highest. Ties keep their order.
+pub fn Tangle.order_by(self, key: fn(Bid) -> Int) -> List<Size> {
+  List.filled_by(@bids.size, at => Size(at)).sorted_by(at => key(@bids[at]))
+}
+
 pub fn split(offers: [Offer]) -> List<Tangle> {
   var bidders = Map<Stake, List<Size>>()
   for position, offer in offers {

@@ -1,5 +1,5 @@
 // Tries one of the searches on every tangle of a market.
-import ./packing { Packing }
+import ./packing { Finding }
 import ./tangles { Tangle }
 import ./terms { Offer }
 
@@ -12,15 +12,15 @@ pub fn Trial.is_sure_of(self, most: Int) -> Bool { @cents == most and @is_sure()
 
 // Checks that the chosen offers are apart and pay what's said. Each search starts with no bids and
 // a ceiling that's too high, so it's only sure if it says so itself.
-pub fn search_all(offers: [Offer], search: fn(Tangle, edit Packing)) -> Trial {
+pub fn search_all(offers: [Offer], search: fn(Tangle, edit Finding)) -> Trial {
   var trial = Trial { chosen: [], cents: 0, ceiling: 0 }
   for tangle in tangles.split(offers) {
-    var best = Packing { positions: [], cents: 0, ceiling: tangle.bids.sum(bid => bid.cents) + 1 }
-    search(tangle, edit best)
-    expect best.cents <= best.ceiling
-    trial.chosen.extend(best.positions.map(position => offers[position]))
-    trial.cents += best.cents
-    trial.ceiling += best.ceiling
+    var found = Finding { ceiling: tangle.bids.sum(bid => bid.cents) + 1 }
+    search(tangle, edit found)
+    expect found.best.cents <= found.ceiling
+    trial.chosen.extend(found.best.positions.map(position => offers[position]))
+    trial.cents += found.best.cents
+    trial.ceiling += found.ceiling
   }
 
   items = trial.chosen.flat_map(offer => offer.items)
