@@ -4,6 +4,7 @@
 // can't cope with many bids, as a sweep can.
 import bitset { BitSet }
 import ./packing { Finding, Packing }
+import ./rivalry { competing_group, rivals_of }
 import ./tangles { Bid, Tangle }
 
 // Improves what's been found, and marks it as sure if the search ends within `steps`.
@@ -15,19 +16,6 @@ pub fn improve(tangle: Tangle, steps: Int, edit found: Finding) {
 
   var search = Search { bids, rivals: rivals_of(bids), steps_left: steps }
   if search.explore(BitSet.of(order), 0, edit found.best) { found.mark_sure() }
-}
-
-// For each bid, the other bids that share an item with it.
-pub fn rivals_of(bids: [Bid]) -> List<BitSet> {
-  bundles = bids.map(bid => BitSet.of(bid.items))
-  var rivals = List.filled(bids.size, BitSet.new())
-  for at, bundle in bundles {
-    for other_at, other in bundles {
-      if other_at != at and bundle.has_any(other) { rivals[at].add(other_at) }
-    }
-  }
-
-  rivals
 }
 
 // Its sets hold indexes into `bids`, and `chosen` holds positions.
@@ -74,15 +62,4 @@ fn Search.rank(edit self, open: BitSet) -> List<(Size, Int)> {
       ranking.push((at, most))
     }
   }
-}
-
-// Returns the first of these bids, and more of them such that every two compete.
-pub fn competing_group(rivals: [BitSet], take candidates: BitSet) -> List<Size> {
-  var group = List<Size>()
-  while candidates.first_from(0) is some(at) {
-    group.push(at)
-    candidates.retain_all(rivals[at])
-  }
-
-  group
 }

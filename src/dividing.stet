@@ -4,8 +4,8 @@
 // what's left into parts wherever it can. That makes each branch slower, and there are far fewer of
 // them in the tangles that defeat the other searches, where each bid has only a few rivals.
 import bitset { BitSet }
-import ./branching { rivals_of }
 import ./packing { Finding, Packing }
+import ./rivalry { rivals_of }
 import ./tangles { Bid, Tangle }
 
 // The work can double with every few bids. With this many, the hardest tangles take seconds.

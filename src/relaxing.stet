@@ -5,8 +5,8 @@
 // at much the same price are in choices, the other searches can't rule out the countless near
 // misses.
 import bitset { BitSet }
-import ./branching { rivals_of }
 import ./packing { Finding, Packing }
+import ./rivalry { competing_group, rivals_of }
 import ./simplex { Group }
 import ./tangles { Bid, Tangle }
 
@@ -35,7 +35,7 @@ fn groups_of(tangle: Tangle, rivals: [BitSet]) -> List<BitSet> {
   for edit group in groups {
     var candidates = group.complement(rivals.size)
     for at in group.iter() { candidates.retain_all(rivals[at]) }
-    group.add_all(BitSet.of(branching.competing_group(rivals, candidates)))
+    group.add_all(BitSet.of(competing_group(rivals, candidates)))
   }
 
   groups
