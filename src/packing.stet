@@ -2,7 +2,7 @@
 import bitset { BitSet }
 import ./tangles { Bid }
 
-// Bids that share no item, and what they pay.
+// Bids that share no stake, and what they pay.
 pub data Packing { positions: List<Size> = [], cents: Int = 0 }
 
 pub fn Packing.plus(self, positions: [Size], cents: Int) -> Packing {
@@ -15,13 +15,13 @@ pub fn Packing.top_up(edit self, bids: [Bid], order: [Size]) {
   var taken = BitSet.new()
   for bid in bids {
     if not chosen.has(bid.position) { continue }
-    for item in bid.items { taken.add(item) }
+    for stake in bid.stakes { taken.add(stake) }
   }
 
   for at in order {
     bid = bids[at]
-    if bid.items.any(item => taken.has(item)) { continue }
-    for item in bid.items { taken.add(item) }
+    if bid.stakes.any(stake => taken.has(stake)) { continue }
+    for stake in bid.stakes { taken.add(stake) }
     @positions.push(bid.position)
     @cents += bid.cents
   }

@@ -29,12 +29,12 @@ pub fn improve(tangle: Tangle, edit best: Packing) {
 fn swap_in(tangle: Tangle, order: [Size], edit packing: Packing) {
   bids = tangle.bids
 
-  // For each item, the index of the chosen bid that has it.
-  var holders = List<Size?>.filled(tangle.item_count, none)
+  // For each stake, the index of the chosen bid that has it.
+  var holders = List<Size?>.filled(tangle.stake_count, none)
   chosen = Set.of(packing.positions)
   for at, bid in bids {
     if not chosen.has(bid.position) { continue }
-    for item in bid.items { holders[item] = at }
+    for stake in bid.stakes { holders[stake] = at }
   }
 
   var rivals = List<Size>()
@@ -43,17 +43,17 @@ fn swap_in(tangle: Tangle, order: [Size], edit packing: Packing) {
     for at in order {
       bid = bids[at]
       rivals.clear()
-      for item in bid.items {
-        if holders[item] is some(holder) { rivals.push_unique(holder) }
+      for stake in bid.stakes {
+        if holders[stake] is some(holder) { rivals.push_unique(holder) }
       }
 
       gain = bid.cents - rivals.sum(rival => bids[rival].cents)
       if gain <= 0 { continue }
       for rival in rivals {
-        for item in bids[rival].items { holders[item] = none }
+        for stake in bids[rival].stakes { holders[stake] = none }
       }
 
-      for item in bid.items { holders[item] = at }
+      for stake in bid.stakes { holders[stake] = at }
       packing.cents += gain
     }
 

@@ -16,7 +16,7 @@ import ./terms { Money, Offer }
 // ## The budget
 
 // These keep the searches that have a budget to some seconds, and some tens of megabytes. A step is
-// the work that a sweep does for one draft at one item or bid, and its width is how many drafts it
+// the work that a sweep does for one draft at one stake or bid, and its width is how many drafts it
 // may keep.
 pub const max_steps = 20_000_000
 const max_width = 32_768
@@ -38,7 +38,7 @@ fn Budget.new(groups: [Tangle], steps: Size) -> Budget {
   // A bid that shares nothing needs no search, so it takes none of the others' budget.
   contested = groups.filter(tangle => tangle.bids.size > 1)
   bid_count = contested.sum(tangle => tangle.bids.size)
-  steps_per_draft = 1 + bid_count + contested.sum(tangle => tangle.item_count)
+  steps_per_draft = 1 + bid_count + contested.sum(tangle => tangle.stake_count)
   Budget { steps, width: (steps / steps_per_draft).clamp(1, max_width), bid_count }
 }
 
@@ -103,7 +103,7 @@ fn search_tangle(tangle: Tangle, plan: Plan) -> Finding {
       branching.improve(tangle, width * bid_count * branching_steps_per_step, edit found)
     }
 
-    // A narrow sweep can leave items unsold for the sake of a draft that it later drops.
+    // A narrow sweep can leave stakes free for the sake of a draft that it later drops.
     found.best.top_up(tangle.bids, by_price)
     if found.is_sure() { return found }
     if width == plan.last_width { break }

@@ -25,11 +25,11 @@ pub fn improve(tangle: Tangle, steps: Int, edit found: Finding) {
   if search.explore(every_bid, 0, edit found.best) { found.mark_sure() }
 }
 
-// For each item, its bids and more of the others, such that every two compete.
+// For each stake, its bids and more of the others, such that every two compete.
 fn groups_of(tangle: Tangle, rivals: [BitSet]) -> List<BitSet> {
-  var groups = List.filled(tangle.item_count, BitSet.new())
+  var groups = List.filled(tangle.stake_count, BitSet.new())
   for at, bid in tangle.bids {
-    for item in bid.items { groups[item].add(at) }
+    for stake in bid.stakes { groups[stake].add(at) }
   }
 
   for edit group in groups {

@@ -2,13 +2,13 @@
 import bitset { BitSet }
 import ./tangles { Bid }
 
-// For each bid, the other bids that share an item with it.
+// For each bid, the other bids that share a stake with it.
 pub fn rivals_of(bids: [Bid]) -> List<BitSet> {
-  bundles = bids.map(bid => BitSet.of(bid.items))
+  stakes = bids.map(bid => BitSet.of(bid.stakes))
   var rivals = List.filled(bids.size, BitSet.new())
-  for at, bundle in bundles {
-    for other_at, other in bundles {
-      if other_at != at and bundle.has_any(other) { rivals[at].add(other_at) }
+  for at, own in stakes {
+    for other_at, other in stakes {
+      if other_at != at and own.has_any(other) { rivals[at].add(other_at) }
     }
   }
 

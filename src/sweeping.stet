@@ -1,7 +1,7 @@
-// Finds the bids in a tangle that pay the most, by sweeping through its items in order.
+// Finds the bids in a tangle that pay the most, by sweeping through its stakes in order.
 //
-// It keeps a draft for each way of using the items that lie ahead. If there are too many drafts, it
-// drops the least promising, and remembers the most that they could have made. So it always ends
+// It keeps a draft for each way of using the stakes that lie ahead. If there are too many drafts,
+// it drops the least promising, and remembers the most that they could have made. So it always ends
 // soon, and it knows whether its answer is the best.
 import bitset { BitSet }
 import ./packing { Finding, Packing }
@@ -12,52 +12,52 @@ pub type Sweeper { worths: List<Int>, moves: List<List<Move>> }
 
 pub fn Sweeper.new(tangle: Tangle) -> Sweeper {
   worths = tangle.appraise()
-  moves = moves_by_item(tangle, worths)
+  moves = moves_by_stake(tangle, worths)
   Sweeper { worths, moves }
 }
 
 // No combination pays more than this.
 pub fn Sweeper.total_worth(self) -> Int { @worths.sum() }
 
-// One way to settle an item: by the bid at `position`, or with none, by leaving it unsold. `loss`
-// is how much less that brings in than the items are worth.
-data Move { position: Size?, later_items: BitSet, loss: Int }
+// One way to settle a stake: by the bid at `position`, or with none, by leaving it to no bid.
+// `loss` is how much less that brings in than the stakes are worth.
+data Move { position: Size?, later_stakes: BitSet, loss: Int }
 
-// A bid is listed under its first item. Each item's moves are in order of loss.
-fn moves_by_item(tangle: Tangle, worths: [Int]) -> List<List<Move>> {
-  var moves = List.filled(tangle.item_count, List<Move>())
-  for item, worth in worths {
-    moves[item].push(Move { position: none, later_items: BitSet.new(), loss: worth })
+// A bid is listed under its first stake. Each stake's moves are in order of loss.
+fn moves_by_stake(tangle: Tangle, worths: [Int]) -> List<List<Move>> {
+  var moves = List.filled(tangle.stake_count, List<Move>())
+  for stake, worth in worths {
+    moves[stake].push(Move { position: none, later_stakes: BitSet.new(), loss: worth })
   }
 
   for bid in tangle.bids {
-    moves[bid.items[0]].push(Move {
+    moves[bid.stakes[0]].push(Move {
       position: bid.position,
-      later_items: BitSet.of(bid.items[1..]),
-      loss: bid.items.sum(item => worths[item]) - bid.cents,
+      later_stakes: BitSet.of(bid.stakes[1..]),
+      loss: bid.stakes.sum(stake => worths[stake]) - bid.cents,
     })
   }
 
-  for edit of_item in moves { of_item.sort_by_int(move => move.loss) }
+  for edit of_stake in moves { of_stake.sort_by_int(move => move.loss) }
   moves
 }
 
 // The bids that a draft has chosen, latest first. Drafts share their common part.
 data Trail { position: Size, earlier: Frozen<Trail>? }
 
-// `ceiling` is what the chosen bids pay, plus the worth of the items that are still free. It never
-// rises, and after the last item it's just what they pay.
+// `ceiling` is what the chosen bids pay, plus the worth of the stakes that are still free. It never
+// rises, and after the last stake it's just what they pay.
 data Draft { taken_ahead: BitSet, ceiling: Int, trail: Frozen<Trail>? }
 
-// Improves what's been found, in its bids or its ceiling, with at most `width` drafts at each item.
+// Improves the bids or the ceiling that have been found, with at most `width` drafts at each stake.
 pub fn Sweeper.improve(self, width: Size, edit found: Finding) {
   var drafts: List<Draft> = [
     Draft { taken_ahead: BitSet.new(), ceiling: @total_worth(), trail: none },
   ]
   var highest_dropped = 0
-  for item, moves in @moves {
+  for stake, moves in @moves {
     var beam = Beam { width, floor: found.best.cents }
-    for draft in take drafts { beam.advance(draft, item, moves) }
+    for draft in take drafts { beam.advance(draft, stake, moves) }
     beam.narrow()
     highest_dropped = max(highest_dropped, beam.floor)
     drafts = beam.drafts.values()
@@ -80,20 +80,20 @@ fn Draft.positions(self) -> List<Size> {
   positions
 }
 
-// The drafts that have settled one more item. Of two that take the same items ahead, only the
+// The drafts that have settled one more stake. Of two that take the same stakes ahead, only the
 // higher matters. No draft that was turned away for being too low had a ceiling above `floor`.
 data Beam { width: Size, floor: Int, drafts: Map<List<u64>, Draft> = Map() }
 
-fn Beam.advance(edit self, take draft: Draft, item: Size, moves: [Move]) {
-  if draft.taken_ahead.remove(item) { return @add(draft) }
+fn Beam.advance(edit self, take draft: Draft, stake: Size, moves: [Move]) {
+  if draft.taken_ahead.remove(stake) { return @add(draft) }
 
   for move in moves {
     ceiling = draft.ceiling - move.loss
     if ceiling <= @floor { return }
-    if draft.taken_ahead.has_any(move.later_items) { continue }
+    if draft.taken_ahead.has_any(move.later_stakes) { continue }
 
     var next = Draft { ..draft, ceiling }
-    next.taken_ahead.add_all(move.later_items)
+    next.taken_ahead.add_all(move.later_stakes)
     if move.position is some(position) {
       next.trail = Frozen.of(Trail { position, earlier: draft.trail })
     }

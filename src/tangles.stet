@@ -1,7 +1,7 @@
 // Splits offers into groups that don't compete with each other, so each can be searched by itself.
 import ./terms { ChoiceId, Name, Offer }
 
-// Something that only one deal can have. The rest of the search takes each one for an item.
+// Something that only one deal can have. To the searches, an item and a choice are alike.
 type Stake = item(Name) | choice(ChoiceId)
 
 fn stakes_of(offer: Offer) -> List<Stake> {
@@ -14,13 +14,13 @@ fn stakes_of(offer: Offer) -> List<Stake> {
 pub data Bid {
   position: Size,  // Where the offer is in the list that was split.
   cents: Int,
-  items: List<Size>,  // The tangle's numbers for its items, in order.
-  bundle_size: Size,  // How many of those are real items, and not its choice.
+  stakes: List<Size>,  // The tangle's numbers for its stakes, in order.
+  bundle_size: Size,   // How many items the offer is for, which gives its price per item.
 }
 
-// Bids that are linked by the items that they share. Items are numbered breadth first, so those in
-// one bundle tend to be close together.
-pub data Tangle { item_count: Size, bids: List<Bid>, has_choice: Bool }
+// Bids that are linked by the stakes that they share. Stakes are numbered breadth first, so those
+// of one bid tend to be close together.
+pub data Tangle { stake_count: Size, bids: List<Bid>, has_choice: Bool }
 
 // Returns the indexes of its bids, from the lowest key to the highest. Ties keep their order.
 pub fn Tangle.order_by(self, key: fn(Bid) -> Int) -> List<Size> {
@@ -30,7 +30,7 @@ pub fn Tangle.order_by(self, key: fn(Bid) -> Int) -> List<Size> {
 pub fn split(offers: [Offer]) -> List<Tangle> {
   var bidders = Map<Stake, List<Size>>()
   for position, offer in offers {
-    for item in stakes_of(offer) { bidders.get_or_insert(item, []).push(position) }
+    for stake in stakes_of(offer) { bidders.get_or_insert(stake, []).push(position) }
   }
 
   var is_placed = List.filled(offers.size, false), tangles = List<Tangle>()
@@ -43,49 +43,55 @@ pub fn split(offers: [Offer]) -> List<Tangle> {
   tangles
 }
 
-// Returns the tangle that has this item.
+// Returns the tangle that has this stake.
 fn gather(
   offers: [Offer],
   bidders: Map<Stake, List<Size>>,
   first: Stake,
   edit is_placed: List<Bool>,
 ) -> Tangle {
-  var items: List<Stake> = [first], numbers = Map<Stake, Size>(), bids = List<Bid>(), next = 0
+  var stakes: List<Stake> = [first], numbers = Map<Stake, Size>(), bids = List<Bid>(), next = 0
   numbers[first] = 0
-  while next < items.size {
-    for position in bidders.get(items[next]) else panic("each item came from an offer") {
+  while next < stakes.size {
+    for position in bidders.get(stakes[next]) else panic("each stake came from an offer") {
       if replace(edit is_placed[position], true) { continue }
 
       offer = offers[position]
-      var bid = Bid { position, cents: offer.price.units, items: [], bundle_size: offer.items.size }
-      for item in stakes_of(offer) {
-        // A choice of one bid rules nothing out, and would only use up the search's budget.
-        if item is :choice(_) and bidders.get(item)?.size == 1 { continue }
-
-        number = numbers.get_or_insert(item, items.size)
-        if number == items.size { items.push(item) }
-        bid.items.push(number)
+      var bid = Bid {
+        position,
+        cents: offer.price.units,
+        stakes: [],
+        bundle_size: offer.items.size,
       }
 
-      bid.items.sort()
+      for stake in stakes_of(offer) {
+        // A choice of one bid rules nothing out, and would only use up the search's budget.
+        if stake is :choice(_) and bidders.get(stake)?.size == 1 { continue }
+
+        number = numbers.get_or_insert(stake, stakes.size)
+        if number == stakes.size { stakes.push(stake) }
+        bid.stakes.push(number)
+      }
+
+      bid.stakes.sort()
       bids.push(bid)
     }
 
     next += 1
   }
 
-  Tangle { item_count: items.size, bids, has_choice: items.any(item => item is :choice(_)) }
+  Tangle { stake_count: stakes.size, bids, has_choice: stakes.any(stake => stake is :choice(_)) }
 }
 
-// Returns a worth in cents for each item, such that no bid pays more than its items are worth. So
-// no combination can bring in more than the worth of the items that it uses. Any such worths make
+// Returns a worth in cents for each stake, such that no bid pays more than its stakes are worth. So
+// no combination can bring in more than the worth of the stakes that it uses. Any such worths make
 // the search right, and lower ones make it quicker.
 pub fn Tangle.appraise(self) -> List<Int> {
   var worths =
     @estimate_worths().map(worth => worth.floor().to_int() else panic("a worth is finite"))
   for bid in @bids {
-    shortfall = bid.cents - bid.items.sum(item => worths[item])
-    if shortfall > 0 { worths[bid.items[0]] += shortfall }
+    shortfall = bid.cents - bid.stakes.sum(stake => worths[stake])
+    if shortfall > 0 { worths[bid.stakes[0]] += shortfall }
   }
 
   worths
@@ -94,24 +100,24 @@ pub fn Tangle.appraise(self) -> List<Int> {
 const rounds = 400
 
 // Holds a mock auction (subgradient descent on the Lagrangian dual). In each round, every bid that
-// pays more than its items' prices asks for them. An item's price rises if several ask and falls if
-// none does, by steps that shrink.
+// pays more than its stakes' prices asks for them. A stake's price rises if several ask and falls
+// if none does, by steps that shrink.
 fn Tangle.estimate_worths(self) -> List<F64> {
-  var prices = List.filled(@item_count, 0.0)
+  var prices = List.filled(@stake_count, 0.0)
   for bid in @bids {
-    for item in bid.items {
-      prices[item] = max(prices[item], F64(bid.cents) / F64(bid.items.size))
+    for stake in bid.stakes {
+      prices[stake] = max(prices[stake], F64(bid.cents) / F64(bid.stakes.size))
     }
   }
 
   var best_prices = copy prices, lowest_bound = F64.infinity(), pace = 0.3
   for _ in 0..rounds {
-    var bound = prices.sum(), excess_demand = List.filled(@item_count, -1.0)
+    var bound = prices.sum(), excess_demand = List.filled(@stake_count, -1.0)
     for bid in @bids {
-      surplus = F64(bid.cents) - bid.items.sum(item => prices[item])
+      surplus = F64(bid.cents) - bid.stakes.sum(stake => prices[stake])
       if surplus <= 0.0 { continue }
       bound += surplus
-      for item in bid.items { excess_demand[item] += 1.0 }
+      for stake in bid.stakes { excess_demand[stake] += 1.0 }
     }
 
     if bound < lowest_bound {
@@ -120,7 +126,7 @@ fn Tangle.estimate_worths(self) -> List<F64> {
     }
 
     step = pace * lowest_bound / max(excess_demand.sum(demand => demand * demand), 1.0)
-    for item, demand in excess_demand { prices[item] = max(prices[item] + step * demand, 0.0) }
+    for stake, demand in excess_demand { prices[stake] = max(prices[stake] + step * demand, 0.0) }
     pace *= 0.98
   }
 
