@@ -684,6 +684,32 @@ test "a market that was saved with a late raise opens as it was, and its ended o
   })
 }
 
+// The relay left this file when it was killed, in the last version whose code called the `sold`
+// ending `lapsed`.
+const store_with_every_ending: [u8] = embed "../test/data/every-ending.store"
+
+test "a market that was saved with every kind of ending opens as it was" {
+  settings: List<Text> = ["--listen", "127.0.0.1:8090", "SELLER_KEY={seller_key}", "DATA=data"]
+  scenarios.run(main, autostart: false, settings: settings, () => {
+    write_file("data/state.1", store_with_every_ending)
+    start([])
+    news = send("ann", "HELLO ec472e83bf43fce336bd18dc46b58ce6").lines()
+    expect news.filter(line => not line.contains(" OFFER ")) == [
+      "OK ann",
+      "#2 ENDED ann/1 withdrawn",
+      "#4 ENDED ann/2 declined",
+      "#7 ENDED ann/3 countered by ann/4",
+      "#10 ENDED ann/5 replaced by ann/6",
+      "#11 ENDED ann/6 unstocked jug",
+      "#14 DEAL ann/8 12.00 teapot @gift",
+      "#15 ENDED ann/7 sold teapot left cups",
+      "#16 ENDED ann/4 chose ann/8",
+      "REMAINS clock cups",
+    ]
+    expect ask_afresh("ACCEPT ann/7") == "ERR late ENDED ann/7 sold teapot left cups"
+  })
+}
+
 // ## Taking an item off
 
 test "a buyer whose offer loses its item hears what remains, and the others hear nothing" {
