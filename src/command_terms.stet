@@ -133,7 +133,7 @@ spec fn reports(closings: [Closing], before: Market, after: Market, ids: [OfferI
   closings.size == ids.size
     and (every at, id in ids { before.offer(id) == closings[at].deal })
     and (every closing in closings {
-      every offer in closing.lapsed {
+      every offer in closing.rivals {
         before.offer(offer.id) == offer
           and after.offer(offer.id) is none
           and compete(offer, closing.deal)
@@ -141,21 +141,21 @@ spec fn reports(closings: [Closing], before: Market, after: Market, ids: [OfferI
     })
     and every id: OfferId {
       if before.offer(id) is some(offer) and after.offer(id) is none and not ids.has(id) {
-        any closing in closings { closing.lapsed.has(offer) }
+        any closing in closings { closing.rivals.has(offer) }
       }
     }
 }
 
-// Whether the news tells that this offer lapsed, which of its items are sold and which are left. If
+// Whether the news tells that this rival ended, which of its items are sold and which are left. If
 // none is sold, it has to tell that this deal was chosen instead.
-spec fn tells_of_lapse(chats: Chats, market: Market, offer: Offer, deal: OfferId) -> Bool {
+spec fn tells_of_rival(chats: Chats, market: Market, offer: Offer, deal: OfferId) -> Bool {
   if every item in offer.items { market.is_for_sale(item) } {
     return chats.has(:ended(offer.id, :chose(deal)))
   }
 
   any ending: Ending {
     chats.has(:ended(offer.id, ending))
-      and ending is :lapsed(sold, left)
+      and ending is :sold(sold, left)
       and sold == offer.items.filter(item => not market.is_for_sale(item))
       and left == offer.items.filter(item => market.is_for_sale(item))
   }
@@ -174,7 +174,7 @@ spec fn is_announced(
     any id in accepted {
       before.offer(id) is some(deal)
         and compete(offer, deal)
-        and tells_of_lapse(chats, after, offer, id)
+        and tells_of_rival(chats, after, offer, id)
     }
   }
 }

@@ -423,7 +423,7 @@ fn accept_all(edit state: State, party: Party, ids: [OfferId]) {
 fn announce_closings(edit chats: Chats, market: Market, closings: [Closing]) {
   claim every closing in closings {
     chats.has(:dealt(closing.deal))
-      and every offer in closing.lapsed { tells_of_lapse(chats, market, offer, closing.deal.id) }
+      and every offer in closing.rivals { tells_of_rival(chats, market, offer, closing.deal.id) }
   }
 
   claim every deal: Offer {
@@ -439,7 +439,7 @@ fn announce_closings(edit chats: Chats, market: Market, closings: [Closing]) {
   claim every event: Event {
     if chats.has(event) and event.ended_offer() is some(id) {
       (old chats).has(event) or any closing in closings {
-        closing.deal.id == id or any offer in closing.lapsed { offer.id == id }
+        closing.deal.id == id or any offer in closing.rivals { offer.id == id }
       }
     }
   }
@@ -452,32 +452,32 @@ fn announce_closings(edit chats: Chats, market: Market, closings: [Closing]) {
 
   for done, closing in closings {
     invariant every earlier in closings[..done] {
-      every offer in earlier.lapsed { tells_of_lapse(chats, market, offer, earlier.deal.id) }
+      every offer in earlier.rivals { tells_of_rival(chats, market, offer, earlier.deal.id) }
     }
 
-    announce_lapses(edit chats, market, closing)
+    announce_rivals(edit chats, market, closing)
   }
 }
 
-fn announce_lapses(edit chats: Chats, market: Market, closing: Closing) {
-  claim every offer in closing.lapsed { tells_of_lapse(chats, market, offer, closing.deal.id) }
+fn announce_rivals(edit chats: Chats, market: Market, closing: Closing) {
+  claim every offer in closing.rivals { tells_of_rival(chats, market, offer, closing.deal.id) }
   claim every event: Event {
     if (old chats).has(event) {
       chats.has(event)
     } else {
       not chats.has(event)
-        or (event is :ended(id, _) and any offer in closing.lapsed { offer.id == id })
+        or (event is :ended(id, _) and any offer in closing.rivals { offer.id == id })
     }
   }
 
-  for done, offer in closing.lapsed {
-    invariant every earlier in closing.lapsed[..done] {
-      tells_of_lapse(chats, market, earlier, closing.deal.id)
+  for done, offer in closing.rivals {
+    invariant every earlier in closing.rivals[..done] {
+      tells_of_rival(chats, market, earlier, closing.deal.id)
     }
 
     sold = offer.items.filter(item => not market.is_for_sale(item))
     left = offer.items.filter(item => market.is_for_sale(item))
-    ending: Ending = if sold.is_empty() { :chose(closing.deal.id) } else { :lapsed(sold, left) }
+    ending: Ending = if sold.is_empty() { :chose(closing.deal.id) } else { :sold(sold, left) }
     chats.post(:ended(offer.id, ending))
   }
 }

@@ -363,7 +363,7 @@ test "the seller's late OFFER is refused too, but not the other side's, or her C
   ]
 }
 
-test "a deal ends the rest of its choice, whichever side made them, and a lapse doesn't" {
+test "a deal ends the rest of its choice, whoever made them, and losing an item doesn't" {
   var state = gift_stall()
   expect send(edit state, "seller", "OFFER bob 20 clock @pick") == "OK bob/1"
   expect send(edit state, "seller", "OFFER bob 8 jug @pick") == "OK bob/2"

@@ -1,4 +1,5 @@
 // What can happen in a chat, and how each event is worded.
+import bytes { Bytes }
 import ./terms { Name, Offer, OfferId, Remark, Side }
 
 pub type Event =
@@ -13,9 +14,21 @@ pub type Ending =
   | declined
   | countered(by: OfferId)
   | replaced(by: OfferId)
-  | lapsed(sold: List<Name>, left: List<Name>)  // The two parts of its bundle, after a deal.
+  | sold(sold: List<Name>, left: List<Name>)  // The two parts of its bundle, after a deal.
   | chose(deal: OfferId)  // A deal settled its choice, and took none of its items.
   | unstocked(item: Name)  // The seller took one of its items off the stall.
+
+// Saved markets have `sold` under its first name.
+pub Ending is Bytes { sold as "lapsed" }
+
+// An offer lapses when it ends because it has become impossible, and not by being withdrawn,
+// answered or replaced.
+pub fn Ending.is_lapse(self) -> Bool {
+  match self {
+    :sold(_, _) | :chose(_) | :unstocked(_) => true
+    :withdrawn | :declined | :countered(_) | :replaced(_) => false
+  }
+}
 
 // The buyer whose chat this belongs in.
 pub fn Event.buyer(self) -> Name {
@@ -62,7 +75,7 @@ fn Ending.words(self) -> Text {
     :declined => "declined"
     :countered(by) => "countered by {by}"
     :replaced(by) => "replaced by {by}"
-    :lapsed(sold, left) => "sold {sold.join(",")} left {left.join(",")}".trim_suffix(" left ")
+    :sold(sold, left) => "sold {sold.join(",")} left {left.join(",")}".trim_suffix(" left ")
     :chose(deal) => "chose {deal}"
     :unstocked(item) => "unstocked {item}"
   }

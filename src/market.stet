@@ -399,7 +399,7 @@ pub fn Market.decline(edit self, party: Party, id: OfferId) -> Offer {
 }
 
 // A deal, and the offers that it made impossible.
-pub data Closing { deal: Offer, lapsed: List<Offer> }
+pub data Closing { deal: Offer, rivals: List<Offer> }
 
 pub fn Market.accept(edit self, party: Party, id: OfferId) -> Closing {
   // **Acceptance.** It works exactly when the offer stands and was made to this party, and the deal
@@ -426,14 +426,14 @@ pub fn Market.accept(edit self, party: Party, id: OfferId) -> Closing {
     }
   }
 
-  // **Lapses.** An offer goes on standing unless it has one of those items or is in the deal's
+  // **Rivals end.** An offer goes on standing unless it has one of those items or is in the deal's
   // choice, and each one that doesn't is reported.
   claim if succeeds and (old self).is_valid() {
     every other: OfferId {
       if (old @standing).row(other) is some(offer) {
         is_impossible = compete(offer, result.deal)
         (@standing.row(other) is none) == is_impossible
-          and result.lapsed.has(offer) == (is_impossible and other != id)
+          and result.rivals.has(offer) == (is_impossible and other != id)
       } else {
         @standing.row(other) is none
       }
@@ -442,9 +442,9 @@ pub fn Market.accept(edit self, party: Party, id: OfferId) -> Closing {
 
   // Nothing else is reported, and nothing twice.
   claim if succeeds and (old self).is_valid() {
-    every at, offer in result.lapsed {
+    every at, offer in result.rivals {
       (old @standing).row(offer.id) == offer
-        and every earlier in 0..at { result.lapsed[earlier].id != offer.id }
+        and every earlier in 0..at { result.rivals[earlier].id != offer.id }
     }
   }
 
@@ -455,10 +455,10 @@ pub fn Market.accept(edit self, party: Party, id: OfferId) -> Closing {
   @deals.insert(id, deal)
   mark_sold(edit @items, deal.items, id)
 
-  rivals = ids_of_rivals(@standing, deal)
-  lapsed = rivals.map(rival => @standing.get(rival) else panic("it was just found"))
-  remove_all(edit @standing, rivals)
-  Closing { deal, lapsed }
+  rival_ids = ids_of_rivals(@standing, deal)
+  rivals = rival_ids.map(rival => @standing.get(rival) else panic("it was just found"))
+  remove_all(edit @standing, rival_ids)
+  Closing { deal, rivals }
 }
 
 fn mark_sold(edit items: store.Table<Name, Item>, names: [Name], id: OfferId) {

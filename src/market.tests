@@ -43,7 +43,7 @@ test "a deal ends the offers that share an item with it, and leaves the rest" {
   expect market.accept(ann, teapot.id) fails :own_offer(_)
   expect market.accept(bob, ask.id) fails :no_offer(_)
 
-  expect market.accept(:seller, teapot.id) == Closing { deal: teapot, lapsed: [ask, set] }
+  expect market.accept(:seller, teapot.id) == Closing { deal: teapot, rivals: [ask, set] }
   expect market.offers_for(:seller) == [vase]
   expect market.deals_for(ann) == [teapot] and market.deals_for(bob).is_empty()
   expect market.accept(:seller, teapot.id) fails :no_offer(_)
