@@ -1,10 +1,16 @@
-// The terms that the claims in commands.stet are written in. None of this runs.
-part of commands
+// The terms that the claims about commands are written in. None of this runs.
+import ./chats { Chats }
+import ./events { Ending, Event }
+import ./market { Closing, Market, is_maker, is_receiver }
+import ./protocol { Command }
+import ./refusal { Refusal }
+import ./state { State }
+import ./terms { Bundle, ChoiceId, Name, Offer, OfferId, Party, Price, Remark, compete }
 
 // ## Stocking
 
 // What the command should leave under this name, which is none if the name is to be free.
-spec fn description_after(command: Command, market: Market, item: Name) -> Remark? {
+pub spec fn description_after(command: Command, market: Market, item: Name) -> Remark? {
   match command {
     :stock(named, description) if named == item => description
     :unstock(named) if named == item => none
@@ -15,7 +21,7 @@ spec fn description_after(command: Command, market: Market, item: Name) -> Remar
 // ## Making and ending offers
 
 // Why an offer of these items, in this choice, would be refused.
-spec fn objection(
+pub spec fn objection(
   state: State,
   party: Party,
   buyer: Name,
@@ -27,13 +33,13 @@ spec fn objection(
   state.market.objection(party, buyer, items, choice)
 }
 
-spec fn has_terms(offer: Offer, buyer: Name, price: Price, items: Bundle) -> Bool {
+pub spec fn has_terms(offer: Offer, buyer: Name, price: Price, items: Bundle) -> Bool {
   offer.id.buyer == buyer and offer.price == price and offer.items == items
 }
 
 // Whether a new offer is in the choice that it was given. Failing that, it takes the choice of the
 // offer that it replaces, or else of the one that it crosses.
-spec fn has_choice(offer: Offer, given: Name?, market: Market) -> Bool {
+pub spec fn has_choice(offer: Offer, given: Name?, market: Market) -> Bool {
   if given is not none { return offer.choice == given }
   if every id: OfferId { choice_met(market, id, offer) is none } { return offer.choice is none }
   offer.choice is not none and any id: OfferId {
@@ -51,7 +57,7 @@ spec fn choice_met(market: Market, id: OfferId, new: Offer) -> Name? {
 }
 
 // Whether the command asks for an offer on these terms.
-spec fn makes(command: Command, chats: Chats, market: Market, offer: Offer) -> Bool {
+pub spec fn makes(command: Command, chats: Chats, market: Market, offer: Offer) -> Bool {
   match command {
     :offer(buyer, price, items, mark) => {
       has_terms(offer, buyer, price, items)
@@ -66,12 +72,12 @@ spec fn makes(command: Command, chats: Chats, market: Market, offer: Offer) -> B
   }
 }
 
-spec fn replaces(party: Party, buyer: Name, items: Bundle, earlier: Offer) -> Bool {
+pub spec fn replaces(party: Party, buyer: Name, items: Bundle, earlier: Offer) -> Bool {
   is_maker(party, earlier) and earlier.id.buyer == buyer and earlier.items == items
 }
 
 // Whether the command should end this standing offer.
-spec fn ends(party: Party, command: Command, market: Market, offer: Offer) -> Bool {
+pub spec fn ends(party: Party, command: Command, market: Market, offer: Offer) -> Bool {
   match command {
     :offer(buyer, _, items, _) => replaces(party, buyer, items, offer)
     :counter(id, _, items, _) => {
@@ -88,7 +94,7 @@ spec fn ends(party: Party, command: Command, market: Market, offer: Offer) -> Bo
 }
 
 // Whether each offer that the new news tells of stands, on those terms.
-spec fn offers_truly(earlier: Chats, later: Chats, after: Market) -> Bool {
+pub spec fn offers_truly(earlier: Chats, later: Chats, after: Market) -> Bool {
   every offer: Offer {
     if later.has(:offered(offer)) and not earlier.has(:offered(offer)) {
       after.offer(offer.id) == offer
@@ -97,7 +103,7 @@ spec fn offers_truly(earlier: Chats, later: Chats, after: Market) -> Bool {
 }
 
 // Whether each offer that the new news says has ended did stand, and no longer does.
-spec fn ends_truly(earlier: Chats, later: Chats, before: Market, after: Market) -> Bool {
+pub spec fn ends_truly(earlier: Chats, later: Chats, before: Market, after: Market) -> Bool {
   every event: Event {
     if later.has(event) and not earlier.has(event) and event.ended_offer() is some(id) {
       before.offer(id) is not none and after.offer(id) is none
@@ -111,7 +117,7 @@ spec fn competes_with_any(market: Market, ids: [OfferId], offer: Offer) -> Bool 
   any id in ids { market.offer(id) is some(deal) and compete(offer, deal) }
 }
 
-spec fn has_accepted(before: Market, after: Market, party: Party, ids: [OfferId]) -> Bool {
+pub spec fn has_accepted(before: Market, after: Market, party: Party, ids: [OfferId]) -> Bool {
   deals_are_made = every id: OfferId {
     if ids.has(id) {
       before.offer(id) is some(offer) and is_receiver(party, offer) and after.deal(id) == offer
@@ -129,7 +135,7 @@ spec fn has_accepted(before: Market, after: Market, party: Party, ids: [OfferId]
 }
 
 // Whether the closings are these offers' deals, and report just the other offers that ended.
-spec fn reports(closings: [Closing], before: Market, after: Market, ids: [OfferId]) -> Bool {
+pub spec fn reports(closings: [Closing], before: Market, after: Market, ids: [OfferId]) -> Bool {
   closings.size == ids.size
     and (every at, id in ids { before.offer(id) == closings[at].deal })
     and (every closing in closings {
@@ -148,7 +154,7 @@ spec fn reports(closings: [Closing], before: Market, after: Market, ids: [OfferI
 
 // Whether the news tells that this rival ended, which of its items are sold and which are left. If
 // none is sold, it has to tell that this deal was chosen instead.
-spec fn tells_of_rival(chats: Chats, market: Market, offer: Offer, deal: OfferId) -> Bool {
+pub spec fn tells_of_rival(chats: Chats, market: Market, offer: Offer, deal: OfferId) -> Bool {
   if every item in offer.items { market.is_for_sale(item) } {
     return chats.has(:ended(offer.id, :chose(deal)))
   }
@@ -161,7 +167,7 @@ spec fn tells_of_rival(chats: Chats, market: Market, offer: Offer, deal: OfferId
   }
 }
 
-spec fn is_announced(
+pub spec fn is_announced(
   chats: Chats,
   before: Market,
   after: Market,
@@ -186,17 +192,17 @@ spec fn is_late(chats: Chats, party: Party, id: OfferId) -> Bool {
 }
 
 // The first of these offers that has the item.
-spec fn taker_of(market: Market, ids: [OfferId], item: Name) -> OfferId? {
+pub spec fn taker_of(market: Market, ids: [OfferId], item: Name) -> OfferId? {
   ids[try ids.find_where(id => market.offer(id) is some(offer) and offer.items.has(item))]
 }
 
 // The first of these offers that's in the choice.
-spec fn chooser_of(market: Market, ids: [OfferId], choice: ChoiceId) -> OfferId? {
+pub spec fn chooser_of(market: Market, ids: [OfferId], choice: ChoiceId) -> OfferId? {
   ids[try ids.find_where(id => market.offer(id)?.choice_id() == choice)]
 }
 
 // Why an offer can't be accepted along with the earlier ones.
-spec fn clash(market: Market, party: Party, earlier: [OfferId], id: OfferId) -> Refusal? {
+pub spec fn clash(market: Market, party: Party, earlier: [OfferId], id: OfferId) -> Refusal? {
   offer = market.offer(id) else return :no_offer(id)
   if not market.shows(party, id) { return :no_offer(id) }
   at = offer.items.find_where(item => taker_of(market, earlier, item) is not none)
@@ -205,7 +211,7 @@ spec fn clash(market: Market, party: Party, earlier: [OfferId], id: OfferId) -> 
 }
 
 // The party can see all of these offers, and no two share an item or a choice.
-spec fn are_compatible(market: Market, party: Party, ids: [OfferId]) -> Bool {
+pub spec fn are_compatible(market: Market, party: Party, ids: [OfferId]) -> Bool {
   every at in 0..ids.size {
     market.shows(party, ids[at])
       and market.offer(ids[at]) is some(offer)
@@ -213,70 +219,16 @@ spec fn are_compatible(market: Market, party: Party, ids: [OfferId]) -> Bool {
   }
 }
 
-spec fn first_late(chats: Chats, party: Party, ids: [OfferId]) -> Int? {
+pub spec fn first_late(chats: Chats, party: Party, ids: [OfferId]) -> Int? {
   ids.find_where(id => is_late(chats, party, id))
 }
 
-spec fn first_own(market: Market, party: Party, ids: [OfferId]) -> Int? {
+pub spec fn first_own(market: Market, party: Party, ids: [OfferId]) -> Int? {
   ids.find_where(id => market.offer(id) is some(offer) and is_maker(party, offer))
 }
 
-spec fn clashes_at(market: Market, party: Party, ids: [OfferId], at: Int) -> Bool {
+pub spec fn clashes_at(market: Market, party: Party, ids: [OfferId], at: Int) -> Bool {
   0 <= at < ids.size
     and are_compatible(market, party, ids[..at])
     and clash(market, party, ids[..at], ids[at]) is not none
-}
-
-// Whether a buyer's acceptance is refused, and why, depends only on their own chat.
-pub proof fn acceptances_agree(one: State, other: State, buyer: Name, ids: [OfferId]) {
-  require one.market.looks_like(other.market, buyer), one.chats.looks_like(other.chats, buyer)
-
-  spec party = Party.buyer(buyer)
-  claim first_late(one.chats, party, ids) == first_late(other.chats, party, ids)
-  claim if first_late(one.chats, party, ids) is some(at) {
-    every event: Event {
-      event.ended_offer() != ids[at] or one.chats.has(event) == other.chats.has(event)
-    }
-  }
-
-  claim first_own(one.market, party, ids) == first_own(other.market, party, ids)
-  claim are_compatible(one.market, party, ids) == are_compatible(other.market, party, ids)
-  claim every at in 0..ids.size {
-    every other_at in 0..ids.size {
-      if clashes_at(one.market, party, ids, at) and clashes_at(other.market, party, ids, other_at) {
-        clash(one.market, party, ids[..at], ids[at])
-          == clash(other.market, party, ids[..other_at], ids[other_at])
-      }
-    }
-  }
-
-  prove every at in 0..ids.size {
-    if are_compatible(one.market, party, ids[..at]) {
-      clash(one.market, party, ids[..at], ids[at]) == clash(other.market, party, ids[..at], ids[at])
-    }
-  } by {
-    if are_compatible(one.market, party, ids[..at]) {
-      clashes_agree(one.market, other.market, buyer, ids[..at], ids[at])
-    }
-  }
-
-  prove every at in 0..ids.size {
-    if clashes_at(one.market, party, ids, at) {
-      not are_compatible(one.market, party, ids[..at + 1])
-    }
-  }
-}
-
-proof fn clashes_agree(one: Market, other: Market, buyer: Name, earlier: [OfferId], id: OfferId) {
-  require one.looks_like(other, buyer), are_compatible(one, :buyer(buyer), earlier)
-  claim clash(one, :buyer(buyer), earlier, id) == clash(other, :buyer(buyer), earlier, id)
-
-  prove every taker in earlier { one.offer(taker) == other.offer(taker) }
-  prove every item: Name {
-    taker_of(one, earlier, item) == taker_of(other, earlier, item)
-  }
-
-  prove every choice: ChoiceId {
-    chooser_of(one, earlier, choice) == chooser_of(other, earlier, choice)
-  }
 }

@@ -1,13 +1,16 @@
 // The requests that write. Each edits a draft of the State, which is discarded if it's refused.
-part command_terms
-
 import ./chats { Chats }
+import ./command_terms {
+  are_compatible, chooser_of, clash, clashes_at, description_after, ends, ends_truly, first_late,
+  first_own, has_accepted, has_choice, has_terms, is_announced, makes, objection, offers_truly,
+  replaces, reports, taker_of, tells_of_rival,
+}
 import ./events { Ending, Event }
 import ./market { Closing, Market, is_maker, is_receiver, is_sound_change, objections_agree }
 import ./protocol { Command }
 import ./refusal { Refusal }
 import ./state { State }
-import ./terms { Bundle, ChoiceId, Name, Offer, OfferId, Party, Price, Remark, Side, compete }
+import ./terms { Bundle, ChoiceId, Name, Offer, OfferId, Party, Price, Side }
 
 // Returns the reply.
 pub fn run(edit state: State, party: Party, command: Command) -> Text {

@@ -3,13 +3,17 @@
 // Each proof takes any two States that look alike to the buyer, makes the same request of both, and
 // compares the whole replies, or the refusals. chats.news_is_alike does the same for their news.
 import ./chats
+import ./command_terms {
+  are_compatible, chooser_of, clash, clashes_at, first_late, first_own, taker_of,
+}
 import ./commands
-import ./market
+import ./events { Event }
+import ./market { Market }
 import ./protocol { Command, Query }
 import ./queries { Reply }
 import ./refusal { Refusal }
 import ./state { State }
-import ./terms { Name, OfferId }
+import ./terms { ChoiceId, Name, OfferId, Party }
 
 type Outcome = replied(Reply) | refused(Refusal)
 
@@ -109,7 +113,61 @@ pub fn acceptances_keep_secrets(
   claim result
 
   spec is_alike = looks_like(one, other, buyer)
-  proof if is_alike { commands.acceptances_agree(one, other, buyer, ids) }
+  proof if is_alike { acceptances_agree(one, other, buyer, ids) }
   replies_agree = send(edit one, buyer, :accept(ids)) == send(edit other, buyer, :accept(ids))
   proof_only(if is_alike { replies_agree })
+}
+
+// Whether a buyer's acceptance is refused, and why, depends only on their own chat.
+proof fn acceptances_agree(one: State, other: State, buyer: Name, ids: [OfferId]) {
+  require one.market.looks_like(other.market, buyer), one.chats.looks_like(other.chats, buyer)
+
+  spec party = Party.buyer(buyer)
+  claim first_late(one.chats, party, ids) == first_late(other.chats, party, ids)
+  claim if first_late(one.chats, party, ids) is some(at) {
+    every event: Event {
+      event.ended_offer() != ids[at] or one.chats.has(event) == other.chats.has(event)
+    }
+  }
+
+  claim first_own(one.market, party, ids) == first_own(other.market, party, ids)
+  claim are_compatible(one.market, party, ids) == are_compatible(other.market, party, ids)
+  claim every at in 0..ids.size {
+    every other_at in 0..ids.size {
+      if clashes_at(one.market, party, ids, at) and clashes_at(other.market, party, ids, other_at) {
+        clash(one.market, party, ids[..at], ids[at])
+          == clash(other.market, party, ids[..other_at], ids[other_at])
+      }
+    }
+  }
+
+  prove every at in 0..ids.size {
+    if are_compatible(one.market, party, ids[..at]) {
+      clash(one.market, party, ids[..at], ids[at]) == clash(other.market, party, ids[..at], ids[at])
+    }
+  } by {
+    if are_compatible(one.market, party, ids[..at]) {
+      clashes_agree(one.market, other.market, buyer, ids[..at], ids[at])
+    }
+  }
+
+  prove every at in 0..ids.size {
+    if clashes_at(one.market, party, ids, at) {
+      not are_compatible(one.market, party, ids[..at + 1])
+    }
+  }
+}
+
+proof fn clashes_agree(one: Market, other: Market, buyer: Name, earlier: [OfferId], id: OfferId) {
+  require one.looks_like(other, buyer), are_compatible(one, :buyer(buyer), earlier)
+  claim clash(one, :buyer(buyer), earlier, id) == clash(other, :buyer(buyer), earlier, id)
+
+  prove every taker in earlier { one.offer(taker) == other.offer(taker) }
+  prove every item: Name {
+    taker_of(one, earlier, item) == taker_of(other, earlier, item)
+  }
+
+  prove every choice: ChoiceId {
+    chooser_of(one, earlier, choice) == chooser_of(other, earlier, choice)
+  }
 }
