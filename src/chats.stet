@@ -113,6 +113,12 @@ pub fn Chats.ending_for(self, reader: Party, id: OfferId) -> Event? {
   entry.event
 }
 
+// A request may cross in transit with whatever ended its offer. The Market would refuse it anyway,
+// but this tells the sender what got there first.
+pub fn Chats.check_not_late(self, sender: Party, id: OfferId) {
+  if @ending_for(sender, id) is some(event) { fail Refusal.late(event) }
+}
+
 // ## Raises
 
 // Whether an OFFER of the same bundle from the same sender is taken to name this offer's choice.
