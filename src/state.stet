@@ -4,6 +4,8 @@ import server/store
 import ./chats { Chats }
 import ./login { Guests }
 import ./market { Market, is_sound_change }
+import ./refusal { Refusal }
+import ./terms { Name, Party }
 
 pub type State {
   pub guests: Guests = Guests.new(),
@@ -24,5 +26,12 @@ pub State is saved_state.Stored {
 }
 
 pub fn State.new() -> State { State {} }
+
+// Checks that this party may add a message to that buyer's chat, and counts it. Ending an offer
+// doesn't count, so a full chat never traps anyone in one.
+pub fn State.begin_message(edit self, party: Party, buyer: Name) {
+  if not (party.is_in_chat(buyer) and @guests.has(buyer)) { fail Refusal.no_buyer(buyer) }
+  @chats.count_message(buyer, party.side())
+}
 
 pub proof fn new_state_is_valid() { claim State {}.market.is_valid() }
