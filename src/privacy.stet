@@ -119,7 +119,7 @@ pub fn acceptances_keep_secrets(
 }
 
 // Whether a buyer's acceptance is refused, and why, depends only on their own chat.
-proof fn acceptances_agree(one: State, other: State, buyer: Name, ids: [OfferId]) {
+pub proof fn acceptances_agree(one: State, other: State, buyer: Name, ids: [OfferId]) {
   require one.market.looks_like(other.market, buyer), one.chats.looks_like(other.chats, buyer)
 
   spec party = Party.buyer(buyer)
