@@ -119,12 +119,7 @@ pub fn Chats.check_not_late(self, sender: Party, id: OfferId) {
   if @ending_for(sender, id) is some(event) { fail Refusal.late(event) }
 }
 
-// ## Raises
-
-// Whether an OFFER of the same bundle from the same sender is taken to name this offer's choice.
-pub spec fn Chats.still_chooses(self, offer: Offer) -> Bool {
-  offer.choice is not none and @is_last(offer) and not @has(:ended(offer.id, :withdrawn))
-}
+// ## A side's last offer for a bundle
 
 // Whether the offer is the news with this number in its buyer's chat.
 spec fn Chats.has_offer_at(self, number: Int, offer: Offer) -> Bool {
@@ -134,7 +129,7 @@ spec fn Chats.has_offer_at(self, number: Int, offer: Offer) -> Bool {
 }
 
 // Whether this is the last offer that its maker made for its bundle, in its chat.
-spec fn Chats.is_last(self, offer: Offer) -> Bool {
+pub spec fn Chats.is_last(self, offer: Offer) -> Bool {
   any number: Int {
     @has_offer_at(number, offer) and @has_none_after(number, offer.id.buyer, offer.by, offer.items)
   }
@@ -150,25 +145,8 @@ spec fn Chats.has_none_after(self, number: Int, buyer: Name, side: Side, items: 
   }
 }
 
-// Returns the choice of this side's last offer for the bundle, unless they withdrew it. That offer
-// may have ended in any other way, since its maker may not have heard of that yet.
-pub fn Chats.last_choice(self, buyer: Name, side: Side, items: Bundle) -> Name? {
-  claim every offer: Offer {
-    if offer.is_for(buyer, side, items) and @still_chooses(offer) { result == offer.choice }
-  }
-
-  claim result is none
-    or any offer: Offer { offer.is_for(buyer, side, items) and @still_chooses(offer) }
-
-  last = try @last_offer(buyer, side, items)
-  if @ending_for(:buyer(buyer), last.id) == :ended(last.id, :withdrawn) {
-    none
-  } else {
-    last.choice
-  }
-}
-
-fn Chats.last_offer(self, buyer: Name, side: Side, items: Bundle) -> Offer? {
+// Returns this side's last offer for the bundle, whether or not it still stands.
+pub fn Chats.last_offer(self, buyer: Name, side: Side, items: Bundle) -> Offer? {
   claim every offer: Offer {
     (result == offer) == (@is_last(offer) and offer.is_for(buyer, side, items))
   }
@@ -239,11 +217,10 @@ pub proof fn news_is_alike(one: Chats, other: Chats, buyer: Name, number: Int) {
   claim one.event_for(:buyer(buyer), number) == other.event_for(:buyer(buyer), number)
 }
 
-pub proof fn last_choices_agree(one: Chats, other: Chats, buyer: Name, items: Bundle) {
+pub proof fn last_offers_agree(one: Chats, other: Chats, buyer: Name, items: Bundle) {
   require one.looks_like(other, buyer)
-  claim one.last_choice(buyer, :buyer, items) == other.last_choice(buyer, :buyer, items)
+  claim one.last_offer(buyer, :buyer, items) == other.last_offer(buyer, :buyer, items)
 
-  prove every event: Event { event.buyer() != buyer or one.has(event) == other.has(event) }
   prove every number: Int {
     one.has_none_after(number, buyer, :buyer, items)
       == other.has_none_after(number, buyer, :buyer, items)

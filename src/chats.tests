@@ -1,3 +1,5 @@
+import ./choices { last_choice }
+
 test "adding news extends the chats, and rewriting it doesn't" {
   var before = Chats.new()
   before.post(:said("ann", :seller, "Yours for ten"))
@@ -18,6 +20,6 @@ test "a bundle doesn't take the choice of another that has the same checksum" {
     chats.post(:offered(Offer { id, by: :buyer, price: 5, items: [item], choice }))
   }
 
-  expect chats.last_choice("ann", :buyer, ["plumless"]) == "gift"
-  expect chats.last_choice("ann", :buyer, ["buckeroo"]) == "spare"
+  expect last_choice(chats, "ann", :buyer, ["plumless"]) == "gift"
+  expect last_choice(chats, "ann", :buyer, ["buckeroo"]) == "spare"
 }

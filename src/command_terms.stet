@@ -1,11 +1,14 @@
 // The terms that the claims about commands are written in. None of this runs.
 import ./chats { Chats }
+import ./choices { last_choice }
 import ./events { Ending, Event }
 import ./market { Closing, Market, is_maker, is_receiver }
 import ./protocol { Command }
 import ./refusal { Refusal }
 import ./state { State }
-import ./terms { Bundle, ChoiceId, Name, Offer, OfferId, Party, Price, Remark, compete }
+import ./terms {
+  Bundle, ChoiceId, Name, Offer, OfferId, Party, Price, Proposal, Remark, Side, compete,
+}
 
 // ## Stocking
 
@@ -37,6 +40,14 @@ pub spec fn has_terms(offer: Offer, buyer: Name, price: Price, items: Bundle) ->
   offer.id.buyer == buyer and offer.price == price and offer.items == items
 }
 
+// The choice that a new offer is given, whatever it replaces or crosses.
+pub spec fn given_choice(chats: Chats, by: Side, proposal: Proposal) -> Name? {
+  match proposal.answers {
+    some(answered) => proposal.mark else answered.choice
+    none => proposal.mark else last_choice(chats, proposal.buyer, by, proposal.items)
+  }
+}
+
 // Whether a new offer is in the choice that it was given. Failing that, it takes the choice of the
 // offer that it replaces, or else of the one that it crosses.
 pub spec fn has_choice(offer: Offer, given: Name?, market: Market) -> Bool {
@@ -61,7 +72,7 @@ pub spec fn makes(command: Command, chats: Chats, market: Market, offer: Offer) 
   match command {
     :offer(buyer, price, items, mark) => {
       has_terms(offer, buyer, price, items)
-        and has_choice(offer, mark else chats.last_choice(buyer, offer.by, items), market)
+        and has_choice(offer, mark else last_choice(chats, buyer, offer.by, items), market)
     }
     :counter(id, price, items, mark) => {
       market.offer(id) is some(answered)

@@ -1,6 +1,7 @@
 // The requests that write. Each edits a draft of the State, which is discarded if it's refused.
 import ./accepting
 import ./chats { Chats }
+import ./choices { still_chooses }
 import ./command_terms {
   are_compatible, description_after, ends, ends_truly, first_late, first_own, is_announced, makes,
   offers_truly,
@@ -10,7 +11,7 @@ import ./market { is_maker, is_receiver, is_sound_change }
 import ./offering
 import ./protocol { Command }
 import ./state { State }
-import ./terms { Name, Offer, OfferId, Party }
+import ./terms { Name, Offer, OfferId, Party, Proposal }
 
 // Returns the reply.
 pub fn run(edit state: State, party: Party, command: Command) -> Text {
@@ -45,7 +46,7 @@ pub fn run(edit state: State, party: Party, command: Command) -> Text {
   // maker withdrew it.
   claim if is_done and command is :offer(buyer, _, items, none) {
     every raised: Offer {
-      if raised.is_for(buyer, party.side(), items) and (old state.chats).still_chooses(raised) {
+      if raised.is_for(buyer, party.side(), items) and still_chooses(old state.chats, raised) {
         every id: OfferId {
           if state.market.offer(id) is some(offer) and before.offer(id) != offer {
             offer.choice == raised.choice
@@ -165,8 +166,7 @@ pub fn run(edit state: State, party: Party, command: Command) -> Text {
       "OK"
     }
     :offer(buyer, price, items, mark) => {
-      choice = mark else state.chats.last_choice(buyer, party.side(), items)
-      id = offering.make_offer(edit state, party, buyer, price, items, choice)
+      id = offering.make_offer(edit state, party, Proposal { buyer, price, items, mark })
 
       // This steadies the proof that nobody is given an offer that they didn't make.
       prove if before.is_valid() {

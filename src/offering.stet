@@ -1,13 +1,15 @@
 // Carries out an OFFER or a COUNTER: ends what the offer replaces, makes it, and posts the news.
 import ./chats { Chats }
-import ./command_terms { ends_truly, has_choice, has_terms, objection, offers_truly, replaces }
+import ./choices
+import ./command_terms {
+  ends_truly, given_choice, has_choice, has_terms, objection, offers_truly, replaces,
+}
 import ./events { Event }
 import ./market { Market, is_maker, is_sound_change, objections_agree }
 import ./state { State }
-import ./terms { Bundle, Name, Offer, OfferId, Party, Price, Side }
+import ./terms { Bundle, Name, Offer, OfferId, Party, Price, Proposal }
 
-// A counteroffer turns down the offer that it answers, and keeps its choice unless it names
-// another.
+// A counteroffer turns down the offer that it answers.
 pub fn counter(
   edit state: State,
   party: Party,
@@ -18,48 +20,36 @@ pub fn counter(
 ) -> OfferId {
   state.chats.check_not_late(party, id)
   answered = state.market.decline(party, id)
+  bundle = items else answered.items
   proof if (old state.market).is_valid() {
-    objections_agree(
-      old state.market,
-      state.market,
-      party,
-      id.buyer,
-      items else answered.items,
-      mark,
-    )
+    objections_agree(old state.market, state.market, party, id.buyer, bundle, mark)
   }
 
-  choice = mark else answered.choice
-  new_id = make_offer(edit state, party, id.buyer, price, items else answered.items, choice)
+  proposal = Proposal { buyer: id.buyer, price, items: bundle, mark, answers: answered }
+  new_id = make_offer(edit state, party, proposal)
   state.chats.post(:ended(id, :countered(new_id)))
   new_id
 }
 
 // A side has one price for a bundle, so a new offer replaces its earlier one. If the other side has
-// a price for that bundle too, the two have crossed, and both stand. An offer that's given no
-// choice takes one from those.
-pub fn make_offer(
-  edit state: State,
-  party: Party,
-  buyer: Name,
-  price: Price,
-  items: Bundle,
-  choice: Name?,
-) -> OfferId {
+// a price for that bundle too, the two have crossed, and both stand.
+pub fn make_offer(edit state: State, party: Party, proposal: Proposal) -> OfferId {
   spec before = old state.market
+  spec given = given_choice(old state.chats, party.side(), proposal)
   claim if succeeds { is_sound_change(before, state.market) }
   claim if succeeds { state.market.has_same_stock(before) }
   claim if succeeds and before.is_valid() {
     before.offer(result) is none
       and state.market.offer(result) is some(made)
       and is_maker(party, made)
-      and has_terms(made, buyer, price, items)
-      and has_choice(made, choice, before)
+      and has_terms(made, proposal.buyer, proposal.price, proposal.items)
+      and has_choice(made, given, before)
   }
 
   claim if succeeds and before.is_valid() {
     every id: OfferId {
-      is_replaced = before.offer(id) is some(offer) and replaces(party, buyer, items, offer)
+      is_replaced =
+        before.offer(id) is some(offer) and replaces(party, proposal.buyer, proposal.items, offer)
       state.market.deal(id) == before.deal(id)
         and (id == result
           or state.market.offer(id) == if is_replaced { none } else { before.offer(id) })
@@ -70,7 +60,8 @@ pub fn make_offer(
     state.market.offer(result) is some(made)
       and state.chats.has(:offered(made))
       and every id: OfferId {
-        if before.offer(id) is some(offer) and replaces(party, buyer, items, offer) {
+        if before.offer(id) is some(offer)
+            and replaces(party, proposal.buyer, proposal.items, offer) {
           state.chats.has(:ended(id, :replaced(result)))
         }
       }
@@ -88,15 +79,16 @@ pub fn make_offer(
   }
 
   claim if before.is_valid() and fails refusal {
-    objection(old state, party, buyer, items, choice) == refusal
+    objection(old state, party, proposal.buyer, proposal.items, given) == refusal
   }
 
   claim if succeeds and before.is_valid() {
-    objection(old state, party, buyer, items, choice) is none
-      and result.buyer == buyer
-      and result.number == before.next_number(buyer)
+    objection(old state, party, proposal.buyer, proposal.items, given) is none
+      and result.buyer == proposal.buyer
+      and result.number == before.next_number(proposal.buyer)
   }
 
+  Proposal { buyer, price, items, .. } = proposal
   state.begin_message(party, buyer)
   same_bundle = state.market.offers_for(:buyer(buyer)).filter(earlier => earlier.items == items)
   prove if before.is_valid() {
@@ -121,26 +113,13 @@ pub fn make_offer(
   }
 
   proof if before.is_valid() {
-    objections_agree(before, state.market, party, buyer, items, choice)
+    objections_agree(before, state.market, party, buyer, items, given)
   }
 
-  kept = choice else inherited_choice(same_bundle, party.side())
-  offer = state.market.propose(party, buyer, price, items, kept)
+  choice = choices.choice_for(proposal, party.side(), state.chats, same_bundle)
+  offer = state.market.propose(party, buyer, price, items, choice)
   announce_offer(edit state.chats, offer, same_bundle)
   offer.id
-}
-
-// The choice of this side's earlier offer for the bundle, or else that of the other side's.
-fn inherited_choice(same_bundle: [Offer], side: Side) -> Name? {
-  claim (result is none) == every offer in same_bundle { offer.choice is none }
-  claim result is none or any offer in same_bundle {
-    offer.choice == result
-      and (offer.by == side
-        or every other in same_bundle { other.by != side or other.choice is none })
-  }
-
-  same_bundle.first_where(offer => offer.by == side and offer.choice is not none)?.choice
-    else same_bundle.first_where(offer => offer.choice is not none)?.choice
 }
 
 fn announce_offer(edit chats: Chats, offer: Offer, same_bundle: [Offer]) {

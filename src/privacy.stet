@@ -2,7 +2,8 @@
 //
 // Each proof takes any two States that look alike to the buyer, makes the same request of both, and
 // compares the whole replies, or the refusals. chats.news_is_alike does the same for their news.
-import ./chats
+import ./chats { Chats }
+import ./choices { last_choice }
 import ./command_terms {
   are_compatible, chooser_of, clash, clashes_at, first_late, first_own, taker_of,
 }
@@ -13,7 +14,7 @@ import ./protocol { Command, Query }
 import ./queries { Reply }
 import ./refusal { Refusal }
 import ./state { State }
-import ./terms { ChoiceId, Name, OfferId, Party }
+import ./terms { Bundle, ChoiceId, Name, OfferId, Party }
 
 type Outcome = replied(Reply) | refused(Refusal)
 
@@ -69,14 +70,24 @@ pub fn offers_keep_secrets(
 
   :offer(_, _, items, mark) = command else return proof_only(true)
   spec is_alike = looks_like(one, other, buyer)
-  choice = mark else one.chats.last_choice(buyer, :buyer, items)
+  choice = mark else last_choice(one.chats, buyer, :buyer, items)
+  others_choice = mark else last_choice(other.chats, buyer, :buyer, items)
   proof if is_alike {
-    chats.last_choices_agree(one.chats, other.chats, buyer, items)
+    last_choices_agree(one.chats, other.chats, buyer, items)
     market.objections_agree(one.market, other.market, :buyer(buyer), buyer, items, choice)
+    prove choice == others_choice  // This steadies the proof.
   }
 
   replies_agree = send(edit one, buyer, command) == send(edit other, buyer, command)
   proof_only(if is_alike { replies_agree })
+}
+
+pub proof fn last_choices_agree(one: Chats, other: Chats, buyer: Name, items: Bundle) {
+  require one.looks_like(other, buyer)
+  claim last_choice(one, buyer, :buyer, items) == last_choice(other, buyer, :buyer, items)
+
+  chats.last_offers_agree(one, other, buyer, items)
+  prove every event: Event { event.buyer() != buyer or one.has(event) == other.has(event) }
 }
 
 pub fn counteroffers_keep_secrets(

@@ -29,6 +29,10 @@ pub OfferId is Shown {
 // become a deal.
 pub data Offer { id: OfferId, by: Side, price: Price, items: Bundle, choice: Name? = none }
 
+// What an OFFER or a COUNTER asks for, before it's given an id and a choice. Only a COUNTER
+// `answers` an offer.
+pub data Proposal { buyer: Name, price: Price, items: Bundle, mark: Name?, answers: Offer? = none }
+
 // A chat's buyer, and a choice's name. The same name in another chat is another choice.
 pub type ChoiceId = (Name, Name)
 
