@@ -14,10 +14,30 @@ with scenarios
 
 const seller_key = "the-sellers-own-key"
 
+const port = 8090
+
+// Runs a scene in which the server has yet to be started, with this key for the seller.
+fn with_stopped_server(key: Str, scenario: fn()) {
+  settings: List<Text> = ["--listen", "127.0.0.1:{port}", "SELLER_KEY={key}", "DATA=data"]
+  scenarios.run(main, autostart: false, settings: settings, scenario)
+}
+
 // Starts the server, and signs the seller in on the connection "seller".
-fn with_server(scenario: fn()) {
-  scenarios.run(main, settings: ["--listen", "127.0.0.1:8090", "SELLER_KEY={seller_key}"], () => {
-    expect send("seller", "HELLO {seller_key}") == "OK seller"
+fn with_server(scenario: fn()) { with_seller_key(seller_key, scenario) }
+
+fn with_seller_key(key: Str, scenario: fn()) {
+  with_stopped_server(key, () => {
+    start([])
+    expect send("seller", "HELLO {key}") == "OK seller"
+    scenario()
+  })
+}
+
+// Starts the server on a file that an earlier version left when it was killed.
+fn with_saved_market(file: [u8], scenario: fn()) {
+  with_stopped_server(seller_key, () => {
+    write_file("data/state.1", file)
+    start([])
     scenario()
   })
 }
@@ -348,7 +368,7 @@ test "a stranger is turned away, and the lines that follow aren't run" {
 // Signs in from that address, and hangs up. A scene's named connections all come from a local one.
 fn knock(address: Str, key: Str) -> Text {
   fake_net.at(address)
-  socket = net.connect("127.0.0.1", 8090)
+  socket = net.connect("127.0.0.1", port)
   var visitor = listener.wrap_outgoing(socket.id(), 2s)
   visitor.send("HELLO {key}\n")
   visitor.read_line(100).utf8_lossy()
@@ -370,8 +390,7 @@ test "wrong guesses hold back any key that a person might choose, and no random 
     ("ab".repeat(128), false),
     ("6f1c0b7e52d94a38a1e07c44b9d2f583", true),
   )
-  scenarios.run(main, settings: ["--listen", "127.0.0.1:8090", "SELLER_KEY={key}"], () => {
-    expect send("seller", "HELLO {key}") == "OK seller"
+  with_seller_key(key, () => {
     anns_key = welcome("ann")
     for number in 0..50 {
       _ = knock("8.8.8.8", "{key[2..]}{number.zero_pad(2)}")
@@ -439,31 +458,43 @@ test "when an acceptance and a withdrawal cross, both sides hear the same outcom
   })
 }
 
-// With no faults given, the simulation chooses them.
+// Sends a line into the haggle under faults, while the other two listen, and then cuts the power.
+// With no faults given, the simulation chooses them. Returns whether the change was kept, which it
+// has to be, with all of this news, if anyone heard of it.
+fn is_kept_despite(faults: Str, sender: Str, line: Str, others: [Str; 2], news: [Str]) -> Bool {
+  set_up_haggle()
+  texts =
+    simulate(replay: faults, () => [send(sender, line), receive(others[0]), receive(others[1])])
+
+  // A fault may shut the server down, whose goodbye then follows a reply, or comes with none. It
+  // tells nobody of the change.
+  heard = texts.map(text => "{text.trim_suffix("BYE shutting down").trim_end()}")
+  power_loss()
+  start([])
+
+  replay = send("replay", "HELLO {seller_key} 4")
+  if replay == "OK seller" {
+    expect heard.all(text => text is "" | "ERR unsaved" | "ERR unsure")
+    expect ask_afresh("OFFERS").starts_with("OK 3\n")
+    return false
+  }
+
+  expect replay.lines()[1..] == news
+  expect heard[0] != "ERR unsaved"
+  expect ask_afresh("OFFERS") == "OK 0"
+  true
+}
+
 fn accept_despite(faults: Str) {
   with_server(() => {
-    set_up_haggle()
-    heard = simulate(replay: faults, () => [
-      send("bob", "ACCEPT 1"),
-      receive("ann"),
-      receive("seller"),
-    ])
-      .map(text => "{text.trim_suffix("BYE shutting down").trim_end()}")  // It may follow a reply.
-    power_loss()
-    start([])
-
-    replay = send("replay", "HELLO {seller_key} 4")
-    if replay == "OK seller" {
-      expect heard.all(text => text is "" | "ERR unsaved" | "ERR unsure")
-      expect ask_afresh("DEALS") == "OK 0"
-      expect ask_afresh("OFFERS").starts_with("OK 3\n")
-    } else {
-      expect replay.lines()[1..].join("\n")
-        == "#5 DEAL bob/1 20.00 teapot\n#6 ENDED ann/1 sold teapot\n#7 ENDED ann/2 sold teapot"
-      expect heard[0] != "ERR unsaved"
-      expect ask_afresh("DEALS") == "OK 1\nDEAL bob/1 20.00 teapot"
-      expect ask_afresh("OFFERS") == "OK 0"
-    }
+    is_kept = is_kept_despite(
+      faults,
+      "bob",
+      "ACCEPT 1",
+      ["ann", "seller"],
+      ["#5 DEAL bob/1 20.00 teapot", "#6 ENDED ann/1 sold teapot", "#7 ENDED ann/2 sold teapot"],
+    )
+    expect ask_afresh("DEALS") == if is_kept { "OK 1\nDEAL bob/1 20.00 teapot" } else { "OK 0" }
   })
 }
 
@@ -490,9 +521,9 @@ test "an acceptance that can't be saved tells nobody of a deal, and can be sent 
 }
 
 test "the server doesn't start without a good key for the seller" {
-  scenarios.run(main, autostart: false, settings: ["--listen", "127.0.0.1:8090"], () => {
+  with_stopped_server(each("", "short", "long enough, but with spaces"), () => {
     since = checkpoint()
-    start([each("SELLER_KEY=", "SELLER_KEY=short", "SELLER_KEY=long enough, but with spaces")])
+    start([])
     expect since.exit_codes() == [2]
   })
 }
@@ -635,10 +666,7 @@ test "whatever fails, a choice ends up in one deal, which is the one that anyone
 const old_store: [u8] = embed "../test/data/before-choices.store"
 
 test "a market that was saved before there were choices opens as it was, and can have them" {
-  settings: List<Text> = ["--listen", "127.0.0.1:8090", "SELLER_KEY={seller_key}", "DATA=data"]
-  scenarios.run(main, autostart: false, settings: settings, () => {
-    write_file("data/state.1", old_store)
-    start([])
+  with_saved_market(old_store, () => {
     expect send("ann", "HELLO 480ccdc08406b2b49c49ce58628dde49").lines() == [
       "OK ann",
       "#1 OFFER ann/1 ann 12.00 teapot",
@@ -666,10 +694,7 @@ test "a market that was saved before there were choices opens as it was, and can
 const store_before_raises: [u8] = embed "../test/data/before-raises.store"
 
 test "a market that was saved with a late raise opens as it was, and its ended offers count" {
-  settings: List<Text> = ["--listen", "127.0.0.1:8090", "SELLER_KEY={seller_key}", "DATA=data"]
-  scenarios.run(main, autostart: false, settings: settings, () => {
-    write_file("data/state.1", store_before_raises)
-    start([])
+  with_saved_market(store_before_raises, () => {
     expect send("ann", "HELLO 965b8301f738667ae40ae4ef6087e4b2 3").lines() == [
       "OK ann",
       "#4 DEAL ann/2 10.00 jug @gift",
@@ -689,10 +714,7 @@ test "a market that was saved with a late raise opens as it was, and its ended o
 const store_with_every_ending: [u8] = embed "../test/data/every-ending.store"
 
 test "a market that was saved with every kind of ending opens as it was" {
-  settings: List<Text> = ["--listen", "127.0.0.1:8090", "SELLER_KEY={seller_key}", "DATA=data"]
-  scenarios.run(main, autostart: false, settings: settings, () => {
-    write_file("data/state.1", store_with_every_ending)
-    start([])
+  with_saved_market(store_with_every_ending, () => {
     news = send("ann", "HELLO ec472e83bf43fce336bd18dc46b58ce6").lines()
     expect news.filter(line => not line.contains(" OFFER ")) == [
       "OK ann",
@@ -770,26 +792,18 @@ test "an offer that crosses with taking its item off is ended or refused, and ne
 
 test "whatever fails, an item goes with all its offers or not at all, and stays off if anyone heard" {
   with_server(() => {
-    set_up_haggle()
-    heard = simulate(() => [send("seller", "UNSTOCK teapot"), receive("ann"), receive("bob")])
-      .map(text => "{text.trim_suffix("BYE shutting down").trim_end()}")
-    power_loss()
-    start([])
-
-    replay = send("replay", "HELLO {seller_key} 4")
-    if replay == "OK seller" {
-      expect heard.all(text => text is "" | "ERR unsaved" | "ERR unsure")
-      expect ask_afresh("ITEMS") == "OK 1\nITEM teapot"
-      expect ask_afresh("OFFERS").starts_with("OK 3\n")
-    } else {
-      expect replay.lines()[1..] == [
+    is_kept = is_kept_despite(
+      "",
+      "seller",
+      "UNSTOCK teapot",
+      ["ann", "bob"],
+      [
         "#5 ENDED ann/1 unstocked teapot",
         "#6 ENDED ann/2 unstocked teapot",
         "#7 ENDED bob/1 unstocked teapot",
-      ]
-      expect heard[0] != "ERR unsaved"
-      expect ask_afresh("ITEMS") == "OK 0" and ask_afresh("OFFERS") == "OK 0"
-    }
+      ],
+    )
+    expect ask_afresh("ITEMS") == if is_kept { "OK 0" } else { "OK 1\nITEM teapot" }
   })
 }
 
@@ -797,10 +811,7 @@ test "whatever fails, an item goes with all its offers or not at all, and stays 
 const store_before_unstock: [u8] = embed "../test/data/before-unstock.store"
 
 test "a market that was saved before there was UNSTOCK opens as it was, and can lose an item" {
-  settings: List<Text> = ["--listen", "127.0.0.1:8090", "SELLER_KEY={seller_key}", "DATA=data"]
-  scenarios.run(main, autostart: false, settings: settings, () => {
-    write_file("data/state.1", store_before_unstock)
-    start([])
+  with_saved_market(store_before_unstock, () => {
     expect send("ann", "HELLO 4504f8488f958d2ad94927812bfcc449").lines() == [
       "OK ann",
       "#1 OFFER ann/1 ann 12.00 teapot @gift",
@@ -970,7 +981,7 @@ test "the replies that are owed come before the goodbye for a line that's too sl
 
 // Sends the text on a new connection, closes its sending side, and returns every line that arrives.
 fn send_and_close(text: Str) -> List<Text> {
-  socket = net.connect("127.0.0.1", 8090)
+  socket = net.connect("127.0.0.1", port)
   var client = listener.wrap_outgoing(socket.id(), 10s), heard = List<Text>()
   client.send(text)
   Net.shutdown(socket)
