@@ -2,6 +2,7 @@
 import exec
 import net
 import random
+import settings
 import server/listener { Connection }
 
 pub const seller_key = "the-sellers-own-key"
@@ -10,9 +11,61 @@ pub fn check(holds: Bool, what: Str) {
   if not holds { panic("wrong: {what}") }
 }
 
-pub fn start_server(port: net.Port, folder: Str, limits: [exec.ResourceLimit] = []) -> exec.Child {
+// ## Clients
+
+// The connection only borrows its socket, which would close if it were dropped.
+pub type Client { socket: net.Conn, connection: Connection }
+
+pub fn Client.send(edit self, text: Str) {
+  @connection.send(text)
+  @connection.flush()
+}
+
+pub fn Client.read_line(edit self) -> Text { @connection.read_line(1 << 20).utf8_lossy() }
+
+// Returns the first line of the reply, and skips any news that comes before it.
+pub fn Client.read_reply(edit self) -> Text {
+  loop {
+    line = @read_line()
+    if not line.starts_with("#") and not line.starts_with("REMAINS") { return line }
+  }
+}
+
+pub fn Client.ask(edit self, request: Str) -> Text {
+  @send("{request}\n")
+  @read_reply()
+}
+
+pub fn Client.ask_ok(edit self, request: Str) -> Text {
+  reply = @ask(request)
+  check(reply.starts_with("OK"), reply)
+  reply.trim_prefix("OK").trim()
+}
+
+fn port() -> net.Port { settings.port("PORT") else panic("PORT isn't set") }
+
+pub fn connect() -> Client {
+  socket = net.connect("127.0.0.1", port())
+  connection = listener.wrap_outgoing(socket.id(), 60s)
+  Client { socket, connection }
+}
+
+pub fn sign_in(key: Str) -> Client {
+  var client = connect()
+  _ = client.ask_ok("HELLO {key}")
+  client
+}
+
+// Has the seller invite a buyer, and signs them in.
+pub fn welcome(edit seller: Client, buyer: Str) -> Client {
+  sign_in(seller.ask_ok("INVITE {buyer}"))
+}
+
+// ## The server
+
+fn start_server(folder: Str, limits: [exec.ResourceLimit]) -> exec.Child {
   program = Env.get("PROGRAM") else panic("PROGRAM isn't set")
-  command = exec.any_program(program, ["--listen", "127.0.0.1:{port}"])
+  command = exec.any_program(program, ["--listen", "127.0.0.1:{port()}"])
   options = exec.Start {
     output: :pipe,
     error: :inherit,
@@ -28,32 +81,25 @@ pub fn start_server(port: net.Port, folder: Str, limits: [exec.ResourceLimit] = 
   server
 }
 
-pub fn read_line(edit client: Connection) -> Text { client.read_line(1 << 20).utf8_lossy() }
-
-// Returns the first line of the reply, and skips any news that comes before it.
-pub fn read_reply(edit client: Connection) -> Text {
-  loop {
-    line = read_line(edit client)
-    if not line.starts_with("#") and not line.starts_with("REMAINS") { return line }
+// Starts the server on this folder, and gives the scenario a connection on which the seller has
+// signed in. Then it kills the server, or with `stops_cleanly`, checks that SIGTERM stops it.
+pub fn with_seller<E>(
+  folder: Str,
+  limits: [exec.ResourceLimit] = [],
+  stops_cleanly: Bool = false,
+  scenario: fn(edit Client) fails E,
+) {
+  server = start_server(folder, limits)
+  var seller = sign_in(seller_key)
+  scenario(edit seller)
+  if stops_cleanly {
+    check(exec.stop(server, :term, 10s) is :exited(0), "the exit code after SIGTERM")
+  } else {
+    _ = exec.stop(server, :kill, 10s)
   }
 }
 
-pub fn ask(edit client: Connection, request: Str) -> Text {
-  client.send("{request}\n")
-  read_reply(edit client)
-}
-
-pub fn ask_ok(edit client: Connection, request: Str) -> Text {
-  reply = ask(edit client, request)
-  check(reply.starts_with("OK"), reply)
-  reply.trim_prefix("OK").trim()
-}
-
-pub fn sign_in(socket: net.Conn, key: Str) -> Connection {
-  var client = listener.wrap_outgoing(socket.id(), 60s)
-  _ = ask_ok(edit client, "HELLO {key}")
-  client
-}
+// ## Markets
 
 pub fn random_bundle(edit rng: random.Rng, size: Int, item_count: Int) -> Text {
   var items = Set<Text>()
@@ -69,20 +115,17 @@ pub fn mark_for(number: Int, has_marks: Bool) -> Text {
 
 // Makes 500 offers for one to four of 200 items. Every item fetches about the same, so few
 // combinations can be ruled out early.
-pub fn crowd_stall(edit seller: Connection, port: net.Port, has_marks: Bool = false) {
-  for item in 0..200 { _ = ask_ok(edit seller, "STOCK {item.zero_pad(32)}") }
+pub fn crowd_stall(edit seller: Client, has_marks: Bool = false) {
+  for item in 0..200 { _ = seller.ask_ok("STOCK {item.zero_pad(32)}") }
 
   var rng = random.new(1)
   for number in 0..25 {
-    socket = net.connect("127.0.0.1", port)
-    var buyer = sign_in(socket, ask_ok(edit seller, "INVITE buyer-{number}"))
+    var buyer = welcome(edit seller, "buyer-{number}")
     for turn in 0..20 {
       size = 1 + rng.below(4)
       mark = mark_for(turn, has_marks)
-      _ = ask_ok(
-        edit buyer,
-        "OFFER {size * 100 + rng.below(10)} {random_bundle(edit rng, size, 200)}{mark}",
-      )
+      price = size * 100 + rng.below(10)
+      _ = buyer.ask_ok("OFFER {price} {random_bundle(edit rng, size, 200)}{mark}")
     }
   }
 }

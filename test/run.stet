@@ -2,19 +2,16 @@
 // Then times its longest kinds of search, takes off an item that's in every offer, and has one
 // buyer try to take every connection.
 import exec
-import net
 import random
-import settings
 import tasks
-import server/listener { Connection }
 import ./harness {
-  ask, ask_ok, check, crowd_stall, mark_for, random_bundle, read_line, read_reply, seller_key,
-  sign_in, start_server,
+  Client, check, connect, crowd_stall, mark_for, random_bundle, seller_key, sign_in, welcome,
+  with_seller,
 }
 
-fn ask_listing(edit client: Connection, request: Str) -> List<Text> {
-  count = ask_ok(edit client, request).to_int() else panic("no count")
-  List.filled_by(count, _ => read_line(edit client))
+fn ask_listing(edit client: Client, request: Str) -> List<Text> {
+  count = client.ask_ok(request).to_int() else panic("no count")
+  List.filled_by(count, _ => client.read_line())
 }
 
 const last_item: Text = 999.zero_pad(32)
@@ -29,40 +26,34 @@ fn random_terms(edit rng: random.Rng, needs_last_item: Bool) -> Text {
   "{price} {random_bundle(edit rng, 20, 1_000)}"
 }
 
-fn fill_stall(
-  edit seller: Connection,
-  port: net.Port,
-  has_marks: Bool,
-  all_need_last_item: Bool = false,
-) {
+fn fill_stall(edit seller: Client, has_marks: Bool, all_need_last_item: Bool = false) {
   for item in 0..1_000 {
-    _ = ask_ok(edit seller, "STOCK {item.zero_pad(32)} {"x".repeat(1_000)}")
+    _ = seller.ask_ok("STOCK {item.zero_pad(32)} {"x".repeat(1_000)}")
   }
 
-  check(ask(edit seller, "STOCK one-more") == "ERR limit items", "the limit on items")
+  check(seller.ask("STOCK one-more") == "ERR limit items", "the limit on items")
 
   var rng = random.new(1)
   for number in 0..200 {
     name = number.zero_pad(32)
-    socket = net.connect("127.0.0.1", port)
-    var buyer = sign_in(socket, ask_ok(edit seller, "INVITE {name}"))
+    var buyer = welcome(edit seller, name)
     for turn in 0..20 {
       mark = mark_for(turn, has_marks)
-      _ = ask_ok(edit buyer, "OFFER {random_terms(edit rng, all_need_last_item)}{mark}")
-      _ = ask_ok(edit seller, "OFFER {name} {random_terms(edit rng, all_need_last_item)}{mark}")
+      _ = buyer.ask_ok("OFFER {random_terms(edit rng, all_need_last_item)}{mark}")
+      _ = seller.ask_ok("OFFER {name} {random_terms(edit rng, all_need_last_item)}{mark}")
     }
   }
 
-  check(ask(edit seller, "INVITE one-more") == "ERR limit buyers", "the limit on buyers")
+  check(seller.ask("INVITE one-more") == "ERR limit buyers", "the limit on buyers")
   check(ask_listing(edit seller, "ITEMS").size == 1_000, "the number of items")
   check(ask_listing(edit seller, "OFFERS").size == 8_000, "the number of offers")
 }
 
 // Returns the deals.
-fn accept_best(edit seller: Connection) -> List<Text> {
-  ids = ask_ok(edit seller, "BEST").words().list().filter(word => word.has('/')).join(" ")
-  _ = ask_ok(edit seller, "ACCEPT {ids}")
-  check(ask(edit seller, "BEST") == "OK best 0.00", "what's left after the best combination")
+fn accept_best(edit seller: Client) -> List<Text> {
+  ids = seller.ask_ok("BEST").words().list().filter(word => word.has('/')).join(" ")
+  _ = seller.ask_ok("ACCEPT {ids}")
+  check(seller.ask("BEST") == "OK best 0.00", "what's left after the best combination")
 
   deals = ask_listing(edit seller, "DEALS")
   check(deals.size == ids.words().count(), "the number of deals")
@@ -78,56 +69,44 @@ fn accept_best(edit seller: Connection) -> List<Text> {
   deals
 }
 
-fn run_largest_market(port: net.Port, has_marks: Bool) {
-  first_server = start_server(port, "largest-{has_marks}")
-  first_socket = net.connect("127.0.0.1", port)
-  var seller = sign_in(first_socket, seller_key)
-  fill_stall(edit seller, port, has_marks)
-  deals = accept_best(edit seller)
-  _ = exec.stop(first_server, :kill, 10s)
+fn run_largest_market(has_marks: Bool) {
+  var deals = List<Text>()
+  with_seller("largest-{has_marks}", seller => {
+    fill_stall(edit seller, has_marks)
+    deals = accept_best(edit seller)
+  })
 
-  second_server = start_server(port, "largest-{has_marks}")
-  second_socket = net.connect("127.0.0.1", port)
-  seller = sign_in(second_socket, seller_key)
-  check(ask_listing(edit seller, "DEALS") == deals, "the deals after a kill")
-  check(exec.stop(second_server, :term, 10s) is :exited(0), "the exit code after SIGTERM")
+  with_seller("largest-{has_marks}", stops_cleanly: true, seller => {
+    check(ask_listing(edit seller, "DEALS") == deals, "the deals after a kill")
+  })
 }
 
-fn run_largest_unstock(port: net.Port) {
-  first_server = start_server(port, "unstocked")
-  first_socket = net.connect("127.0.0.1", port)
-  var seller = sign_in(first_socket, seller_key)
-  fill_stall(edit seller, port, has_marks: true, all_need_last_item: true)
-  _ = ask_ok(edit seller, "UNSTOCK {last_item}")
-  for _ in 0..8_000 {
-    check(read_line(edit seller).ends_with(" unstocked {last_item}"), "the news of each offer")
-  }
+fn run_largest_unstock() {
+  with_seller("unstocked", seller => {
+    fill_stall(edit seller, has_marks: true, all_need_last_item: true)
+    _ = seller.ask_ok("UNSTOCK {last_item}")
+    for _ in 0..8_000 {
+      check(seller.read_line().ends_with(" unstocked {last_item}"), "the news of each offer")
+    }
+  })
 
-  _ = exec.stop(first_server, :kill, 10s)
-
-  second_server = start_server(port, "unstocked")
-  second_socket = net.connect("127.0.0.1", port)
-  seller = sign_in(second_socket, seller_key)
-  check(ask_listing(edit seller, "ITEMS").size == 999, "the items after a kill")
-  check(ask(edit seller, "OFFERS") == "OK 0", "the offers after a kill")
-  _ = ask_ok(edit seller, "STOCK one-more")
-  _ = exec.stop(second_server, :kill, 10s)
+  with_seller("unstocked", seller => {
+    check(ask_listing(edit seller, "ITEMS").size == 999, "the items after a kill")
+    check(seller.ask("OFFERS") == "OK 0", "the offers after a kill")
+    _ = seller.ask_ok("STOCK one-more")
+  })
 }
 
-fn run_longest_search(port: net.Port, has_marks: Bool) {
-  server = start_server(port, "crowded-{has_marks}")
-  (sellers_socket, buyers_socket) = (net.connect("127.0.0.1", port), net.connect("127.0.0.1", port))
-  var seller = sign_in(sellers_socket, seller_key)
-  var buyer = sign_in(buyers_socket, ask_ok(edit seller, "INVITE ann"))
-  crowd_stall(edit seller, port, has_marks)
+fn time_longest_search(edit seller: Client, has_marks: Bool) {
+  var buyer = welcome(edit seller, "ann")
+  crowd_stall(edit seller, has_marks)
 
   started = Clock.monotonic()
   seller.send("BEST\n")
-  seller.flush()
   _ = tasks.sleep(100ms)
-  _ = ask_ok(edit buyer, "SAY Still there?")
+  _ = buyer.ask_ok("SAY Still there?")
   chat_time = Clock.monotonic() - started
-  reply = read_reply(edit seller)
+  reply = seller.read_reply()
   search_time = Clock.monotonic() - started
 
   check(reply.starts_with("OK good "), "a search that should use up its budget: {reply}")
@@ -135,16 +114,12 @@ fn run_longest_search(port: net.Port, has_marks: Bool) {
   // It allows for a slow machine.
   check(search_time < 30s, "the time of a search: {search_time}")
   check(chat_time < search_time / 2, "a chat held up by a search: {chat_time} of {search_time}")
-  _ = exec.stop(server, :kill, 10s)
 }
 
 // These 99 offers are in a ring, and each shares an item with eight others. Few of those compete
 // with each other, so no search has close bounds. The other 604 offers share nothing.
-fn run_hardest_small_market(port: net.Port) {
-  server = start_server(port, "ring")
-  sellers_socket = net.connect("127.0.0.1", port)
-  var seller = sign_in(sellers_socket, seller_key)
-  for item in 0..1_000 { _ = ask_ok(edit seller, "STOCK {item}") }
+fn time_hardest_small_market(edit seller: Client) {
+  for item in 0..1_000 { _ = seller.ask_ok("STOCK {item}") }
 
   var rng = random.new(1)
   ring = List.filled_by(99, at => {
@@ -158,49 +133,41 @@ fn run_hardest_small_market(port: net.Port) {
 
   offers = ring + List.filled_by(604, at => "1 {396 + at}")
   for first in 0..offers.size by 20 {
-    socket = net.connect("127.0.0.1", port)
-    var buyer = sign_in(socket, ask_ok(edit seller, "INVITE buyer-{first}"))
-    for terms in offers[first..].first_items(20) { _ = ask_ok(edit buyer, "OFFER {terms}") }
+    var buyer = welcome(edit seller, "buyer-{first}")
+    for terms in offers[first..].first_items(20) { _ = buyer.ask_ok("OFFER {terms}") }
   }
 
   started = Clock.monotonic()
-  reply = ask(edit seller, "BEST")
+  reply = seller.ask("BEST")
   search_time = Clock.monotonic() - started
   check(reply.starts_with("OK best "), "a search that mustn't give up: {reply.first_bytes(40)}")
   check(search_time < 30s, "the time of a search: {search_time}")
-  _ = exec.stop(server, :kill, 10s)
 }
 
 // With so few descriptors, the server has room for well under 200 connections.
-fn run_greedy_buyer(port: net.Port) {
-  server =
-    start_server(port, "greedy", [exec.ResourceLimit { resource: :files, soft: 256, hard: 256 }])
-  first_socket = net.connect("127.0.0.1", port)
-  var seller = sign_in(first_socket, seller_key)
-  key = ask_ok(edit seller, "INVITE ann")
+fn run_greedy_buyer() {
+  few_files = exec.ResourceLimit { resource: :files, soft: 256, hard: 256 }
+  with_seller("greedy", limits: [few_files], seller => {
+    key = seller.ask_ok("INVITE ann")
+    var held = List<Client>()
+    for _ in 0..200 {
+      var buyer = connect()
+      if buyer.ask("HELLO {key}") != "OK ann" { break }
+      held.push(buyer)
+    }
 
-  var held = List<net.Conn>()
-  for _ in 0..200 {
-    socket = net.connect("127.0.0.1", port)
-    var buyer = listener.wrap_outgoing(socket.id(), 60s)
-    if ask(edit buyer, "HELLO {key}") != "OK ann" { break }
-    held.push(socket)
-  }
-
-  second_socket = net.connect("127.0.0.1", port)
-  seller = sign_in(second_socket, seller_key)
-  _ = ask_ok(edit seller, "REKEY ann")
-  _ = exec.stop(server, :kill, 10s)
+    var seller_again = sign_in(seller_key)
+    _ = seller_again.ask_ok("REKEY ann")
+  })
 }
 
 fn main() {
-  port = settings.port("PORT") else panic("PORT isn't set")
   for has_marks in [false, true] {
-    run_largest_market(port, has_marks)
-    run_longest_search(port, has_marks)
+    run_largest_market(has_marks)
+    with_seller("crowded-{has_marks}", seller => time_longest_search(edit seller, has_marks))
   }
 
-  run_hardest_small_market(port)
-  run_largest_unstock(port)
-  run_greedy_buyer(port)
+  with_seller("ring", time_hardest_small_market)
+  run_largest_unstock()
+  run_greedy_buyer()
 }
