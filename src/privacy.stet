@@ -87,7 +87,6 @@ pub proof fn last_choices_agree(one: Chats, other: Chats, buyer: Name, items: Bu
   claim last_choice(one, buyer, :buyer, items) == last_choice(other, buyer, :buyer, items)
 
   chats.last_offers_agree(one, other, buyer, items)
-  prove every event: Event { event.buyer() != buyer or one.has(event) == other.has(event) }
 }
 
 pub fn counteroffers_keep_secrets(
